@@ -1,0 +1,23 @@
+# Notes
+
+## Open questions about the spec
+1. **When is a serial duplicated?** A serial on two ports may be two boards, or one that moved. It
+   counts as duplicated if it's attached at two ports at once anywhere in the log, and then for the
+   whole log. Twins that are never attached together look like one board, unless they're pinned.
+2. **What if pinned twins take turns?** Say that one serial is pinned as `left` at one port and
+   `right` at another, and the log shows it at both, but never at once. "A unique serial keeps its
+   name" and "a pin always wins" then disagree. The pins say that there are two boards, so the
+   serial counts as duplicated, and each port gets its pin.
+3. **How does a log show a reboot?** The spec has only plugs and unplugs, but a host that goes down
+   logs no unplugs, and boards that were moved meanwhile would look like twins. So a log may also
+   have a `reboot` line, which unplugs everything.
+4. **Does a rejection cover the draft's other lines?** Yes. Nothing is pinned until the whole draft
+   is accepted.
+
+## Rules that must always hold
+1. A board whose serial is unique keeps its name, whatever port I plug it into.
+2. A board with no serial, or with a duplicated serial and no pin, is named from its port.
+3. Two boards that are attached at the same time never have the same name.
+4. A name that I pinned always wins over a generated one.
+5. If two of my lines pin the same device, they're rejected, and my draft is kept.
+6. Saving new pins never loses or damages the ones that I already had.
