@@ -1,0 +1,3 @@
+# stable-names
+
+Gives each board on a test host a name that lasts across reboots and reshuffled cables.

@@ -1,0 +1,49 @@
+// What a log says about a board: where it's plugged in, and the serial that it reports.
+
+// A path such as 1-1.4. A line that begins with # is a comment, and * stands for any port in a pin.
+pub type Port = Text where is_port(it)
+pub type Serial = Text where not it.is_empty() and is_printable(it)
+
+pub data Device { port: Port, serial: Serial? }
+
+pub table Problem | message: Str {
+  bad_port        | "expected a port path, such as 1-1.4"
+  bad_serial      | "a serial can't have control characters"
+}
+
+fn is_printable(text: Str) -> Bool { text.chars.all(char => not char.is_unsafe_to_print()) }
+
+fn is_port(text: Str) -> Bool {
+  not text.is_empty()
+    and text != "*"
+    and not text.starts_with("#")
+    and not text.has(' ')
+    and is_printable(text)
+}
+
+// Returns the first word of some trimmed text, and the rest without the space before it.
+pub fn cut_word(text: Str) -> (Str, Str) {
+  word = text.words().first() else ""
+  (word, text.trim_prefix(word).trim())
+}
+
+pub fn parse_serial(text: Str) -> Serial { Serial.of(text) else fail Problem.bad_serial }
+
+// Reads "PORT" or "PORT SERIAL". The serial is all of the rest, since real ones can have spaces.
+pub fn parse(text: Str) -> Device {
+  (first, rest) = cut_word(text)
+  port = Port.of(first) else fail Problem.bad_port
+  Device { port, serial: if rest.is_empty() { none } else { parse_serial(rest) } }
+}
+
+pub Device is Shown {
+  fn text(self) -> Text {
+    if @serial is some(serial) { "{@port} {serial}" } else { @port }
+  }
+}
+
+expect parse("1-1.4") == Device { port: "1-1.4", serial: none }
+expect parse("1-1\t Rev B 07") == Device { port: "1-1", serial: "Rev B 07" }
+expect parse(each("", "*", "#1", "1\u{1b}")) fails Problem.bad_port
+expect parse("1-1 A\u{1b}[2J") fails Problem.bad_serial
+expect "{parse("1-1  A")}" == "1-1 A"
