@@ -4,8 +4,9 @@ import io
 import system
 import ./event_log
 import ./lines { Mistake }
+import ./names { Naming }
 
-// Replays a log of plug and unplug events, and prints each device that's plugged in.
+// Replays a log of plug and unplug events, and prints the name that each device gets.
 data Options {
   log: cli.File,  // the events, one on each line
 }
@@ -20,7 +21,10 @@ fn run(options: Options) -> u8 {
     return 1
   }
 
-  io.with_stdout(add => for device in history.plugs { add("{device}\n") })
+  naming = Naming.new(history)
+  io.with_stdout(
+    add => for device in history.plugs { add("{device} = {naming.name_of(device)}\n") }
+  )
   0
 }
 

@@ -5,9 +5,9 @@ fn with_log(log: Str, scene: fn()) {
   scenarios.run(main, autostart: false, files: [("log", log.bytes)], scene)
 }
 
-test "each plug is printed" with scenarios {
+test "each plug is printed with its name" with scenarios {
   with_log("plug 1-1 A\nplug 1-2\nunplug 1-1\n", () => {
-    expect run_command("log") == CommandResult { stdout: "1-1 A\n1-2\n" }
+    expect run_command("log") == CommandResult { stdout: "1-1 A = serial-A\n1-2 = port-1-2\n" }
   })
 }
 

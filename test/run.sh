@@ -21,7 +21,7 @@ expect_text() {
 
 printf 'plug 1-1 A\nplug 1-2\n' > log
 expect_exit 0 "$PROGRAM" log
-expect_text out '1-1 A'
+expect_text out '1-1 A = serial-A'
 
 expect_exit 0 "$PROGRAM" --help
 expect_text out usage
