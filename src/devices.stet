@@ -2,7 +2,7 @@
 
 // A path such as 1-1.4. A line that begins with # is a comment, and * stands for any port in a pin.
 pub type Port = Text where is_port(it)
-pub type Serial = Text where not it.is_empty() and is_printable(it)
+pub type Serial = Text where not it.is_empty() and it == it.trim() and is_printable(it)
 
 pub data Device { port: Port, serial: Serial? }
 
@@ -42,6 +42,7 @@ pub Device is Shown {
   }
 }
 
+expect Serial.of(" ") is none  // It would be lost if it were written in a pin.
 expect parse("1-1.4") == Device { port: "1-1.4", serial: none }
 expect parse("1-1\t Rev B 07") == Device { port: "1-1", serial: "Rev B 07" }
 expect parse(each("", "*", "#1", "1\u{1b}")) fails Problem.bad_port
