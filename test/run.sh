@@ -20,7 +20,7 @@ expect_text() {
 }
 
 printf 'plug 1-1 A\nplug 1-2\n' > log
-expect_exit 0 "$PROGRAM" log
+expect_exit 0 "$PROGRAM" log pins
 expect_text out '1-1 A = serial-A'
 
 expect_exit 0 "$PROGRAM" --help
