@@ -13,10 +13,12 @@ pub table Problem | message: Str {
 
 fn is_printable(text: Str) -> Bool { text.chars.all(char => not char.is_unsafe_to_print()) }
 
+// A byte order mark would be dropped if the port began the pin file.
 fn is_port(text: Str) -> Bool {
   not text.is_empty()
     and text != "*"
     and not text.starts_with("#")
+    and not text.starts_with("\u{feff}")
     and not text.has(' ')
     and is_printable(text)
 }
@@ -45,6 +47,6 @@ pub Device is Shown {
 expect Serial.of(" ") is none  // It would be lost if it were written in a pin.
 expect parse("1-1.4") == Device { port: "1-1.4", serial: none }
 expect parse("1-1\t Rev B 07") == Device { port: "1-1", serial: "Rev B 07" }
-expect parse(each("", "*", "#1", "1\u{1b}")) fails Problem.bad_port
+expect parse(each("", "*", "#1", "\u{feff}", "1\u{1b}")) fails Problem.bad_port
 expect parse("1-1 A\u{1b}[2J") fails Problem.bad_serial
 expect "{parse("1-1  A")}" == "1-1 A"

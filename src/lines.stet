@@ -17,6 +17,15 @@ pub fn entries(file: Str) -> List<Line> {
   found
 }
 
+// Adds whole lines to a file, whose last line may not have been ended.
+pub fn append(file: Str, more: Str) -> Text {
+  if file.is_empty() or more.is_empty() or file.ends_with("\n") {
+    file + more
+  } else {
+    file + "\n" + more
+  }
+}
+
 pub fn Line.mistake(self, message: Str) -> Mistake { Mistake { line_number: @number, message } }
 
 expect entries("\u{feff}a\r\n\n  # note\n b # c ")

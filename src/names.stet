@@ -49,3 +49,14 @@ pub fn Naming.name_of(self, device: Device) -> Text {
   name = generated_name(target)
   if @pins.owners.has(name) { "_{name}" } else { name }
 }
+
+// The devices that share a serial and have no pin, each once, with twins next to each other.
+pub fn Naming.conflicts(self, plugs: [Device]) -> List<Device> {
+  unpinned = plugs.filter(device => {
+    device.serial is some(serial)
+      and @duplicated.has(serial)
+      and not @pins.names.has(:at_port(device))
+  })
+
+  Set.of(unpinned).keys().sorted_by(device => (device.serial else "", device.port[..]))
+}

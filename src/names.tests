@@ -53,3 +53,11 @@ test "pinned twins that take turns keep their own names" {
   expect names("plug 1 A\nunplug 1\nplug 2 A\nunplug 2\nplug 3 A", "1 A = left\n2 A = right")
     == "left right port-3"
 }
+
+test "the conflicts are the unpinned twins, each once, in order of serial and port" {
+  history = event_log.read(
+    "plug 4 B\nplug 2 A\nplug 3 B\nplug 1 A\nplug 5 A\nplug 6 C\nplug 7\nplug 8\nreboot\nplug 1 A"
+  )
+  conflicts = Naming.new(history, pin_file.read("5 A = x")).conflicts(history.plugs)
+  expect conflicts.map(device => "{device}") == ["1 A", "2 A", "3 B", "4 B"]
+}

@@ -1,0 +1,64 @@
+const twins: List<Device> = [Device { port: "1", serial: "A" }, Device { port: "2", serial: "A" }]
+
+// Why the draft is rejected, with a line for each mistake.
+fn rejection(text: Str, file: Str = "") -> Text {
+  _ = merge(file, text, twins) catch Rejected(rejected) {
+    return rejected.mistakes
+      .map(each_one => "{each_one.line_number}: {each_one.message}")
+      .join("\n")
+  }
+
+  "accepted"
+}
+
+test "a new draft has a line with a blank name for each device" {
+  expect lines.entries(new(twins)).map(line => "{line.text}") == ["1 A =", "2 A ="]
+}
+
+test "a draft that's unchanged or emptied pins nothing" {
+  expect merge("3 = probe", each(new(twins), ""), twins) == "3 = probe"
+}
+
+test "the names that were filled in go after the old pins" {
+  expect merge("# bench\n3=probe", "1 A =\n2  A=right \r\n", twins)
+    == "# bench\n3=probe\n2 A = right\n"
+}
+
+test "two lines that pin one device are rejected, even if they agree" {
+  name = each("left", "other")
+  file = each("", "1 A = left")
+  expect rejection("1 A = left\n2 A = right\n1\tA={name}", file)
+    == "3: this line and line 1 both pin 1 A"
+}
+
+test "a blank line for a device doesn't count as a second pin" {
+  expect merge("", "1 A =\n1 A = left", twins) == "1 A = left\n"
+}
+
+test "a name can't be used twice" {
+  expect rejection("1 A = x\n2 A = x") == "2: the name x is already pinned to 1 A"
+  expect rejection("1 A = x", "* B = x") == "1: the name x is already pinned to * B"
+}
+
+test "a pin that's already saved is neither changed nor repeated" {
+  expect rejection("1 A = y", "1 A = x") == "1: 1 A is already pinned as x"
+  expect merge("1 A = x\n", "1 A = x", twins) == "1 A = x\n"
+}
+
+test "only the boards in conflict can be pinned" {
+  target = each("3 A", "1 B", "1", "* A")
+  expect rejection("{target} = x") == "1: {target} isn't one of the boards that need a name"
+}
+
+test "each line that can't be read is reported" {
+  expect rejection("1 A left\n2 A right")
+    == "1: expected PORT [SERIAL] = NAME\n2: expected PORT [SERIAL] = NAME"
+}
+
+test "a merged file reads back as the old pins and the new one" (device: Device, name: Name) {
+  before = each("", "* old = old.name", "\u{feff}", "# note\r")
+  var expected = pin_file.read(before)
+  expected.add(:at_port(device), name) catch _ { return }
+  merged = merge(before, new([device]).trim() + name, [device])
+  expect pin_file.read(merged).names == expected.names
+}
