@@ -1,47 +1,139 @@
 // These tests run the real main on a simulated machine.
-import server/scenarios { CommandResult, run_command }
+import exec { Script }
+import tasks
+import server/scenarios {
+  CommandResult, HostProcess, main_host, read_file, run_command, start_command, write_file,
+}
+
+with scenarios
 
 fn with_files(log: Str, pinned: Str, scene: fn()) {
   scenarios.run(main, autostart: false, files: [("log", log.bytes), ("pins", pinned.bytes)], scene)
 }
 
-test "each plug is printed with its name" with scenarios {
+test "each plug is printed with its name" {
   with_files("plug 1-1 A\nplug 1-2\nunplug 1-1\n", "", () => {
     expect run_command("log pins") == CommandResult { stdout: "1-1 A = serial-A\n1-2 = port-1-2\n" }
   })
 }
 
-test "a mistake in the log is reported with its line" with scenarios {
+test "a mistake in the log is reported with its line" {
   with_files("plug 1-1 A\nunplug 1-2\n", "", () => {
     stderr = "stable-names: log:2: nothing is attached at 1-2: is a plug missing?\n"
     expect run_command("log pins") == CommandResult { exit_code: 1, stderr }
   })
 }
 
-test "a missing log is reported" with scenarios {
+test "a missing log is reported" {
   with_files("", "", () => {
     expect run_command("other pins")
       == CommandResult { exit_code: 2, stderr: "stable-names: other: no such file or folder\n" }
   })
 }
 
-test "a pinned name is printed" with scenarios {
+test "a pinned name is printed" {
   with_files("plug 1-1 A\n", "* A = dut\n", () => {
     expect run_command("log pins") == CommandResult { stdout: "1-1 A = dut\n" }
   })
 }
 
-test "a missing pin file has no pins" with scenarios {
+test "a missing pin file has no pins" {
   with_files("plug 1-1 A\n", "", () => {
     stderr = "stable-names: new doesn't exist, so no names are pinned yet\n"
     expect run_command("log new") == CommandResult { stdout: "1-1 A = serial-A\n", stderr }
   })
 }
 
-test "a mistake in the pin file is reported with its line" with scenarios {
+test "a mistake in the pin file is reported with its line" {
   with_files("plug 1-1 A\n", "* A = dut\n* B = dut\n", () => {
     stderr = "stable-names: pins:2: the name dut is already pinned to * A\n"
     expect run_command("log pins") == CommandResult { exit_code: 1, stderr }
+  })
+}
+
+const twins = "plug 1 A\nplug 2 A\n"
+
+// Starts the command, and returns it with the file that its editor has open. The editor exits with
+// `code` after `wait`.
+fn start_editing(code: Int = 0, wait: Duration = 1m) -> (HostProcess, Text) {
+  Exec.register("sh", Script { steps: [:sleep(wait)], code })
+  process = start_command("EDITOR=vi log pins")
+  _ = tasks.sleep(1s)
+  path = main_host().edit_disk(
+    disk => disk.files.keys().last_where(name => name.ends_with(".pins")).map(name => copy name)
+  )
+  (process, path else panic("the editor has no file"))
+}
+
+fn finish(process: HostProcess) -> CommandResult {
+  exit_code = process.wait_for_exit(2m) else panic("the command didn't end")
+  CommandResult { exit_code, stdout: process.stdout(), stderr: process.stderr() }
+}
+
+fn run_editing(text: Str, code: Int = 0) -> CommandResult {
+  (process, path) = start_editing(code)
+  write_file(path, text)
+  finish(process)
+}
+
+test "names from the editor are pinned, and used at once" {
+  with_files(twins, "# bench\n", () => {
+    named = CommandResult { stdout: "1 A = left\n2 A = right\n" }
+    expect run_editing("1 A = left\n2 A = right\n") == named
+    expect read_file("pins") == "# bench\n1 A = left\n2 A = right\n"
+
+    // With nothing left to ask, the editor isn't opened again.
+    expect run_command("EDITOR=vi log pins") == named
+    expect Exec.calls.size == 1
+  })
+}
+
+fn unpinned(device: Str) -> Text {
+  "stable-names: {device} shares its serial and has no pin, so it's named from its port\n"
+}
+
+test "a board that's left blank is named from its port, and asked about next time" {
+  with_files(twins, "", () => {
+    expect run_editing("1 A = left\n2 A =\n")
+      == CommandResult { stdout: "1 A = left\n2 A = port-2\n", stderr: unpinned("2 A") }
+    (process, path) = start_editing()
+    expect read_file(path) is some(text) and text.ends_with("NAME\n2 A = \n")
+    expect finish(process).exit_code == 0
+  })
+}
+
+test "without an editor, twins are named from their ports" {
+  with_files(twins, "", () => {
+    stdout = "1 A = port-1\n2 A = port-2\n"
+    stderr = unpinned("1 A") + unpinned("2 A")
+    expect run_command("EDITOR=vi log pins --no-edit") == CommandResult { stdout, stderr }
+
+    hint = "stable-names: set VISUAL or EDITOR to pin boards that share a serial\n"
+    expect run_command("log pins") == CommandResult { stdout, stderr: hint + stderr }
+  })
+}
+
+test "an editor that fails pins nothing, and what it saved is left" {
+  with_files(twins, "", () => {
+    message = "stable-names: the editor failed, so nothing was pinned"
+    expect finish(start_editing(1).0) == CommandResult { exit_code: 1, stderr: "{message}\n" }
+
+    (process, path) = start_editing(1)
+    write_file(path, "1 A = left\n")
+    result = finish(process)
+    expect result.exit_code == 1 and result.stderr.starts_with("{message}; what you saved is in ")
+    expect read_file(path) == "1 A = left\n" and read_file("pins") == ""
+  })
+}
+
+test "two runs whose editors close together both keep their pins" {
+  with_files(twins, "", () => {
+    (first, first_path) = start_editing(wait: 1m + 1s)
+    (second, second_path) = start_editing()
+    write_file(first_path, "1 A = left\n")
+    write_file(second_path, "2 A = right\n")
+    expect finish(first).exit_code == 0 and finish(second).exit_code == 0
+    expect run_command("log pins") == CommandResult { stdout: "1 A = left\n2 A = right\n" }
   })
 }
 
@@ -82,7 +174,7 @@ fn model_name(board: Board, moments: [List<Board>], pinned: [ModelPin]) -> Text 
   if pinned.any(pin => pinned_names[pin.name] == name) { "_{name}" } else { name }
 }
 
-test "the output matches a plain model" (steps: List<Step>, wishes: List<ModelPin>) with scenarios {
+test "the output matches a plain model" (steps: List<Step>, wishes: List<ModelPin>) {
   var pinned = List<ModelPin>(), pin_text = ""
   for wish in wishes {
     is_taken = model_pin(pinned, wish.port, wish.serial) is not none
@@ -122,7 +214,7 @@ test "the output matches a plain model" (steps: List<Step>, wishes: List<ModelPi
   })
 
   with_files(log, pin_text, () => {
-    result = run_command("log pins")
+    result = run_command("log pins --no-edit")
     expect result.exit_code == 0 and result.stdout == expected.join("")
   })
 }

@@ -25,3 +25,11 @@ expect_text out '1-1 A = serial-A'
 
 expect_exit 0 "$PROGRAM" --help
 expect_text out usage
+
+# A real editor, whose command has arguments.
+unset VISUAL
+printf 'plug 1-1 A\nplug 1-2 A\n' > log
+printf '1-1 A = left\n1-2 A = right\n' > expected
+expect_exit 0 env EDITOR="sed -i -e '/^1-1/s/$/left/' -e '/^1-2/s/$/right/'" "$PROGRAM" log pins
+diff expected out
+diff expected pins
