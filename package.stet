@@ -3,7 +3,7 @@ stet 55 sha384:26ddffcae810c9e652173bd82c143449b901fbec22662ef3d37be99e9c436ea6b
 // All that this program may access. If its code needs more, stet check says what to add.
 limits src/main.stet
   may read $1
-  may edit $2, $TMPDIR, /tmp
+  may edit anything  // PINS.draft is beside PINS, which may be in any folder.
   may run anything  // The editor is whatever VISUAL or EDITOR names.
   only src/pinning may use programs, user.any_editor, files except files.read
   only src/main, src/pinning may use files.read

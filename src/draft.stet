@@ -17,8 +17,19 @@ pub data Choice { line_number: Int, target: Target, name: Name }
 
 pub data Rejected { mistakes: List<Mistake> }
 
-pub fn new(conflicts: [Device]) -> Text {
-  instructions + conflicts.map(device => "{device} = \n").join("")
+fn blank_lines(conflicts: [Device]) -> Text { conflicts.map(device => "{device} = \n").join("") }
+
+pub fn new(conflicts: [Device]) -> Text { instructions + blank_lines(conflicts) }
+
+// Returns a draft that was kept, with a line added for each conflict that it doesn't mention.
+pub fn resume(kept: Str, conflicts: [Device]) -> Text {
+  var mentioned = Set<Target>()
+  for line in lines.entries(kept) {
+    // A line that's wrong is reported when the draft is next read, if it hasn't been mended.
+    mentioned.add(pin_file.parse_target(line) catch _ { continue })
+  }
+
+  lines.append(kept, blank_lines(conflicts.filter(device => not mentioned.has(:at_port(device)))))
 }
 
 pub fn read(text: Str) -> List<Choice> {

@@ -15,6 +15,11 @@ test "a new draft has a line with a blank name for each device" {
   expect lines.entries(new(twins)).map(line => "{line.text}") == ["1 A =", "2 A ="]
 }
 
+test "a kept draft is resumed as it was, with lines for new conflicts" {
+  expect resume("# mine\n1 A = bad name", twins) == "# mine\n1 A = bad name\n2 A = \n"
+  expect resume("2 A = x\n1 A =\n2 A = y", twins) == "2 A = x\n1 A =\n2 A = y"
+}
+
 test "a draft that's unchanged or emptied pins nothing" {
   expect merge("3 = probe", each(new(twins), ""), twins) == "3 = probe"
 }

@@ -2,7 +2,8 @@
 import exec { Script }
 import tasks
 import server/scenarios {
-  CommandResult, HostProcess, main_host, read_file, run_command, start_command, write_file,
+  CommandResult, HostProcess, main_host, read_file, run_command, set_disk_fault, start_command,
+  write_file,
 }
 
 with scenarios
@@ -81,6 +82,7 @@ test "names from the editor are pinned, and used at once" {
     named = CommandResult { stdout: "1 A = left\n2 A = right\n" }
     expect run_editing("1 A = left\n2 A = right\n") == named
     expect read_file("pins") == "# bench\n1 A = left\n2 A = right\n"
+    expect read_file("pins.draft") is none
 
     // With nothing left to ask, the editor isn't opened again.
     expect run_command("EDITOR=vi log pins") == named
@@ -134,6 +136,75 @@ test "two runs whose editors close together both keep their pins" {
     write_file(second_path, "2 A = right\n")
     expect finish(first).exit_code == 0 and finish(second).exit_code == 0
     expect run_command("log pins") == CommandResult { stdout: "1 A = left\n2 A = right\n" }
+  })
+}
+
+const kept_message = "stable-names: nothing was pinned; your draft is kept in pins.draft, and the next run opens it again\n"
+
+test "two lines that pin one device are rejected, and the draft is kept for the next run" {
+  with_files(twins, "3 = probe\n", () => {
+    text = "1 A = left\n2 A = right\n1 A = other\n"
+    stderr = "stable-names: pins.draft:3: this line and line 1 both pin 1 A\n" + kept_message
+    expect run_editing(text) == CommandResult { exit_code: 1, stderr }
+    expect read_file("pins") == "3 = probe\n" and read_file("pins.draft") == text
+
+    // It outlasts a run with no editor, and an editor that fails.
+    expect run_command("log pins").exit_code == 0
+    expect finish(start_editing(1).0).exit_code == 1
+
+    (process, path) = start_editing()
+    expect read_file(path) == text
+    write_file(path, "1 A = left\n2 A = right\n")
+    expect finish(process) == CommandResult { stdout: "1 A = left\n2 A = right\n" }
+    expect read_file("pins.draft") is none
+  })
+}
+
+test "a pin file that was damaged during the edit is left alone, and the draft is kept" {
+  with_files(twins, "", () => {
+    (process, path) = start_editing()
+    write_file(path, "1 A = left\n")
+    write_file("pins", "oops\n")
+    stderr = "stable-names: pins:1: expected PORT [SERIAL] = NAME\n" + kept_message
+    expect finish(process) == CommandResult { exit_code: 1, stderr }
+    expect read_file("pins") == "oops\n" and read_file("pins.draft") == "1 A = left\n"
+  })
+}
+
+test "one run doesn't lose a draft that another has kept" {
+  rejected = "2 A = x\n2 A = y\n"
+  (text, exit_code) = each(("1 A = left\n", 0), ("1 A = a\n1 A = b\n", 1))
+  with_files(twins, "", () => {
+    (slow, path) = start_editing(wait: 2m)
+    write_file(path, text)
+    expect run_editing(rejected).exit_code == 1
+    expect finish(slow).exit_code == exit_code
+    expect read_file("pins.draft") == text + rejected
+  })
+}
+
+test "a draft that can't be saved is printed" {
+  with_files(twins, "", () => {
+    (process, path) = start_editing()
+    write_file(path, "1 A = left\n")
+    set_disk_fault(:full)
+    result = finish(process)
+    expect result.exit_code == 2 and result.stderr.contains("so here it is:\n1 A = left\n")
+    set_disk_fault(:ok)
+  })
+}
+
+test "after a crash or a disk failure, the old pins are whole and the new ones aren't lost" {
+  with_files(twins, "3 = probe\n", () => {
+    text = "1 A = left\n2 A = right\n"
+    write_file("pins.draft", text)
+    Exec.register("sh", Script {})  // This editor leaves the draft as it is.
+    result = simulate(() => run_command("EDITOR=vi log pins"))
+
+    is_saved = read_file("pins") == "3 = probe\n" + text
+    expect is_saved or (read_file("pins") == "3 = probe\n" and read_file("pins.draft") == text)
+    expect is_saved or result.exit_code != 0
+    expect run_command("EDITOR=vi log pins") == CommandResult { stdout: text }
   })
 }
 

@@ -7,7 +7,11 @@ pub data Stopped {}
 
 pub fn say(message: Str) { Log.line("stable-names: {system.unquoted_line(message)}") }
 
-pub fn stop_at(path: Path, mistake: Mistake) -> Stopped {
+pub fn say_at(path: Path, mistake: Mistake) {
   say("{path}:{mistake.line_number}: {mistake.message}")
+}
+
+pub fn stop_at(path: Path, mistake: Mistake) -> Stopped {
+  say_at(path, mistake)
   Stopped {}
 }

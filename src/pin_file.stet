@@ -7,20 +7,31 @@ import ./pins { Name, Pins, Target }
 // The name is none if it was left blank.
 pub data Entry { target: Target, name: Name? }
 
-fn parse_target(text: Str) -> Target {
-  (first, rest) = devices.cut_word(text)
-  if first == "*" and not rest.is_empty() { return :any_port(devices.parse_serial(rest)) }
-  :at_port(devices.parse(text))
+// A serial can have an = in it, but a name can't.
+fn sides(line: Line) -> (Str, Str) {
+  (left, some(right)) =
+    line.text.cut_last('=') else fail line.mistake("expected PORT [SERIAL] = NAME")
+  (left.trim(), right.trim())
+}
+
+// Reads just the part before the =.
+pub fn parse_target(line: Line) -> Target {
+  (left, _) = sides(line)
+  (first, rest) = devices.cut_word(left)
+  {
+    if first == "*" and not rest.is_empty() { return :any_port(devices.parse_serial(rest)) }
+    Target.at_port(devices.parse(left))
+  } catch problem {
+    fail line.mistake(problem.message)
+  }
 }
 
 pub fn parse_entry(line: Line) -> Entry {
-  // A serial can have an = in it, but a name can't.
-  (left, some(right)) =
-    line.text.cut_last('=') else fail line.mistake("expected PORT [SERIAL] = NAME")
-  target = parse_target(left.trim()) catch problem { fail line.mistake(problem.message) }
-  if right.is_blank() { return Entry { target, name: none } }
+  target = parse_target(line)
+  (_, right) = sides(line)
+  if right.is_empty() { return Entry { target, name: none } }
 
-  name = Name.of(right.trim())
+  name = Name.of(right)
     else fail line.mistake("a name is a letter or a digit, and then letters, digits or - . _ ~ %")
   Entry { target, name }
 }

@@ -1,18 +1,51 @@
 // Has the user name the conflicts in their editor, and saves the answer. Nothing else writes files.
+import file_changes { Snapshot }
 import io
 import user
 import ./devices { Device }
 import ./draft { Rejected }
 import ./lines { Mistake }
-import ./messages { Stopped, say, stop_at }
+import ./messages { Stopped, say, say_at }
 
 // Returns false if the user has no editor.
 pub fn ask(pins_path: Path, conflicts: [Device]) -> Bool {
-  text = match user.any_editor(draft.new(conflicts), io.temp_folder(), ".pins") {
+  draft_path: Path = "{pins_path}.draft"
+  earlier = file_changes.snapshot(draft_path)
+  opening = if earlier.bytes is some(kept) {
+    draft.resume(kept.utf8_lossy(), conflicts)
+  } else {
+    draft.new(conflicts)
+  }
+
+  text = edit_text(opening) else return false
+
+  // The draft is saved before it's judged, so that no failure from here on can lose it.
+  keep_draft(draft_path, earlier, text)
+  save_pins(pins_path, text, conflicts) catch failure {
+    match failure {
+      Rejected(rejected) => for mistake in rejected.mistakes { say_at(draft_path, mistake) }
+      Mistake(mistake) => say_at(pins_path, mistake)
+      io.Error(error) => {
+        say("your draft is kept in {draft_path}")
+        fail error
+      }
+    }
+
+    say("nothing was pinned; your draft is kept in {draft_path}, and the next run opens it again")
+    fail Stopped {}
+  }
+
+  discard_draft(draft_path, text)
+  true
+}
+
+// Returns none if the user has no editor.
+fn edit_text(text: Str) -> Text? {
+  match user.any_editor(text, io.temp_folder(), ".pins") {
     :saved(edited) => edited
     :no_editor => {
       say("set VISUAL or EDITOR to pin boards that share a serial")
-      return false
+      none
     }
     :failed(_) => {
       say("the editor failed, so nothing was pinned")
@@ -23,13 +56,22 @@ pub fn ask(pins_path: Path, conflicts: [Device]) -> Bool {
       fail Stopped {}
     }
   }
+}
 
-  save_pins(pins_path, text, conflicts) catch Rejected(rejected) {
-    for mistake in rejected.mistakes { say("line {mistake.line_number}: {mistake.message}") }
-    fail Stopped {}
+// Replaces the draft that this run opened. One that another run has kept since then goes after this
+// one, so that neither is lost and this one's line numbers stay right.
+fn keep_draft(path: Path, earlier: Snapshot, text: Str) {
+  io.update(path, contents => {
+    if contents is some(other) and earlier.bytes != other and other != text.bytes {
+      lines.append(text, other.utf8_lossy()).into_bytes()
+    } else {
+      copy text.bytes
+    }
+  }) catch error {
+    say("your draft couldn't be saved, so here it is:")
+    io.print_error(text.trim_end())
+    fail error
   }
-
-  true
 }
 
 // The file is read again, since it may have changed while the editor was open.
@@ -37,7 +79,12 @@ fn save_pins(path: Path, text: Str, conflicts: [Device]) {
   io.update(path, contents => {
     file = (contents else []).utf8() else fail io.error(path, :not_utf8)
     draft.merge(file, text, conflicts).into_bytes()
-  }) catch Mistake(mistake) {
-    fail stop_at(path, mistake)
-  }
+  })
+}
+
+// Leaves the file if it has anything but `text`, since that's another run's.
+fn discard_draft(path: Path, text: Str) {
+  Snapshot { bytes: copy text.bytes }.remove_if_unchanged(
+    path
+  ) catch io.Error { reason: :changed, .. } {}
 }

@@ -33,3 +33,16 @@ printf '1-1 A = left\n1-2 A = right\n' > expected
 expect_exit 0 env EDITOR="sed -i -e '/^1-1/s/$/left/' -e '/^1-2/s/$/right/'" "$PROGRAM" log pins
 diff expected out
 diff expected pins
+
+# A rejected draft is kept beside the pins, wherever they are, and opened again.
+mkdir config work
+cd work
+expect_exit 1 env EDITOR="sed -i -e '/^1-1/s/$/left/' -e 's/^1-2.*/1-1 A = right/'" \
+  "$PROGRAM" ../log ../config/pins
+expect_text err 'both pin 1-1 A'
+expect_text ../config/pins.draft '1-1 A = right'
+test ! -e ../config/pins
+
+expect_exit 0 env EDITOR="sed -i 's/^1-1 A = right/1-2 A = right/'" "$PROGRAM" ../log ../config/pins
+diff ../expected ../config/pins
+test "$(ls -A ../config)" = pins
