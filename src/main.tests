@@ -94,6 +94,15 @@ fn unpinned(device: Str) -> Text {
   "stable-names: {device} shares its serial and has no pin, so it's named from its port\n"
 }
 
+test "the editor draws on the terminal when the names go to a pipe" {
+  with_files(twins, "", () => {
+    Exec.register("sh", Script { steps: [:stdout("the editor's screen")] })
+    process = start_command("EDITOR=vi log pins", has_piped_output: true, has_terminal: true)
+    expect finish(process).stdout == "1 A = port-1\n2 A = port-2\n"
+    expect process.terminal_output().contains("the editor's screen")
+  })
+}
+
 test "a board that's left blank is named from its port, and asked about next time" {
   with_files(twins, "", () => {
     expect run_editing("1 A = left\n2 A =\n")

@@ -1,6 +1,7 @@
 // Has the user name the conflicts in their editor, and saves the answer. Nothing else writes files.
 import file_changes { Snapshot }
 import io
+import terminal
 import user
 import ./devices { Device }
 import ./draft { Rejected }
@@ -39,9 +40,16 @@ pub fn ask(pins_path: Path, conflicts: [Device]) -> Bool {
   true
 }
 
+fn run_editor(text: Str) -> user.EditResult { user.any_editor(text, io.temp_folder(), ".pins") }
+
 // Returns none if the user has no editor.
 fn edit_text(text: Str) -> Text? {
-  match user.any_editor(text, io.temp_folder(), ".pins") {
+  // The editor has to draw on the terminal, even if the names go to a file or a pipe.
+  outcome = terminal.take_over_output(() => run_editor(text)) catch terminal.NoTerminal(_) {
+    run_editor(text)
+  }
+
+  match outcome {
     :saved(edited) => edited
     :no_editor => {
       say("set VISUAL or EDITOR to pin boards that share a serial")
