@@ -14,11 +14,65 @@ pub type Replay {
   pub readonly duplicated: Set<Serial> = Set(),
   // Where each serial was last plugged in, so that finding a twin takes no search.
   last_port: Map<Serial, Port> = Map(),
+  // What was attached after each plug. No other event brings two devices together.
+  pub readonly moments: ProofOnly<List<Map<Port, Device>>> = proof_only([]),
+}
+  claim every port, device in @attached { device.port == port }
+  claim every port, device in @attached {
+    if device.serial is some(serial) { @duplicated.has(serial) or @last_port.get(serial) == port }
+  }
+  claim every moment in @moments { are_told_apart(moment, @duplicated) }
+
+// Any two of these devices differ in their ports, and in their serials unless those are duplicated.
+pub spec fn are_told_apart(attached: Map<Port, Device>, duplicated: Set<Serial>) -> Bool {
+  every port, a in attached {
+    a.port == port and every other_port, b in attached {
+      if port != other_port and a.serial is some(serial) and b.serial == serial {
+        duplicated.has(serial)
+      }
+    }
+  }
 }
 
 pub fn Replay.new() -> Replay { Replay {} }
 
 pub fn Replay.apply(edit self, event: Event) {
+  // An event is refused only if it contradicts what's attached.
+  claim succeeds == match event {
+    :plug(device) => not (old @attached).has(device.port)
+    :unplug(device) => (old @attached).get(device.port) is some(present)
+      and (device.serial is none or device == present)
+    :reboot => true
+  }
+
+  claim if succeeds {
+    every port: Port {
+      @attached.get(port) == match event {
+        :plug(device) if device.port == port => some(device)
+        :unplug(device) if device.port == port => none
+        :reboot => none
+        else => (old @attached).get(port)
+      }
+    }
+  }
+
+  claim if succeeds and event is :plug(device) {
+    @plugs == old @plugs + [device] and identical(@moments, old @moments + [@attached])
+  } else {
+    @plugs == old @plugs and identical(@moments, old @moments)
+  }
+
+  // A serial becomes duplicated just when it's plugged in while it's attached, and stays so.
+  claim if succeeds {
+    every serial: Serial {
+      @duplicated.has(serial)
+        == ((old @duplicated).has(serial)
+          or (event is :plug(device)
+            and device.serial == serial
+            and any _, other in old @attached { other.serial == serial }))
+    }
+  }
+
   match event {
     :plug(device) => @plug(device)
     :unplug(device) => @unplug(device)
@@ -39,6 +93,7 @@ fn Replay.plug(edit self, device: Device) {
 
   @attached[device.port] = device
   @plugs.push(device)
+  @moments = proof_only(@moments + [@attached])
 }
 
 // An unplug may leave out the serial, since a board that's gone can't be asked for it.
