@@ -1,6 +1,6 @@
 // Decides which name each device gets.
-import ./devices { Device, Serial }
-import ./pins { Pins, Target }
+import ./devices { Device, Port, Serial }
+import ./pins { Pins, Target, underscore_is_free }
 import ./replay { Replay }
 
 // Decided once from the whole log, so that a name doesn't depend on how far the replay has got.
@@ -11,8 +11,31 @@ pub type Naming {
   // For each serial, a device in the log that's pinned by that serial and its port.
   pinned_at_port: Map<Serial, Device>,
 }
+  claim every serial, device in @pinned_at_port {
+    device.serial == serial and @pins.names.has(:at_port(device))
+  }
+
+spec fn is_pinned_with(pins: Pins, device: Device, serial: Serial) -> Bool {
+  device.serial == serial and pins.names.has(:at_port(device))
+}
 
 pub fn Naming.new(history: Replay, pins: Pins) -> Naming {
+  claim identical(result.pins, pins)
+  claim every serial: Serial {
+    result.duplicated.has(serial)
+      == (history.duplicated.has(serial) or any a in history.plugs {
+        is_pinned_with(pins, a, serial)
+          and any b in history.plugs { a != b and is_pinned_with(pins, b, serial) }
+      })
+  }
+
+  // A device that's pinned at its port is known by that pin.
+  claim every device in history.plugs {
+    if pins.names.has(:at_port(device)) { result.identity(device) == :at_port(device) }
+  }
+
+  claim every _, device in result.pinned_at_port { history.plugs.has(device) }
+
   var duplicated = history.duplicated, pinned_at_port = Map<Serial, Device>()
   for device in history.plugs {
     if device.serial is some(serial) and pins.names.has(:at_port(device)) {
@@ -59,4 +82,82 @@ pub fn Naming.conflicts(self, plugs: [Device]) -> List<Device> {
   })
 
   Set.of(unpinned).keys().sorted_by(device => (device.serial else "", device.port[..]))
+}
+
+// A board whose serial is unique keeps its name, whatever port it's plugged into.
+pub proof fn unique_serial_keeps_its_name(naming: Naming, a: Device, b: Device) {
+  require a.serial is some(serial) and b.serial == serial and not naming.duplicated.has(serial)
+
+  claim naming.name_of(a) == naming.name_of(b)
+}
+
+// A board with no pin, and no serial or a duplicated one, is named from its port.
+pub proof fn others_are_named_from_their_port(naming: Naming, device: Device) {
+  require if device.serial is some(serial) { naming.duplicated.has(serial) }
+  require not naming.pins.names.has(:at_port(device))
+
+  spec name = "port-{device.port.percent_encode()}"
+  claim naming.name_of(device) == if naming.pins.owners.has(name) { "_{name}" } else { name }
+}
+
+// Two boards that are attached at the same time never have the same name.
+pub proof fn attached_devices_differ(
+  history: Replay,
+  pins: Pins,
+  at: Int,
+  first: Port,
+  second: Port,
+) {
+  require 0 <= at < history.moments.size, first != second
+  require history.moments[at].has(first), history.moments[at].has(second)
+
+  spec naming = Naming.new(history, pins)
+  claim naming.name_of(history.moments[at][first]) != naming.name_of(history.moments[at][second])
+
+  names_differ(naming, history.moments[at][first], history.moments[at][second])
+}
+
+// A board that's pinned at its port always gets that name.
+pub proof fn port_pin_wins(history: Replay, pins: Pins, device: Device) {
+  require history.plugs.has(device), pins.names.has(:at_port(device))
+
+  claim Naming.new(history, pins).name_of(device) == pins.names[:at_port(device)]
+}
+
+// A serial's pin applies unless the serial is duplicated, or the board is pinned at a port it used.
+pub proof fn serial_pin_wins(history: Replay, pins: Pins, device: Device, serial: Serial) {
+  require device.serial == serial, pins.names.has(:any_port(serial))
+  require not history.duplicated.has(serial)
+  require every other in history.plugs { not is_pinned_with(pins, other, serial) }
+
+  claim Naming.new(history, pins).name_of(device) == pins.names[:any_port(serial)]
+}
+
+proof fn names_differ(naming: Naming, a: Device, b: Device) {
+  require a.port != b.port
+  require if a.serial is some(serial) and b.serial == serial { naming.duplicated.has(serial) }
+
+  claim naming.name_of(a) != naming.name_of(b)
+
+  prove naming.identity(a) != naming.identity(b)
+
+  generated_names_differ(naming.identity(a), naming.identity(b))
+  spec first = generated_name(naming.identity(a))
+  spec second = generated_name(naming.identity(b))
+  if not naming.pins.names.has(naming.identity(a))
+      and not naming.pins.names.has(naming.identity(b)) {
+    prove first != second
+    prove "_{first}" != "_{second}"
+  }
+
+  prove "_{first}" != second and "_{second}" != first
+  underscore_is_free(naming.pins, first)
+  underscore_is_free(naming.pins, second)
+}
+
+proof fn generated_names_differ(a: Target, b: Target) {
+  claim not generated_name(a).starts_with("_") and not generated_name(b).starts_with("_")
+  claim if generated_name(a) == generated_name(b) {
+    a == b or (a is :at_port(first) and b is :at_port(second) and first.port == second.port)
+  }
 }

@@ -5,6 +5,8 @@ import ./devices { Device, Serial }
 pub type Name = Text where is_name(it)
 
 fn is_name(text: Str) -> Bool {
+  claim if result { not text.starts_with("_") }
+
   text.get(0) is some(first)
     and (first.is_letter() or first.is_digit())
     and text.bytes.all(byte => byte.is_letter() or byte.is_digit() or "-._~%".has(byte))
@@ -35,13 +37,33 @@ pub type Pins {
   pub readonly names: Map<Target, Name> = Map(),
   pub readonly owners: Map<Text, Target> = Map(),
 }
+  // Each Map is the other's inverse, so no two pins have the same name.
+  claim every target, name in @names { @owners.get(name) == target }
+  claim every name, target in @owners { @names.get(target) is some(pinned) and pinned == name }
 
 pub fn Pins.new() -> Pins { Pins {} }
 
 pub fn Pins.add(edit self, target: Target, name: Name) {
+  claim fails == ((old @names).has(target) or (old @owners).has(name))
+  claim if fails { identical(self, old self) } else { @names.get(target) == name }
+  claim every other: Target {
+    other == target or @names.get(other) == (old @names).get(other)
+  }
+
   if @names.get(target) is some(pinned) { fail Clash.already_pinned(target, pinned) }
   if @owners.get(name) is some(owner) { fail Clash.name_taken(owner, name) }
 
   @names[target] = name
   @owners[name] = target
+}
+
+// So a generated name that has given way to one pin can't meet another.
+pub proof fn underscore_is_free(pins: Pins, name: Text) {
+  claim not pins.owners.has("_{name}")
+
+  prove "_{name}".starts_with("_")
+
+  if pins.owners.get("_{name}") is some(target) {
+    prove pins.names.get(target) is some(pinned) and is_name(pinned)
+  }
 }
