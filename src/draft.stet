@@ -49,9 +49,26 @@ pub fn read(text: Str) -> List<Choice> {
   choices
 }
 
+spec fn pins_a_device_twice(choices: [Choice]) -> Bool {
+  any later in 0..choices.size {
+    any earlier in 0..later { choices[earlier].target == choices[later].target }
+  }
+}
+
 fn reject_repeats(choices: [Choice]) {
+  claim fails == pins_a_device_twice(choices)
+
   var first_lines = Map<Target, Int>(), mistakes = List<Mistake>()
-  for choice in choices {
+  for at, choice in choices {
+    invariant every target, _ in first_lines {
+      any earlier in 0..at { choices[earlier].target == target }
+    }
+
+    invariant every earlier in 0..at { first_lines.has(choices[earlier].target) }
+    invariant mistakes.is_empty() == every later in 0..at {
+      every earlier in 0..later { choices[earlier].target != choices[later].target }
+    }
+
     if first_lines.get(choice.target) is some(first) {
       message = "this line and line {first} both pin {choice.target}"
       mistakes.push(Mistake { line_number: choice.line_number, message })
@@ -65,11 +82,37 @@ fn reject_repeats(choices: [Choice]) {
 
 // Returns the choices that have to be added to `saved`. One bad line rejects them all.
 pub fn accept(choices: [Choice], conflicts: [Device], saved: Pins) -> List<Choice> {
+  claim if pins_a_device_twice(choices) { fails }
+
+  // No name that the user wrote is dropped, and none takes a saved pin's device or name.
+  claim if succeeds {
+    every choice in choices {
+      result.has(choice) or saved.names.get(choice.target) == choice.name
+    }
+  }
+
+  claim if succeeds {
+    every choice in result {
+      choices.has(choice)
+        and not saved.names.has(choice.target)
+        and not saved.owners.has(choice.name)
+    }
+  }
+
   reject_repeats(choices)
 
   offered = Set.of(conflicts)
   var all = copy saved, added = List<Choice>(), mistakes = List<Mistake>()
-  for choice in choices {
+  for at, choice in choices {
+    invariant every target, name in saved.names { all.names.get(target) == name }
+    invariant every pin in added {
+      choices.has(pin) and not saved.names.has(pin.target) and not saved.owners.has(pin.name)
+    }
+
+    invariant not mistakes.is_empty() or every done in choices[..at] {
+      added.has(done) or saved.names.get(done.target) == done.name
+    }
+
     // Another run may have saved the same pin.
     if saved.names.get(choice.target) == choice.name { continue }
 
@@ -95,6 +138,10 @@ pub fn accept(choices: [Choice], conflicts: [Device], saved: Pins) -> List<Choic
 // Returns the pin file with the draft's pins at its end, so that its comments and order are kept.
 // Fails with a Mistake if the fault is in the pin file, and with Rejected if it's in the draft.
 pub fn merge(file: Str, text: Str, conflicts: [Device]) -> Text {
+  claim if succeeds {
+    result.starts_with(file) and not pins_a_device_twice(read(text))
+  }
+
   added = accept(read(text), conflicts, pin_file.read(file))
   lines.append(file, added.map(choice => "{choice.target} = {choice.name}\n").join(""))
 }

@@ -19,6 +19,8 @@ pub fn entries(file: Str) -> List<Line> {
 
 // Adds whole lines to a file, whose last line may not have been ended.
 pub fn append(file: Str, more: Str) -> Text {
+  claim result.starts_with(file) and result.ends_with(more)
+
   if file.is_empty() or more.is_empty() or file.ends_with("\n") {
     file + more
   } else {

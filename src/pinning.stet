@@ -10,6 +10,12 @@ import ./messages { Stopped, say, say_at }
 
 // Returns false if the user has no editor.
 pub fn ask(pins_path: Path, conflicts: [Device]) -> Bool {
+  // What the user wrote is saved as the draft first, and is only removed once its pins are saved.
+  claim after edit_text(_) returned some(edited) { keep_draft(text: edited) called }
+  claim before save_pins(_, saved, _) { keep_draft(text: saved) returned _ }
+  claim before discard_draft(_, discarded) { save_pins(text: discarded) returned _ }
+  claim never uses files except [files.read, edit_text, keep_draft, save_pins, discard_draft]
+
   draft_path: Path = "{pins_path}.draft"
   earlier = file_changes.snapshot(draft_path)
   opening = if earlier.bytes is some(kept) {
@@ -69,7 +75,11 @@ fn edit_text(text: Str) -> Text? {
 // Replaces the draft that this run opened. One that another run has kept since then goes after this
 // one, so that neither is lost and this one's line numbers stay right.
 fn keep_draft(path: Path, earlier: Snapshot, text: Str) {
+  claim if succeeds { io.update returned _ }
+
   io.update(path, contents => {
+    claim result.starts_with(text)
+
     if contents is some(other) and earlier.bytes != other and other != text.bytes {
       lines.append(text, other.utf8_lossy()).into_bytes()
     } else {
@@ -84,7 +94,11 @@ fn keep_draft(path: Path, earlier: Snapshot, text: Str) {
 
 // The file is read again, since it may have changed while the editor was open.
 fn save_pins(path: Path, text: Str, conflicts: [Device]) {
+  claim if succeeds { io.update returned _ }
+
   io.update(path, contents => {
+    claim if succeeds and contents is some(before) { result.starts_with(before) }
+
     file = (contents else []).utf8() else fail io.error(path, :not_utf8)
     draft.merge(file, text, conflicts).into_bytes()
   })
