@@ -141,7 +141,6 @@ proof fn names_differ(naming: Naming, a: Device, b: Device) {
 
   prove naming.identity(a) != naming.identity(b)
 
-  generated_names_differ(naming.identity(a), naming.identity(b))
   spec first = generated_name(naming.identity(a))
   spec second = generated_name(naming.identity(b))
   if not naming.pins.names.has(naming.identity(a))
@@ -153,11 +152,4 @@ proof fn names_differ(naming: Naming, a: Device, b: Device) {
   prove "_{first}" != second and "_{second}" != first
   underscore_is_free(naming.pins, first)
   underscore_is_free(naming.pins, second)
-}
-
-proof fn generated_names_differ(a: Target, b: Target) {
-  claim not generated_name(a).starts_with("_") and not generated_name(b).starts_with("_")
-  claim if generated_name(a) == generated_name(b) {
-    a == b or (a is :at_port(first) and b is :at_port(second) and first.port == second.port)
-  }
 }

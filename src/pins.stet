@@ -58,12 +58,4 @@ pub fn Pins.add(edit self, target: Target, name: Name) {
 }
 
 // So a generated name that has given way to one pin can't meet another.
-pub proof fn underscore_is_free(pins: Pins, name: Text) {
-  claim not pins.owners.has("_{name}")
-
-  prove "_{name}".starts_with("_")
-
-  if pins.owners.get("_{name}") is some(target) {
-    prove pins.names.get(target) is some(pinned) and is_name(pinned)
-  }
-}
+pub proof fn underscore_is_free(pins: Pins, name: Text) { claim not pins.owners.has("_{name}") }
