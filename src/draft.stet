@@ -49,7 +49,7 @@ pub fn read(text: Str) -> List<Choice> {
   choices
 }
 
-spec fn pins_a_device_twice(choices: [Choice]) -> Bool {
+pub spec fn pins_a_device_twice(choices: [Choice]) -> Bool {
   any later in 0..choices.size {
     any earlier in 0..later { choices[earlier].target == choices[later].target }
   }

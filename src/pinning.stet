@@ -98,6 +98,7 @@ fn save_pins(path: Path, text: Str, conflicts: [Device]) {
 
   io.update(path, contents => {
     claim if succeeds and contents is some(before) { result.starts_with(before) }
+    claim if succeeds { not draft.pins_a_device_twice(draft.read(text)) }
 
     file = (contents else []).utf8() else fail io.error(path, :not_utf8)
     draft.merge(file, text, conflicts).into_bytes()
