@@ -21,3 +21,22 @@
 4. A name that I pinned always wins over a generated one.
 5. If two of my lines pin the same device, they're rejected, and my draft is kept.
 6. Saving new pins never loses or damages the ones that I already had.
+
+## Other rules that a user would notice
+- A log that contradicts itself is refused: a plug on a taken port, an unplug of an empty one, or an
+  unplug with another serial. So a log has to begin with a plug for each board that's already there.
+- Ports and serials are compared exactly, case included, and can't have control characters. A port
+  can't be `*`, or begin with `#` or a byte order mark.
+- A generated name is percent-encoded, so the serial `a/b` gives `serial-a%2Fb`.
+- A board with a unique serial that's pinned at one of the ports it uses in the log has that name on
+  all of them.
+- A name belongs to one pin, even if the two boards are never attached together. To move a name from
+  a `*` pin to one of two twins, delete the `*` pin first.
+- A missing pin file has no pins, and a message says so. It's created when a draft is accepted.
+- The editor lists only the twins that have no pin, and a draft can pin only those. To change a pin,
+  edit the pin file.
+- With no editor set, twins are named from their ports. Each twin without a pin gets a warning.
+- A run that stops for a rejected draft or a failed editor prints no names. If the editor failed
+  after a save, the message says which temporary file has the text.
+- A kept draft is reopened only while there's a conflict, with a line added for each new one. If two
+  runs keep drafts at once, the file has both. A draft that can't be saved goes to standard error.

@@ -1,3 +1,66 @@
 # stable-names
 
-Gives each board on a test host a name that lasts across reboots and reshuffled cables.
+Gives each board on a test host a name that lasts across reboots and reshuffled cables. It replays a
+log of plug and unplug events against a file of pinned names, and prints the name at each plug.
+
+Build it with `stet release -o out/stable-names`, and put out/ on your PATH.
+
+    $ printf 'plug 1-1 A17\nplug 1-2\nunplug 1-1\nplug 1-3 A17\nplug 2-1 0001\nplug 2-2 0001\n' > log
+    $ echo '1-2 = probe' > pins
+    $ stable-names log pins --no-edit 2> /dev/null
+    1-1 A17 = serial-A17
+    1-2 = probe
+    1-3 A17 = serial-A17
+    2-1 0001 = port-2-1
+    2-2 0001 = port-2-2
+
+Two of those boards report the serial 0001. Without `--no-edit`, they open in your editor (VISUAL or
+EDITOR), a line each:
+
+    2-1 0001 =
+    2-2 0001 =
+
+Write a name after each `=`, or leave it blank to keep the port's name. Your names are added to the
+pin file, and used at once. If a line is wrong, or two lines pin the same device, nothing is pinned.
+The draft is kept beside the pin file, as `pins.draft` here, and the next run opens it again.
+
+The exit code is 0 if the names were printed, and 1 for a mistake in the log, the pins or the draft,
+or an editor that failed. It's 2 for a wrong command line, or a file that can't be read or written.
+
+## The files
+Both are UTF-8. Blank lines, and lines that begin with `#`, are skipped. A port is one word, and a
+serial may have spaces in it.
+
+| In the log | Means |
+|-|-|
+| `plug PORT [SERIAL]` | A board is attached. |
+| `unplug PORT [SERIAL]` | It's removed. The serial may be left out. |
+| `reboot` | Every board is removed. |
+
+| In the pin file | Names |
+|-|-|
+| `* SERIAL = NAME` | The board with that serial on any port, unless the serial is duplicated |
+| `PORT SERIAL = NAME` | The board with that serial at that port. This wins over a `*` pin. |
+| `PORT = NAME` | The board with no serial at that port |
+
+A name is a letter or a digit, and then letters, digits or `- . _ ~ %`, all ASCII. A serial is
+duplicated if the log has it at two ports at once, or at two ports where it's pinned. A generated
+name that a pin has taken gets a `_` in front, as in `_serial-A17`.
+
+## What's proved
+For any events and any pins:
+- A board whose serial isn't duplicated has the same name on every port.
+- A board with no serial or a duplicated one, and no pin at its port, is named from its port.
+- Two boards that are attached at the same time never have the same name.
+- A board that's pinned at its port gets that name. A `*` pin applies whenever its serial isn't
+  duplicated, and isn't pinned at a port where the log has it.
+- If two of a draft's lines pin the same device, the draft is rejected.
+- What you wrote is saved as the draft before the pin file is touched, and that draft is removed
+  only after the pins have been saved.
+- Saving pins only adds to the end of the file.
+
+Only tested: reading lines into events and pins, passing the events to the replay in order, what's
+printed and what's added to the pin file, which file each thing is saved in, which boards the editor
+lists, and reopening a draft. So are crashes, failing disks and two runs at once. The command's
+output is compared with a plain model on generated logs and pins, and a script runs a million events
+through it.
