@@ -80,9 +80,33 @@ fn reject_repeats(choices: [Choice]) {
   if not mistakes.is_empty() { fail Rejected { mistakes } }
 }
 
+spec fn is_saved(choice: Choice, saved: Pins) -> Bool {
+  saved.names.get(choice.target) == choice.name
+}
+
+// The choice is for a board that the editor listed, and no saved pin has that board or that name.
+spec fn is_free(choice: Choice, conflicts: [Device], saved: Pins) -> Bool {
+  choice.target is :at_port(device)
+    and conflicts.has(device)
+    and not saved.names.has(choice.target)
+    and not saved.owners.has(choice.name)
+}
+
+spec fn is_acceptable(choices: [Choice], conflicts: [Device], saved: Pins) -> Bool {
+  not pins_a_device_twice(choices)
+    and choices.all_distinct(choice => choice.name)
+    and every choice in choices { is_saved(choice, saved) or is_free(choice, conflicts, saved) }
+}
+
 // Returns the choices that have to be added to `saved`. One bad line rejects them all.
 pub fn accept(choices: [Choice], conflicts: [Device], saved: Pins) -> List<Choice> {
   claim if pins_a_device_twice(choices) { fails }
+
+  // A draft with nothing wrong in it is accepted, and its new pins are kept in order.
+  claim succeeds == is_acceptable(choices, conflicts, saved)
+  claim if succeeds {
+    result == choices.filter(choice => not is_saved(choice, saved))
+  }
 
   // No name that the user wrote is dropped, and none takes a saved pin's device or name.
   claim if succeeds {
@@ -112,6 +136,30 @@ pub fn accept(choices: [Choice], conflicts: [Device], saved: Pins) -> List<Choic
     invariant not mistakes.is_empty() or every done in choices[..at] {
       added.has(done) or saved.names.get(done.target) == done.name
     }
+
+    invariant every target, name in all.names {
+      saved.names.get(target) == name or any earlier in 0..at {
+        choices[earlier].target == target and choices[earlier].name == name
+      }
+    }
+
+    invariant if mistakes.is_empty() {
+      every earlier in 0..at {
+        all.names.get(choices[earlier].target) == choices[earlier].name
+      }
+    }
+
+    invariant if mistakes.is_empty() {
+      every earlier in 0..at {
+        is_saved(choices[earlier], saved) or is_free(choices[earlier], conflicts, saved)
+      }
+    }
+
+    invariant if mistakes.is_empty() {
+      added == choices[..at].filter(done => not is_saved(done, saved))
+    }
+
+    invariant if is_acceptable(choices, conflicts, saved) { mistakes.is_empty() }
 
     // Another run may have saved the same pin.
     if saved.names.get(choice.target) == choice.name { continue }
