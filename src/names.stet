@@ -73,8 +73,29 @@ pub fn Naming.name_of(self, device: Device) -> Text {
   if @pins.owners.has(name) { "_{name}" } else { name }
 }
 
+pub spec fn is_unpinned_twin(naming: Naming, device: Device) -> Bool {
+  device.serial is some(serial)
+    and naming.duplicated.has(serial)
+    and not naming.pins.names.has(:at_port(device))
+}
+
 // The devices that share a serial and have no pin, each once, with twins next to each other.
 pub fn Naming.conflicts(self, plugs: [Device]) -> List<Device> {
+  claim every device: Device {
+    result.has(device) == (plugs.has(device) and is_unpinned_twin(self, device))
+  }
+
+  claim result.all_distinct(device => device)
+
+  // Twins are next to each other.
+  claim every last in 0..result.size {
+    every first in 0..last {
+      if result[first].serial == result[last].serial {
+        every between in first..last { result[between].serial == result[last].serial }
+      }
+    }
+  }
+
   unpinned = plugs.filter(device => {
     device.serial is some(serial)
       and @duplicated.has(serial)
