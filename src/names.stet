@@ -112,6 +112,22 @@ pub proof fn unique_serial_keeps_its_name(naming: Naming, a: Device, b: Device) 
   claim naming.name_of(a) == naming.name_of(b)
 }
 
+// With no pin, that name depends only on the serial, so it's the same in any other log.
+pub proof fn unique_serial_is_named_from_it(
+  history: Replay,
+  pins: Pins,
+  device: Device,
+  serial: Serial,
+) {
+  require device.serial == serial, not history.duplicated.has(serial)
+  require not pins.names.has(:any_port(serial))
+  require every other in history.plugs { not is_pinned_with(pins, other, serial) }
+
+  spec name = "serial-{serial.percent_encode()}"
+  claim Naming.new(history, pins).name_of(device)
+    == if pins.owners.has(name) { "_{name}" } else { name }
+}
+
 // A board with no pin, and no serial or a duplicated one, is named from its port.
 pub proof fn others_are_named_from_their_port(naming: Naming, device: Device) {
   require if device.serial is some(serial) { naming.duplicated.has(serial) }
@@ -152,6 +168,41 @@ pub proof fn serial_pin_wins(history: Replay, pins: Pins, device: Device, serial
   require every other in history.plugs { not is_pinned_with(pins, other, serial) }
 
   claim Naming.new(history, pins).name_of(device) == pins.names[:any_port(serial)]
+}
+
+// Pinning twins renames no other board, unless one of the new pins takes its name.
+pub proof fn pinning_twins_leaves_others_alone(
+  history: Replay,
+  before: Pins,
+  after: Pins,
+  other: Device,
+) {
+  spec naming = Naming.new(history, before)
+
+  require every target, name in before.names { after.names.get(target) == name }
+  require every target, _ in after.names {
+    before.names.has(target)
+      or (target is :at_port(twin) and twin != other and is_unpinned_twin(naming, twin))
+  }
+
+  require history.plugs.has(other)
+
+  spec name = naming.name_of(other)
+  claim Naming.new(history, after).name_of(other)
+    == if after.owners.has(name) and not before.owners.has(name) { "_{name}" } else { name }
+
+  spec later = Naming.new(history, after)
+  prove if other.serial is some(serial) {
+    later.duplicated.has(serial) == naming.duplicated.has(serial)
+  }
+
+  prove later.identity(other) == naming.identity(other)
+  spec target = naming.identity(other)
+  prove after.names.get(target) == before.names.get(target)
+  spec generated = generated_name(target)
+  prove generated_name(later.identity(other)) == generated
+  prove every taken, _ in before.owners { after.owners.has(taken) }
+  underscore_is_free(after, generated)
 }
 
 proof fn names_differ(naming: Naming, a: Device, b: Device) {
