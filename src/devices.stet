@@ -23,8 +23,23 @@ fn is_port(text: Str) -> Bool {
     and is_printable(text)
 }
 
+pub spec fn first_word(text: [u8]) -> [u8] { text[..text.word_end(0)] }
+pub spec fn after_first_word(text: [u8]) -> [u8] { text[text.word_end(0)..].trim() }
+
+pub spec fn serial_or_blank(device: Device) -> [u8] {
+  if device.serial is some(serial) { serial.bytes } else { [] }
+}
+
+pub spec fn spells(text: [u8], device: Device) -> Bool {
+  first_word(text) == device.port and after_first_word(text) == serial_or_blank(device)
+}
+
 // Returns the first word of some trimmed text, and the rest without the space before it.
 pub fn cut_word(text: Str) -> (Str, Str) {
+  claim if text == text.trim() {
+    result.0 == first_word(text) and result.1 == after_first_word(text)
+  }
+
   word = text.words().first() else ""
   (word, text.trim_prefix(word).trim())
 }
@@ -33,6 +48,11 @@ pub fn parse_serial(text: Str) -> Serial { Serial.of(text) else fail Problem.bad
 
 // Reads "PORT" or "PORT SERIAL". The serial is all of the rest, since real ones can have spaces.
 pub fn parse(text: Str) -> Device {
+  claim if text == text.trim() and succeeds { spells(text, result) }
+  claim every device: Device {
+    if text == text.trim() and spells(text, device) { succeeds }
+  }
+
   (first, rest) = cut_word(text)
   port = Port.of(first) else fail Problem.bad_port
   Device { port, serial: if rest.is_empty() { none } else { parse_serial(rest) } }

@@ -1,7 +1,9 @@
 // The text in which the user names boards that share a serial, and the rules for accepting it.
+part proofs/draft
+
 import ./devices { Device }
 import ./lines { Mistake }
-import ./pin_file
+import ./pin_file { Row, row_for, rows }
 import ./pins { Name, Pins, Target }
 
 const instructions = """
@@ -32,9 +34,26 @@ pub fn resume(kept: Str, conflicts: [Device]) -> Text {
   lines.append(kept, blank_lines(conflicts.filter(device => not mentioned.has(:at_port(device)))))
 }
 
+pub spec fn named_rows(text: [u8]) -> [Row] { rows(text).filter(row => row.name.size > 0) }
+
+spec fn rows_for(choices: [Choice]) -> [Row] {
+  choices.map(choice => row_for(choice.target, choice.name))
+}
+
 pub fn read(text: Str) -> List<Choice> {
+  claim succeeds == every row in rows(text) { pin_file.is_valid(row) }
+
+  // Every line that has a name is returned, in order, and nothing else is.
+  claim if succeeds { rows_for(result) == named_rows(text) }
+
   var choices = List<Choice>(), mistakes = List<Mistake>()
-  for line in lines.entries(text) {
+  for at, line in lines.entries(text) {
+    invariant mistakes.is_empty() == every row in rows(text)[..at] { pin_file.is_valid(row) }
+    invariant if mistakes.is_empty() {
+      rows_for(choices) == rows(text)[..at].filter(row => row.name.size > 0)
+    }
+
+    prove rows(text)[at] == pin_file.row_in(line.text)
     entry = pin_file.parse_entry(line) catch mistake {
       mistakes.push(mistake)
       continue
@@ -47,6 +66,11 @@ pub fn read(text: Str) -> List<Choice> {
 
   if not mistakes.is_empty() { fail Rejected { mistakes } }
   choices
+}
+
+// The same as pins_a_device_twice, but said of the text that the user wrote.
+pub spec fn repeats_a_device(text: [u8]) -> Bool {
+  not named_rows(text).all_distinct(row => (row.port, row.serial))
 }
 
 pub spec fn pins_a_device_twice(choices: [Choice]) -> Bool {
@@ -190,6 +214,10 @@ pub fn merge(file: Str, text: Str, conflicts: [Device]) -> Text {
     result.starts_with(file) and not pins_a_device_twice(read(text))
   }
 
-  added = accept(read(text), conflicts, pin_file.read(file))
+  claim if repeats_a_device(text) { fails }
+
+  choices = read(text)
+  proof repeats_show_in_the_text(text, choices)
+  added = accept(choices, conflicts, pin_file.read(file))
   lines.append(file, added.map(choice => "{choice.target} = {choice.name}\n").join(""))
 }

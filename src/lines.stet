@@ -1,14 +1,33 @@
 // What the program's text files have in common: one entry on each line, and comments.
+part proofs/lines
 
 pub data Line { number: Int, text: Str }
 
 // Something that's wrong with a line, in words for the user.
 pub data Mistake { line_number: Int, message: Text }
 
+pub spec fn is_entry(text: [u8]) -> Bool { text.size > 0 and text[0] != '#' }
+
+spec fn entries_among(all: [[u8]]) -> [[u8]] {
+  all.map(line => line.trim()).filter(text => is_entry(text))
+}
+
+spec fn without_byte_order_mark(file: [u8]) -> [u8] { file.strip_prefix("\u{feff}") else file }
+
+pub spec fn entry_texts(file: [u8]) -> [[u8]] {
+  entries_among(without_byte_order_mark(file).line_list())
+}
+
 // Returns the lines that aren't blank or comments, trimmed.
 pub fn entries(file: Str) -> List<Line> {
+  claim result.map(line => line.text.bytes) == entry_texts(file)
+
+  proof lines_skip_the_mark(file)
   var found = List<Line>()
   for index, line in file.lines() {
+    invariant found.map(entry => entry.text.bytes)
+      == entries_among(without_byte_order_mark(file).line_list()[..index])
+
     text = line.trim()
     if text.is_empty() or text.starts_with("#") { continue }
     found.push(Line { number: index + 1, text })

@@ -1,11 +1,44 @@
 // The format of the pin file, whose lines are "PORT = NAME", "PORT SERIAL = NAME" and
 // "* SERIAL = NAME".
+part proofs/pin_file
+
 import ./devices
 import ./lines { Line }
 import ./pins { Name, Pins, Target }
 
 // The name is none if it was left blank.
 pub data Entry { target: Target, name: Name? }
+
+// The three fields of a line, whether or not they're valid. One that's left out is empty.
+pub spec data Row { port: [u8], serial: [u8], name: [u8] }
+
+pub spec fn row_in(text: [u8]) -> Row {
+  at = text.find_last('=') else return Row { port: [], serial: [], name: [] }
+  left = text[..at].trim()
+  Row {
+    port: devices.first_word(left),
+    serial: devices.after_first_word(left),
+    name: text[at + 1..].trim(),
+  }
+}
+
+pub spec fn rows(file: [u8]) -> [Row] { lines.entry_texts(file).map(text => row_in(text)) }
+
+pub spec fn row_for(target: Target, name: [u8]) -> Row {
+  match target {
+    :any_port(serial) => Row { port: "*", serial: serial.bytes, name }
+    :at_port(device) => Row {
+      port: device.port.bytes,
+      serial: devices.serial_or_blank(device),
+      name,
+    }
+  }
+}
+
+// The row is a pin, or a device whose name was left blank.
+pub spec fn is_valid(row: Row) -> Bool {
+  any target: Target, name: Name? { row == row_for(target, name else "") }
+}
 
 // A serial can have an = in it, but a name can't.
 fn sides(line: Line) -> (Str, Str) {
@@ -16,6 +49,11 @@ fn sides(line: Line) -> (Str, Str) {
 
 // Reads just the part before the =.
 pub fn parse_target(line: Line) -> Target {
+  claim if succeeds { row_in(line.text) == row_for(result, row_in(line.text).name) }
+  claim every target: Target {
+    if row_in(line.text) == row_for(target, row_in(line.text).name) { succeeds }
+  }
+
   (left, _) = sides(line)
   (first, rest) = devices.cut_word(left)
   {
@@ -27,6 +65,12 @@ pub fn parse_target(line: Line) -> Target {
 }
 
 pub fn parse_entry(line: Line) -> Entry {
+  claim if succeeds {
+    row_in(line.text) == row_for(result.target, result.name else "")
+  }
+
+  claim succeeds == is_valid(row_in(line.text))
+
   target = parse_target(line)
   (_, right) = sides(line)
   if right.is_empty() { return Entry { target, name: none } }

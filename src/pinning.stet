@@ -14,6 +14,12 @@ pub fn ask(pins_path: Path, conflicts: [Device]) -> Bool {
   claim after edit_text(_) returned some(edited) { keep_draft(text: edited) called }
   claim before save_pins(_, saved, _) { keep_draft(text: saved) returned _ }
   claim before discard_draft(_, discarded) { save_pins(text: discarded) returned _ }
+
+  // A draft that names a device twice stops the run, and is never removed.
+  claim if any edit_text(_) returned some(edited) { draft.repeats_a_device(edited) } {
+    fails and discard_draft never called
+  }
+
   claim never uses files except [files.read, edit_text, keep_draft, save_pins, discard_draft]
 
   draft_path: Path = "{pins_path}.draft"
@@ -95,10 +101,12 @@ fn keep_draft(path: Path, earlier: Snapshot, text: Str) {
 // The file is read again, since it may have changed while the editor was open.
 fn save_pins(path: Path, text: Str, conflicts: [Device]) {
   claim if succeeds { io.update returned _ }
+  claim if draft.repeats_a_device(text) { fails }
 
   io.update(path, contents => {
     claim if succeeds and contents is some(before) { result.starts_with(before) }
     claim if succeeds { not draft.pins_a_device_twice(draft.read(text)) }
+    claim if draft.repeats_a_device(text) { fails }
 
     file = (contents else []).utf8() else fail io.error(path, :not_utf8)
     draft.merge(file, text, conflicts).into_bytes()
