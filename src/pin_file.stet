@@ -80,9 +80,35 @@ pub fn parse_entry(line: Line) -> Entry {
   Entry { target, name }
 }
 
+// Each row has a name, and no two have the same device or the same name.
+pub spec fn are_pins(all: [Row]) -> Bool {
+  (every row in all { is_valid(row) and row.name.size > 0 })
+    and all.all_distinct(row => (row.port, row.serial))
+    and all.all_distinct(row => row.name)
+}
+
+pub spec fn lists(all: [Row], found: Pins) -> Bool {
+  every target: Target, name: Name {
+    (found.names.get(target) == name) == all.has(row_for(target, name))
+  }
+}
+
 pub fn read(file: Str) -> Pins {
+  claim succeeds == are_pins(rows(file))
+  claim if succeeds { lists(rows(file), result) }
+
   var found = Pins.new()
-  for line in lines.entries(file) {
+  for at, line in lines.entries(file) {
+    invariant are_pins(rows(file)[..at])
+    invariant every target, name in found.names {
+      any earlier in 0..at { rows(file)[earlier] == row_for(target, name) }
+    }
+
+    invariant every earlier in 0..at {
+      any target, name in found.names { rows(file)[earlier] == row_for(target, name) }
+    }
+
+    prove rows(file)[at] == row_in(line.text)
     entry = parse_entry(line)
     name = entry.name else fail line.mistake("expected a name after the =")
     found.add(entry.target, name) catch clash { fail line.mistake(clash.message()) }
