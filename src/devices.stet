@@ -1,4 +1,5 @@
 // What a log says about a board: where it's plugged in, and the serial that it reports.
+part proofs/devices
 
 // A path such as 1-1.4. A line that begins with # is a comment, and * stands for any port in a pin.
 pub type Port = Text where is_port(it)

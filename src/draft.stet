@@ -3,7 +3,7 @@ part proofs/draft
 
 import ./devices { Device }
 import ./lines { Mistake }
-import ./pin_file { Row, row_for, rows }
+import ./pin_file { Entry, Row, row_for, rows }
 import ./pins { Name, Pins, Target }
 
 const instructions = """
@@ -19,9 +19,21 @@ pub data Choice { line_number: Int, target: Target, name: Name }
 
 pub data Rejected { mistakes: List<Mistake> }
 
-fn blank_lines(conflicts: [Device]) -> Text { conflicts.map(device => "{device} = \n").join("") }
+spec fn blank_rows(conflicts: [Device]) -> [Row] {
+  conflicts.map(device => row_for(:at_port(device), ""))
+}
 
-pub fn new(conflicts: [Device]) -> Text { instructions + blank_lines(conflicts) }
+fn add_blank_lines(text: Str, conflicts: [Device]) -> Text {
+  claim result.starts_with(text) and rows(result) == rows(text) + blank_rows(conflicts)
+
+  pin_file.append(text, conflicts.map(device => Entry { target: :at_port(device), name: none }))
+}
+
+pub fn new(conflicts: [Device]) -> Text {
+  claim rows(result) == blank_rows(conflicts)
+
+  add_blank_lines(instructions, conflicts)
+}
 
 // Returns a draft that was kept, with a line added for each conflict that it doesn't mention.
 pub fn resume(kept: Str, conflicts: [Device]) -> Text {
@@ -31,7 +43,7 @@ pub fn resume(kept: Str, conflicts: [Device]) -> Text {
     mentioned.add(pin_file.parse_target(line) catch _ { continue })
   }
 
-  lines.append(kept, blank_lines(conflicts.filter(device => not mentioned.has(:at_port(device)))))
+  add_blank_lines(kept, conflicts.filter(device => not mentioned.has(:at_port(device))))
 }
 
 pub spec fn named_rows(text: [u8]) -> [Row] { rows(text).filter(row => row.name.size > 0) }
@@ -219,5 +231,5 @@ pub fn merge(file: Str, text: Str, conflicts: [Device]) -> Text {
   choices = read(text)
   proof repeats_show_in_the_text(text, choices)
   added = accept(choices, conflicts, pin_file.read(file))
-  lines.append(file, added.map(choice => "{choice.target} = {choice.name}\n").join(""))
+  pin_file.append(file, added.map(choice => Entry { target: choice.target, name: choice.name }))
 }

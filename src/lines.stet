@@ -40,6 +40,14 @@ pub fn entries(file: Str) -> List<Line> {
 pub fn append(file: Str, more: Str) -> Text {
   claim result.starts_with(file) and result.ends_with(more)
 
+  // No line runs into another, or into a comment.
+  claim if not more.starts_with("\u{feff}") {
+    entry_texts(result) == entry_texts(file) + entry_texts(more)
+  }
+
+  proof entries_join(file, more)
+  proof entries_join(file + "\n", more)
+  proof ending_a_line_changes_nothing(file)
   if file.is_empty() or more.is_empty() or file.ends_with("\n") {
     file + more
   } else {

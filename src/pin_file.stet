@@ -116,3 +116,23 @@ pub fn read(file: Str) -> Pins {
 
   found
 }
+
+fn line_for(entry: Entry) -> Text {
+  claim result == spelled(row_of(entry)) + "\n"
+
+  "{entry.target} = {entry.name else ""}\n"
+}
+
+pub spec fn row_of(entry: Entry) -> Row { row_for(entry.target, entry.name else "") }
+
+// Returns `file` with a line at its end for each entry.
+pub fn append(file: Str, entries: [Entry]) -> Text {
+  claim result.starts_with(file)
+
+  // The lines read back, whatever characters their ports and serials have.
+  claim rows(result) == rows(file) + entries.map(entry => row_of(entry))
+
+  written = entries.map(entry => line_for(entry))
+  proof lines_read_back(entries, written)
+  lines.append(file, written.join(""))
+}

@@ -8,3 +8,101 @@ pub proof fn rows_tell_targets_apart(a: Target, a_name: [u8], b: Target, b_name:
     == (row_for(a, a_name).port == row_for(b, b_name).port
       and row_for(a, a_name).serial == row_for(b, b_name).serial)
 }
+
+spec fn left_side(row: Row) -> [u8] {
+  if row.serial.size > 0 { row.port + " " + row.serial } else { row.port }
+}
+
+spec fn spelled(row: Row) -> [u8] { left_side(row) + " = " + row.name }
+
+// All that a round trip needs of the fields. So a port or a serial may have = or # in it.
+spec fn is_writable(row: Row) -> Bool {
+  row.port.size > 0
+    and row.port[0] != '#'
+    and not row.port.starts_with("\u{feff}")
+    and (every byte in row.port { byte > ' ' })
+    and (every byte in row.serial { byte >= ' ' })
+    and (row.serial.size == 0 or (row.serial[0] > ' ' and row.serial[row.serial.size - 1] > ' '))
+    and every byte in row.name { byte > ' ' and byte != '=' }
+}
+
+proof fn entries_are_writable(entry: Entry) {
+  claim is_writable(row_of(entry))
+
+  match entry.target {
+    :any_port(serial) => devices.serial_is_on_one_line(serial)
+    :at_port(device) => {
+      devices.port_is_one_word(device.port)
+      if device.serial is some(serial) { devices.serial_is_on_one_line(serial) }
+    }
+  }
+}
+
+proof fn left_side_reads_back(row: Row) {
+  require is_writable(row)
+
+  spec left = left_side(row)
+  claim (left + " ").trim() == left
+  claim devices.first_word(left) == row.port and devices.after_first_word(left) == row.serial
+
+  lines.trims_to(left + " ", 0, left.size)
+  prove every at in 0..row.port.size { left[at] == row.port[at] }
+  prove left.size == row.port.size or left[row.port.size] == ' '
+  prove left.word_end(0) == row.port.size
+  if row.serial.size > 0 {
+    prove left[row.port.size..] == " " + row.serial
+    lines.trims_to(" " + row.serial, 1, 1 + row.serial.size)
+  }
+}
+
+proof fn fields_read_back(row: Row) {
+  require is_writable(row)
+
+  claim row_in(spelled(row).trim()) == row
+  claim lines.is_entry(spelled(row).trim())
+
+  spec left = left_side(row) + " "
+  spec right: [u8] = if row.name.size > 0 { " " + row.name } else { [] }
+  spec text = left + "=" + right
+  lines.trims_to(spelled(row), 0, text.size)
+  prove spelled(row).trim() == text
+  prove text[left.size] == '='
+  prove text.find_last('=') == left.size
+  prove text[..left.size] == left and text[left.size + 1..] == right
+  left_side_reads_back(row)
+  if row.name.size > 0 { lines.trims_to(right, 1, right.size) }
+}
+
+proof fn line_reads_back(row: Row) {
+  require is_writable(row)
+
+  claim rows(spelled(row) + "\n") == [row]
+  claim not (spelled(row) + "\n").starts_with("\u{feff}") and spelled(row).size >= 3
+
+  prove every byte in spelled(row) { byte >= ' ' }
+  prove not spelled(row).starts_with("\u{feff}")
+
+  lines.one_line(spelled(row))
+  fields_read_back(row)
+}
+
+proof fn lines_read_back(entries: [Entry], written: [[u8]]) {
+  require written.size == entries.size
+  require every at in 0..entries.size { written[at] == spelled(row_of(entries[at])) + "\n" }
+  decreases entries.size
+
+  spec text = written.join("")
+  claim rows(text) == entries.map(entry => row_of(entry))
+  claim text.size == 0
+    or (text.size >= 3 and text.ends_with("\n") and not text.starts_with("\u{feff}"))
+
+  if entries.size > 0 {
+    spec last = entries.size - 1
+    lines_read_back(entries[..last], written[..last])
+    entries_are_writable(entries[last])
+    line_reads_back(row_of(entries[last]))
+    prove text == written[..last].join("") + written[last]
+    lines.entries_join(written[..last].join(""), written[last])
+    prove rows(text) == rows(written[..last].join("")) + rows(written[last])
+  }
+}
