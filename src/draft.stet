@@ -219,6 +219,16 @@ pub fn accept(choices: [Choice], conflicts: [Device], saved: Pins) -> List<Choic
   added
 }
 
+// The draft's pins that the pin file doesn't have yet.
+pub spec fn new_rows(file: [u8], text: [u8]) -> [Row] {
+  named_rows(text).filter(row => not rows(file).has(row))
+}
+
+// `merged` is a valid pin file, which has the old pins and then the draft's, and no others.
+pub spec fn is_merged(file: [u8], text: [u8], merged: [u8]) -> Bool {
+  rows(merged) == rows(file) + new_rows(file, text) and pin_file.are_pins(rows(merged))
+}
+
 // Returns the pin file with the draft's pins at its end, so that its comments and order are kept.
 // Fails with a Mistake if the fault is in the pin file, and with Rejected if it's in the draft.
 pub fn merge(file: Str, text: Str, conflicts: [Device]) -> Text {
@@ -227,9 +237,33 @@ pub fn merge(file: Str, text: Str, conflicts: [Device]) -> Text {
   }
 
   claim if repeats_a_device(text) { fails }
+  claim if succeeds { is_merged(file, text, result) }
+
+  // A draft is accepted if its lines can be read, and its pins can be added.
+  claim succeeds
+    == (read(text) returns choices
+      and pin_file.read(file) returns saved
+      and is_acceptable(choices, conflicts, saved))
 
   choices = read(text)
   proof repeats_show_in_the_text(text, choices)
-  added = accept(choices, conflicts, pin_file.read(file))
-  pin_file.append(file, added.map(choice => Entry { target: choice.target, name: choice.name }))
+  saved = pin_file.read(file)
+  added = accept(choices, conflicts, saved)
+  entries = added.map(choice => Entry { target: choice.target, name: choice.name })
+
+  prove entries.map(entry => pin_file.row_of(entry)) == rows_for(added)
+  proof unsaved_choices_are_new_rows(rows(file), saved, choices)
+  proof accepted_rows_are_pins(rows(file), saved, choices, conflicts)
+  pin_file.append(file, entries)
+}
+
+// A merged file is read as just the pins that it had, and those that the user wrote.
+pub proof fn merged_pins_read_back(file: Str, text: Str, conflicts: [Device]) {
+  claim if merge(file, text, conflicts) returns merged {
+    every target: Target, name: Name {
+      (pin_file.read(merged).names.get(target) == name)
+        == (pin_file.read(file).names.get(target) == name
+          or named_rows(text).has(row_for(target, name)))
+    }
+  }
 }

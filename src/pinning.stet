@@ -107,6 +107,7 @@ fn save_pins(path: Path, text: Str, conflicts: [Device]) {
     claim if succeeds and contents is some(before) { result.starts_with(before) }
     claim if succeeds { not draft.pins_a_device_twice(draft.read(text)) }
     claim if draft.repeats_a_device(text) { fails }
+    claim if succeeds { draft.is_merged(contents else [], text, result) }
 
     file = (contents else []).utf8() else fail io.error(path, :not_utf8)
     draft.merge(file, text, conflicts).into_bytes()

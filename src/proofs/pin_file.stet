@@ -106,3 +106,11 @@ proof fn lines_read_back(entries: [Entry], written: [[u8]]) {
     prove rows(text) == rows(written[..last].join("")) + rows(written[last])
   }
 }
+
+pub proof fn pins_are_valid(target: Target, name: Name) {
+  claim is_valid(row_for(target, name)) and name.size > 0
+
+  entries_are_valid(Entry { target, name })
+}
+
+proof fn entries_are_valid(entry: Entry) { claim is_valid(row_of(entry)) }
