@@ -31,19 +31,37 @@ fn add_blank_lines(text: Str, conflicts: [Device]) -> Text {
 
 pub fn new(conflicts: [Device]) -> Text {
   claim rows(result) == blank_rows(conflicts)
+  claim lists_all(result, conflicts)
 
   add_blank_lines(instructions, conflicts)
 }
 
+spec fn mentions(all: [Row], target: Target) -> Bool {
+  any row in all { row == row_for(target, row.name) }
+}
+
 // Returns a draft that was kept, with a line added for each conflict that it doesn't mention.
 pub fn resume(kept: Str, conflicts: [Device]) -> Text {
+  claim result.starts_with(kept) and lists_all(result, conflicts)
+  claim rows(result)
+    == rows(kept)
+      + blank_rows(conflicts.filter(device => not mentions(rows(kept), :at_port(device))))
+
   var mentioned = Set<Target>()
-  for line in lines.entries(kept) {
+  for at, line in lines.entries(kept) {
+    invariant every target: Target { mentioned.has(target) == mentions(rows(kept)[..at], target) }
+
+    prove rows(kept)[at] == pin_file.row_in(line.text)
+
     // A line that's wrong is reported when the draft is next read, if it hasn't been mended.
     mentioned.add(pin_file.parse_target(line) catch _ { continue })
   }
 
   add_blank_lines(kept, conflicts.filter(device => not mentioned.has(:at_port(device))))
+}
+
+pub spec fn lists_all(text: [u8], conflicts: [Device]) -> Bool {
+  every device in conflicts { mentions(rows(text), :at_port(device)) }
 }
 
 pub spec fn named_rows(text: [u8]) -> [Row] { rows(text).filter(row => row.name.size > 0) }

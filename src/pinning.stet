@@ -8,6 +8,8 @@ import ./draft { Rejected }
 import ./lines { Mistake }
 import ./messages { Stopped, say, say_at }
 
+fn draft_beside(pins_path: Path) -> Path { "{pins_path}.draft" }
+
 // Returns false if the user has no editor.
 pub fn ask(pins_path: Path, conflicts: [Device]) -> Bool {
   // What the user wrote is saved as the draft first, and is only removed once its pins are saved.
@@ -20,9 +22,19 @@ pub fn ask(pins_path: Path, conflicts: [Device]) -> Bool {
     fails and discard_draft never called
   }
 
+  // The editor lists every conflict, and only a draft for those goes into the pin file.
+  claim before edit_text(shown) { draft.lists_all(shown, conflicts) }
+  claim before save_pins(path, saved, listed) {
+    path == pins_path and listed == conflicts and last edit_text returned edited and edited == saved
+  }
+
+  claim before keep_draft(path, _, _) { path == draft_beside(pins_path) }
+  claim before discard_draft(path, _) { path == draft_beside(pins_path) }
+  claim if succeeds and result { save_pins returned _ }
+
   claim never uses files except [files.read, edit_text, keep_draft, save_pins, discard_draft]
 
-  draft_path: Path = "{pins_path}.draft"
+  draft_path = draft_beside(pins_path)
   earlier = file_changes.snapshot(draft_path)
   opening = if earlier.bytes is some(kept) {
     draft.resume(kept.utf8_lossy(), conflicts)
@@ -56,6 +68,12 @@ fn run_editor(text: Str) -> user.EditResult { user.any_editor(text, io.temp_fold
 
 // Returns none if the user has no editor.
 fn edit_text(text: Str) -> Text? {
+  claim never uses files except [user.any_editor]
+  claim before run_editor(shown) { shown == text }
+  claim if succeeds and result is some(edited) {
+    any run_editor(_) returned outcome { outcome is :saved(saved) and saved == edited }
+  }
+
   // The editor has to draw on the terminal, even if the names go to a file or a pipe.
   outcome = terminal.take_over_output(() => run_editor(text)) catch terminal.NoTerminal(_) {
     run_editor(text)
@@ -82,9 +100,14 @@ fn edit_text(text: Str) -> Text? {
 // one, so that neither is lost and this one's line numbers stay right.
 fn keep_draft(path: Path, earlier: Snapshot, text: Str) {
   claim if succeeds { io.update returned _ }
+  claim before io.update(updated, _, _, _) { updated == path and io.update never called }
+  claim never uses files except [io.update]
 
   io.update(path, contents => {
     claim result.starts_with(text)
+    claim if contents is some(other) and earlier.bytes != other {
+      result.ends_with(other.utf8_lossy())
+    }
 
     if contents is some(other) and earlier.bytes != other and other != text.bytes {
       lines.append(text, other.utf8_lossy()).into_bytes()
@@ -101,6 +124,8 @@ fn keep_draft(path: Path, earlier: Snapshot, text: Str) {
 // The file is read again, since it may have changed while the editor was open.
 fn save_pins(path: Path, text: Str, conflicts: [Device]) {
   claim if succeeds { io.update returned _ }
+  claim before io.update(updated, _, _, _) { updated == path and io.update never called }
+  claim never uses files except [io.update]
   claim if draft.repeats_a_device(text) { fails }
 
   io.update(path, contents => {
@@ -116,6 +141,12 @@ fn save_pins(path: Path, text: Str, conflicts: [Device]) {
 
 // Leaves the file if it has anything but `text`, since that's another run's.
 fn discard_draft(path: Path, text: Str) {
+  claim before Snapshot.remove_if_unchanged(seen, removed) {
+    removed == path and seen.bytes == text.bytes
+  }
+
+  claim never uses files except [Snapshot.remove_if_unchanged]
+
   Snapshot { bytes: copy text.bytes }.remove_if_unchanged(
     path
   ) catch io.Error { reason: :changed, .. } {}
