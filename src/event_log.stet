@@ -3,7 +3,24 @@ import ./devices
 import ./lines { Line }
 import ./replay { Event, Replay }
 
+spec fn spells(text: [u8], event: Event) -> Bool {
+  word = devices.first_word(text)
+  rest = devices.after_first_word(text)
+  match event {
+    :plug(device) => word == "plug" and devices.spells(rest, device)
+    :unplug(device) => word == "unplug" and devices.spells(rest, device)
+    :reboot => word == "reboot" and rest == ""
+  }
+}
+
 fn parse_event(line: Line) -> Event {
+  proved require line.text == line.text.trim()
+
+  claim if succeeds { spells(line.text, result) }
+  claim every event: Event {
+    if spells(line.text, event) { succeeds }
+  }
+
   match devices.cut_word(line.text) {
     ("plug", rest) => :plug(parse_device(line, rest))
     ("unplug", rest) => :unplug(parse_device(line, rest))
@@ -17,8 +34,21 @@ fn parse_device(line: Line, text: Str) -> devices.Device {
 }
 
 pub fn read(log: Str) -> Replay {
+  // Each line is replayed once, in order, as the event that it spells.
+  spec texts = lines.entry_texts(log)
+  claim if succeeds {
+    result.events.size == texts.size
+      and every at, event in result.events { spells(texts[at], event) }
+  }
+
+  // A log is refused only for a line that isn't an event, or that contradicts the earlier ones.
+  claim if fails { parse_event failed _ or Replay.apply failed _ }
+
   var state = Replay.new()
-  for line in lines.entries(log) {
+  for done, line in lines.entries(log) {
+    invariant state.events.size == done
+      and every at, event in state.events { spells(texts[at], event) }
+
     event = parse_event(line)
     state.apply(event) catch contradiction { fail line.mistake(contradiction.message()) }
   }

@@ -21,6 +21,7 @@ pub spec fn entry_texts(file: [u8]) -> [[u8]] {
 // Returns the lines that aren't blank or comments, trimmed.
 pub fn entries(file: Str) -> List<Line> {
   claim result.map(line => line.text.bytes) == entry_texts(file)
+  claim every line in result { line.text == line.text.trim() }
 
   proof lines_skip_the_mark(file)
   var found = List<Line>()

@@ -16,6 +16,7 @@ pub type Replay {
   last_port: Map<Serial, Port> = Map(),
   // What was attached after each plug. No other event brings two devices together.
   pub readonly moments: ProofOnly<List<Map<Port, Device>>> = proof_only([]),
+  pub readonly events: ProofOnly<List<Event>> = proof_only([]),
 }
   claim every port, device in @attached { device.port == port }
   claim every port, device in @attached {
@@ -34,7 +35,12 @@ pub spec fn are_told_apart(attached: Map<Port, Device>, duplicated: Set<Serial>)
   }
 }
 
-pub fn Replay.new() -> Replay { Replay {} }
+pub fn Replay.new() -> Replay {
+  claim result.events.size == 0 and result.plugs.size == 0 and result.moments.size == 0
+  claim result.attached.size == 0 and result.duplicated.size == 0
+
+  Replay {}
+}
 
 pub fn Replay.apply(edit self, event: Event) {
   // An event is refused only if it contradicts what's attached.
@@ -45,6 +51,7 @@ pub fn Replay.apply(edit self, event: Event) {
     :reboot => true
   }
 
+  claim @events == if succeeds { old @events + [event] } else { old @events }
   claim if succeeds {
     every port: Port {
       @attached.get(port) == match event {
@@ -78,6 +85,8 @@ pub fn Replay.apply(edit self, event: Event) {
     :unplug(device) => @unplug(device)
     :reboot => @attached = Map()
   }
+
+  @events = proof_only(@events + [event])
 }
 
 fn Replay.plug(edit self, device: Device) {
