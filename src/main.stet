@@ -1,6 +1,7 @@
 // stable-names LOG PINS [--no-edit]
 import cli
 import io
+import ./devices { Device }
 import ./event_log
 import ./lines { Mistake }
 import ./messages { Stopped, say, stop_at }
@@ -19,6 +20,16 @@ data Options {
 Options is cli.Cli { log as "LOG", pins as "PINS" }
 
 fn load_pins(path: Path) -> Pins {
+  claim before io.read_text(from, _) { from == path }
+  claim if succeeds {
+    every io.read_text(_, _) returned file { pin_file.lists(pin_file.rows(file), result) }
+  }
+
+  claim if succeeds {
+    io.read_text returned _
+      or (io.read_text failed io.Error { reason: :missing, .. } and result.names.size == 0)
+  }
+
   file = io.read_text(path) catch io.Error { reason: :missing, .. } {
     // This is normal on a first run, but the path may also be mistyped.
     say("{path} doesn't exist, so no names are pinned yet")
@@ -28,7 +39,50 @@ fn load_pins(path: Path) -> Pins {
   pin_file.read(file) catch mistake { fail stop_at(path, mistake) }
 }
 
+spec fn listing(naming: Naming, plugs: [Device]) -> [u8] {
+  plugs.flat_map(device => "{device} = {naming.name_of(device)}\n".bytes)
+}
+
+fn print_names(naming: Naming, plugs: [Device]) {
+  claim if succeeds { io.printed() == listing(naming, plugs) }
+
+  io.with_stdout(add => for device in plugs { add("{device} = {naming.name_of(device)}\n") })
+}
+
 fn run(log_path: Path, pins_path: Path, may_edit: Bool) {
+  // The editor is asked about just the twins that have no pin.
+  claim before pinning.ask(path, listed) {
+    may_edit
+      and path == pins_path
+      and last event_log.read returned history
+      and last load_pins returned pins
+      and every device: Device {
+        listed.has(device)
+          == (history.plugs.has(device)
+            and names.is_unpinned_twin(Naming.new(history, pins), device))
+      }
+  }
+
+  claim if succeeds and may_edit {
+    pinning.ask called or every Naming.conflicts(_, _) returned twins { twins.is_empty() }
+  }
+
+  // The names come from the whole log, and from the pin file as it was after any edit.
+  claim before event_log.read(log) {
+    any io.read_text(from, _) returned file { from == log_path and file == log }
+  }
+
+  claim before load_pins(path) { path == pins_path }
+  claim after pinning.ask(_, _) returned true { load_pins called }
+  claim before print_names(naming, plugs) {
+    last event_log.read returned history
+      and last load_pins returned pins
+      and plugs == history.plugs
+      and identical(naming, Naming.new(history, pins))
+  }
+
+  claim if succeeds { print_names.calls.size == 1 }
+
   history = event_log.read(io.read_text(log_path)) catch Mistake(mistake) {
     fail stop_at(log_path, mistake)
   }
@@ -43,9 +97,7 @@ fn run(log_path: Path, pins_path: Path, may_edit: Bool) {
     say("{device} shares its serial and has no pin, so it's named from its port")
   }
 
-  io.with_stdout(
-    add => for device in history.plugs { add("{device} = {naming.name_of(device)}\n") }
-  )
+  print_names(naming, history.plugs)
 }
 
 fn main() -> u8 {
