@@ -221,8 +221,12 @@ test "after a crash or a disk failure, the old pins are whole and the new ones a
 // port 0 in a pin means any port.
 type Small = Int where 0 <= it <= 3
 type Step = toggle(port: Small, serial: Small) | reboot
+data Wish { port: Small, serial: Small, name: Small }
 data Board { port: Int, serial: Int }
-data ModelPin { port: Small, serial: Small, name: Small }
+data ModelPin { port: Int, serial: Int, name: Text }
+
+// `moments` has what was attached after each event.
+data ModelLog { text: Text, plugs: List<Board>, moments: List<List<Board>> }
 
 const pinned_names: List<Text> = ["left", "right", "port-1", "serial-S1"]
 
@@ -230,53 +234,45 @@ fn spelled(port: Int, serial: Int) -> Text {
   (if port == 0 { "*" } else { "{port}" }) + (if serial == 0 { "" } else { " S{serial}" })
 }
 
+fn pin_text(pinned: [ModelPin]) -> Text {
+  pinned.map(pin => "{spelled(pin.port, pin.serial)} = {pin.name}\n").join("")
+}
+
 fn model_pin(pinned: [ModelPin], port: Int, serial: Int) -> Text? {
   pin = try pinned.first_where(pin => pin.port == port and pin.serial == serial)
-  pinned_names[pin.name]
+  pin.name
 }
 
-// `moments` has what was attached after each event.
-fn model_name(board: Board, moments: [List<Board>], pinned: [ModelPin]) -> Text {
-  if model_pin(pinned, board.port, board.serial) is some(name) { return name }
-
-  var pins_seen = List<Text>()
-  for seen in moments.flat_map(moment => moment.filter(other => other.serial == board.serial)) {
-    if model_pin(pinned, seen.port, seen.serial) is some(name) { pins_seen.push_unique(name) }
-  }
-
-  is_unique = board.serial != 0
-    and pins_seen.size < 2
-    and moments.all(moment => moment.count(other => other.serial == board.serial) < 2)
-  if is_unique and pins_seen.first() is some(name) { return name }
-  if is_unique and model_pin(pinned, 0, board.serial) is some(name) { return name }
-
-  name = if is_unique { "serial-S{board.serial}" } else { "port-{board.port}" }
-  if pinned.any(pin => pinned_names[pin.name] == name) { "_{name}" } else { name }
+fn is_taken(pinned: [ModelPin], pin: ModelPin) -> Bool {
+  model_pin(pinned, pin.port, pin.serial) is not none or pinned.any(other => other.name == pin.name)
 }
 
-test "the output matches a plain model" (steps: List<Step>, wishes: List<ModelPin>) {
-  var pinned = List<ModelPin>(), pin_text = ""
+// The wishes that fit together in one pin file.
+fn model_pins(wishes: [Wish]) -> List<ModelPin> {
+  var pinned = List<ModelPin>()
   for wish in wishes {
-    is_taken = model_pin(pinned, wish.port, wish.serial) is not none
-      or pinned.any(pin => pin.name == wish.name)
-    if is_taken or (wish.port == 0 and wish.serial == 0) { continue }
-    pinned.push(wish)
-    pin_text.add("{spelled(wish.port, wish.serial)} = {pinned_names[wish.name]}\n")
+    pin = ModelPin { port: wish.port, serial: wish.serial, name: pinned_names[wish.name] }
+    if is_taken(pinned, pin) or (wish.port == 0 and wish.serial == 0) { continue }
+    pinned.push(pin)
   }
 
-  var log = "", attached = List<Board>(), plugs = List<Board>(), moments = List<List<Board>>()
+  pinned
+}
+
+fn model_log(steps: [Step]) -> ModelLog {
+  var text = "", attached = List<Board>(), plugs = List<Board>(), moments = List<List<Board>>()
   for step in steps {
     match step {
       :reboot => {
-        log.add("reboot\n")
+        text.add("reboot\n")
         attached.clear()
       }
       :toggle(index, _) if attached.any(board => board.port == index + 1) => {
-        log.add("unplug {index + 1}\n")
+        text.add("unplug {index + 1}\n")
         attached.retain(board => board.port != index + 1)
       }
       :toggle(index, serial) => {
-        log.add("plug {spelled(index + 1, serial)}\n")
+        text.add("plug {spelled(index + 1, serial)}\n")
         attached.push(Board { port: index + 1, serial })
         plugs.push(Board { port: index + 1, serial })
       }
@@ -285,16 +281,144 @@ test "the output matches a plain model" (steps: List<Step>, wishes: List<ModelPi
     moments.push(attached)
   }
 
-  for moment in moments {
-    expect Set.of(moment.map(board => model_name(board, moments, pinned))).size == moment.size
+  ModelLog { text, plugs, moments }
+}
+
+// The names that a serial is pinned as, at the ports where the log has it.
+fn pins_seen(serial: Int, log: ModelLog, pinned: [ModelPin]) -> List<Text> {
+  var seen = List<Text>()
+  for board in log.plugs.filter(board => board.serial == serial) {
+    if model_pin(pinned, board.port, serial) is some(name) { seen.push_unique(name) }
   }
 
-  expected = plugs.map(board => {
-    "{spelled(board.port, board.serial)} = {model_name(board, moments, pinned)}\n"
-  })
+  seen
+}
 
-  with_files(log, pin_text, () => {
-    result = run_command("log pins --no-edit")
-    expect result.exit_code == 0 and result.stdout == expected.join("")
+fn is_unique(serial: Int, log: ModelLog, pinned: [ModelPin]) -> Bool {
+  serial != 0
+    and pins_seen(serial, log, pinned).size < 2
+    and log.moments.all(moment => moment.count(board => board.serial == serial) < 2)
+}
+
+fn model_name(board: Board, log: ModelLog, pinned: [ModelPin]) -> Text {
+  if model_pin(pinned, board.port, board.serial) is some(name) { return name }
+
+  is_alone = is_unique(board.serial, log, pinned)
+  if is_alone and pins_seen(board.serial, log, pinned).first() is some(name) { return name }
+  if is_alone and model_pin(pinned, 0, board.serial) is some(name) { return name }
+
+  name = if is_alone { "serial-S{board.serial}" } else { "port-{board.port}" }
+  if pinned.any(pin => pin.name == name) { "_{name}" } else { name }
+}
+
+// The boards that need a name, in order of serial and port.
+fn model_twins(log: ModelLog, pinned: [ModelPin]) -> List<Board> {
+  var found = List<Board>()
+  for serial in 1..=3 {
+    for port in 1..=4 {
+      if log.plugs.has(Board { port, serial })
+          and not is_unique(serial, log, pinned)
+          and model_pin(pinned, port, serial) is none {
+        found.push(Board { port, serial })
+      }
+    }
+  }
+
+  found
+}
+
+// What a run prints if it ends with these pins.
+fn model_result(log: ModelLog, pinned: [ModelPin]) -> CommandResult {
+  for moment in log.moments {
+    expect Set.of(moment.map(board => model_name(board, log, pinned))).size == moment.size
+  }
+
+  named = log.plugs.map(
+    board => "{spelled(board.port, board.serial)} = {model_name(board, log, pinned)}\n"
+  )
+  warnings = model_twins(log, pinned).map(board => unpinned(spelled(board.port, board.serial)))
+  CommandResult { stdout: named.join(""), stderr: warnings.join("") }
+}
+
+test "the output matches a plain model" (steps: List<Step>, wishes: List<Wish>) {
+  log = model_log(steps)
+  pinned = model_pins(wishes)
+  expected = model_result(log, pinned)
+  with_files(log.text, pin_text(pinned), () => {
+    expect run_command("log pins --no-edit") == expected
+  })
+}
+
+// What the user does in the editor. `line` counts round the draft's lines.
+type Edit =
+  | give_fresh_name(line: Small)
+  | give_common_name(line: Small, name: Small)
+  | add_line(Wish)
+
+type Edits = List<Edit> where it.size <= 4
+
+// The draft's lines after the edits. A blank name is empty.
+fn edited(listed: [Board], edits: [Edit]) -> List<ModelPin> {
+  var draft = listed.map(board => ModelPin { port: board.port, serial: board.serial, name: "" })
+  for at, change in edits {
+    match change {
+      :give_fresh_name(line) => draft[line % draft.size].name = "fresh-{at}"
+      :give_common_name(line, name) => draft[line % draft.size].name = pinned_names[name]
+      :add_line(wish) =>
+        draft.push(ModelPin { port: wish.port, serial: wish.serial, name: pinned_names[wish.name] })
+    }
+  }
+
+  draft
+}
+
+// The pins after a draft, or none if it has to be rejected.
+fn model_merge(pinned: [ModelPin], listed: [Board], draft: [ModelPin]) -> List<ModelPin>? {
+  named = draft.filter(line => line.name != "")
+  var merged = copy pinned
+  for line in named {
+    if named.count(other => other.port == line.port and other.serial == line.serial) > 1 {
+      return none
+    }
+
+    if pinned.has(line) { continue }
+    if is_taken(merged, line) or not listed.has(Board { port: line.port, serial: line.serial }) {
+      return none
+    }
+
+    merged.push(line)
+  }
+
+  merged
+}
+
+test "a run with an editor matches a plain model" (
+  steps: List<Step>,
+  wishes: List<Wish>,
+  edits: Edits,
+) {
+  // Each log ends with twins. No wish can pin the one at port 4, so the editor always opens.
+  log = model_log(steps + [:reboot, :toggle(2, 2), :toggle(3, 2)])
+  pinned = model_pins(wishes)
+  listed = model_twins(log, pinned)
+  text = pin_text(edited(listed, edits))
+  merged = model_merge(pinned, listed, edited(listed, edits))
+
+  with_files(log.text, pin_text(pinned), () => {
+    (process, path) = start_editing()
+    shown = read_file(path) else panic("the editor's file is gone")
+    expect shown.lines().filter(line => not line.starts_with("#"))
+      == pin_text(edited(listed, [])).lines()
+
+    write_file(path, text)
+    result = finish(process)
+    if merged is some(after) {
+      expect result == model_result(log, after)
+      expect read_file("pins") == pin_text(after) and read_file("pins.draft") is none
+      expect run_command("log pins --no-edit") == result
+    } else {
+      expect result.exit_code == 1 and result.stdout == "" and result.stderr.ends_with(kept_message)
+      expect read_file("pins") == pin_text(pinned) and read_file("pins.draft") == text
+    }
   })
 }
