@@ -18,6 +18,7 @@ test "a new draft has a line with a blank name for each device" {
 test "a kept draft is resumed as it was, with lines for new conflicts" {
   expect resume("# mine\n1 A = bad name", twins) == "# mine\n1 A = bad name\n2 A = \n"
   expect resume("2 A = x\n1 A =\n2 A = y", twins) == "2 A = x\n1 A =\n2 A = y"
+  expect resume("1 A left\n2 A =\n", twins) == "1 A left\n2 A =\n1 A = \n"
 }
 
 test "a draft that's unchanged or emptied pins nothing" {

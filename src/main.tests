@@ -1,9 +1,10 @@
 // These tests run the real main on a simulated machine.
 import exec { Script }
+import sim
 import tasks
 import server/scenarios {
-  CommandResult, HostProcess, main_host, read_file, run_command, set_disk_fault, start_command,
-  write_file,
+  CommandResult, HostProcess, main_host, read_file, read_file_bytes, run_command, set_disk_fault,
+  start_command, write_file,
 }
 
 with scenarios
@@ -29,6 +30,14 @@ test "a missing log is reported" {
   with_files("", "", () => {
     expect run_command("other pins")
       == CommandResult { exit_code: 2, stderr: "stable-names: other: no such file or folder\n" }
+  })
+}
+
+test "a wrong command line is refused" {
+  arguments = each("log", "log pins other", "log pins --edit")
+  with_files("plug 1-1 A\n", "", () => {
+    result = run_command(arguments)
+    expect result.exit_code == 2 and result.stdout == ""
   })
 }
 
@@ -87,6 +96,19 @@ test "names from the editor are pinned, and used at once" {
     // With nothing left to ask, the editor isn't opened again.
     expect run_command("EDITOR=vi log pins") == named
     expect Exec.calls.size == 1
+  })
+}
+
+test "ports and serials with =, # or spaces are pinned, and found again by the next run" {
+  (port, serial) = each(("a=b", "QQ=="), ("=", "= x"), ("usb#1", "#7 # 8"), ("**", "* Rev  B"))
+  with_files("plug {port} {serial}\nplug 2 {serial}\n", "# no line ending", () => {
+    (process, path) = start_editing()
+    shown = read_file(path) else panic("the editor's file is gone")
+    write_file(path, shown.replace("\n{port} {serial} = ", "\n{port} {serial} = left"))
+    result = finish(process)
+    expect result.stdout == "{port} {serial} = left\n2 {serial} = port-2\n"
+    expect read_file("pins") == "# no line ending\n{port} {serial} = left\n"
+    expect run_command("log pins --no-edit") == result
   })
 }
 
@@ -180,6 +202,38 @@ test "a pin file that was damaged during the edit is left alone, and the draft i
   })
 }
 
+test "a pin file that's no longer UTF-8 is left alone, and the draft is kept" {
+  with_files(twins, "", () => {
+    (process, path) = start_editing()
+    write_file(path, "1 A = left\n")
+    damaged: List<u8> = ['#', 0xe9, '\n']
+    write_file("pins", damaged)
+    result = finish(process)
+    expect result.exit_code == 2 and result.stdout == ""
+    expect result.stderr.starts_with("stable-names: your draft is kept in pins.draft\n")
+    expect read_file_bytes("pins") == damaged and read_file("pins.draft") == "1 A = left\n"
+  })
+}
+
+test "of two runs that claim one board or one name together, one wins and one keeps its draft" {
+  texts: List<Text> = ["1 A = left\n", each("1 A = right\n", "2 A = left\n")]
+  with_files(twins, "", () => {
+    codes = simulate(only: [], () => {
+      sim.set_max_delay(0s)  // So the editors open on time, and close at the same moment.
+      (first, first_path) = start_editing(wait: 1m + 1s)
+      (second, second_path) = start_editing()
+      write_file(first_path, texts[0])
+      write_file(second_path, texts[1])
+      [finish(first).exit_code, finish(second).exit_code]
+    })
+
+    expect codes.sorted() == [0, 1]
+    (won, lost) = if codes[0] == 0 { (texts[0], texts[1]) } else { (texts[1], texts[0]) }
+    expect read_file("pins") == won
+    expect read_file("pins.draft") is some(kept) and kept.contains(lost)
+  })
+}
+
 test "one run doesn't lose a draft that another has kept" {
   rejected = "2 A = x\n2 A = y\n"
   (text, exit_code) = each(("1 A = left\n", 0), ("1 A = a\n1 A = b\n", 1))
@@ -214,6 +268,18 @@ test "after a crash or a disk failure, the old pins are whole and the new ones a
     expect is_saved or (read_file("pins") == "3 = probe\n" and read_file("pins.draft") == text)
     expect is_saved or result.exit_code != 0
     expect run_command("EDITOR=vi log pins") == CommandResult { stdout: text }
+  })
+}
+
+test "after a crash or a disk failure, a rejected draft is whole and nothing is pinned" {
+  with_files(twins, "3 = probe\n", () => {
+    text = "1 A = left\n1 A = other\n"
+    write_file("pins.draft", text)
+    Exec.register("sh", Script {})
+    result = simulate(() => run_command("EDITOR=vi log pins"))
+
+    expect result.exit_code != 0 and result.stdout == "" and read_file("pins") == "3 = probe\n"
+    expect read_file("pins.draft") == text or read_file("pins.draft") == text + "2 A = \n"
   })
 }
 
