@@ -264,12 +264,10 @@ pub fn merge(file: Str, text: Str, conflicts: [Device]) -> Text {
       and is_acceptable(choices, conflicts, saved))
 
   choices = read(text)
-  proof repeats_show_in_the_text(text, choices)
   saved = pin_file.read(file)
   added = accept(choices, conflicts, saved)
   entries = added.map(choice => Entry { target: choice.target, name: choice.name })
 
-  prove entries.map(entry => pin_file.row_of(entry)) == rows_for(added)
   proof unsaved_choices_are_new_rows(rows(file), saved, choices)
   proof accepted_rows_are_pins(rows(file), saved, choices, conflicts)
   pin_file.append(file, entries)

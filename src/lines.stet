@@ -47,8 +47,11 @@ pub fn append(file: Str, more: Str) -> Text {
   }
 
   proof entries_join(file, more)
-  proof entries_join(file + "\n", more)
+
+  // If the last line is open, ending it keeps its entry, and then the files join as above.
   proof ending_a_line_changes_nothing(file)
+  proof entries_join(file + "\n", more)
+
   if file.is_empty() or more.is_empty() or file.ends_with("\n") {
     file + more
   } else {

@@ -218,7 +218,6 @@ proof fn names_differ(naming: Naming, a: Device, b: Device) {
   if not naming.pins.names.has(naming.identity(a))
       and not naming.pins.names.has(naming.identity(b)) {
     prove first != second
-    prove "_{first}" != "_{second}"
   }
 
   prove "_{first}" != second and "_{second}" != first

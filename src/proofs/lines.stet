@@ -4,24 +4,13 @@ proof fn lines_skip_the_mark(file: Str) {
   claim file.lines().map(line => line.bytes) == without_byte_order_mark(file).line_list()
 }
 
-proof fn first_line_splits_off(file: [u8], more: [u8]) {
-  require file.has('\n')
-
-  spec end = file.find_or_end('\n')
-  claim (file + more).find_or_end('\n') == end
-  claim (file + more)[end + 1..] == file[end + 1..] + more
-}
-
 proof fn line_lists_join(file: [u8], more: [u8]) {
   require file.size == 0 or file[file.size - 1] == '\n'
   decreases file.size
 
   claim (file + more).line_list() == file.line_list() + more.line_list()
 
-  if file.size > 0 {
-    first_line_splits_off(file, more)
-    line_lists_join(file[file.find_or_end('\n') + 1..], more)
-  }
+  if file.size > 0 { line_lists_join(file[file.find_or_end('\n') + 1..], more) }
 }
 
 proof fn entries_among_join(a: [[u8]], b: [[u8]]) {
@@ -34,11 +23,9 @@ pub proof fn entries_join(file: [u8], more: [u8]) {
   }
 
   if file.ends_with("\n") {
-    prove file[file.size - 1] == '\n'
     spec body = without_byte_order_mark(file)
     prove without_byte_order_mark(file + more) == body + more
     line_lists_join(body, more)
-    entries_among_join(body.line_list(), more.line_list())
   }
 }
 
@@ -69,17 +56,14 @@ proof fn ended_lines_trim_alike(file: [u8]) {
     spec head = file[..end + 1]
     spec rest = file[end + 1..]
     prove file == head + rest and file + "\n" == head + (rest + "\n")
-    line_lists_join(head, rest)
     line_lists_join(head, rest + "\n")
     entries_among_join(head.line_list(), rest.line_list())
     entries_among_join(head.line_list(), (rest + "\n").line_list())
     ended_lines_trim_alike(rest)
   } else {
-    prove (file + "\n").find_or_end('\n') == end
     prove file.line_list() == [file]
     if file[end - 1] == '\r' {
       trim_drops_a_return(file)
-      prove (file + "\n").line_list() == [file[..end - 1]]
     } else {
       prove (file + "\n").line_list() == [file]
     }
@@ -99,8 +83,4 @@ pub proof fn one_line(text: [u8]) {
   require not text.starts_with("\u{feff}"), is_entry(text.trim())
 
   claim entry_texts(text + "\n") == [text.trim()]
-
-  prove without_byte_order_mark(text + "\n") == text + "\n"
-  prove (text + "\n").find_or_end('\n') == text.size
-  prove (text + "\n").line_list() == [text]
 }

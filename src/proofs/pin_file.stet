@@ -44,15 +44,6 @@ proof fn left_side_reads_back(row: Row) {
   spec left = left_side(row)
   claim (left + " ").trim() == left
   claim devices.first_word(left) == row.port and devices.after_first_word(left) == row.serial
-
-  lines.trims_to(left + " ", 0, left.size)
-  prove every at in 0..row.port.size { left[at] == row.port[at] }
-  prove left.size == row.port.size or left[row.port.size] == ' '
-  prove left.word_end(0) == row.port.size
-  if row.serial.size > 0 {
-    prove left[row.port.size..] == " " + row.serial
-    lines.trims_to(" " + row.serial, 1, 1 + row.serial.size)
-  }
 }
 
 proof fn fields_read_back(row: Row) {
@@ -64,11 +55,8 @@ proof fn fields_read_back(row: Row) {
   spec left = left_side(row) + " "
   spec right: [u8] = if row.name.size > 0 { " " + row.name } else { [] }
   spec text = left + "=" + right
-  lines.trims_to(spelled(row), 0, text.size)
   prove spelled(row).trim() == text
-  prove text[left.size] == '='
   prove text.find_last('=') == left.size
-  prove text[..left.size] == left and text[left.size + 1..] == right
   left_side_reads_back(row)
   if row.name.size > 0 { lines.trims_to(right, 1, right.size) }
 }
@@ -78,9 +66,6 @@ proof fn line_reads_back(row: Row) {
 
   claim rows(spelled(row) + "\n") == [row]
   claim not (spelled(row) + "\n").starts_with("\u{feff}") and spelled(row).size >= 3
-
-  prove every byte in spelled(row) { byte >= ' ' }
-  prove not spelled(row).starts_with("\u{feff}")
 
   lines.one_line(spelled(row))
   fields_read_back(row)
