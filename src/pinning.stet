@@ -28,9 +28,25 @@ pub fn ask(pins_path: Path, conflicts: [Device]) -> Bool {
     path == pins_path and listed == conflicts and last edit_text returned edited and edited == saved
   }
 
-  claim before keep_draft(path, _, _) { path == draft_beside(pins_path) }
-  claim before discard_draft(path, _) { path == draft_beside(pins_path) }
   claim if succeeds and result { save_pins returned _ }
+
+  // The only draft that's replaced is the one that the editor opened with.
+  claim before file_changes.snapshot(path, _) {
+    path == draft_beside(pins_path) and file_changes.snapshot never called
+  }
+
+  claim before edit_text(shown) {
+    last file_changes.snapshot returned seen
+      and if seen.bytes is some(kept) { shown.starts_with(kept.utf8_lossy()) }
+  }
+
+  claim before keep_draft(path, replaced, _) {
+    path == draft_beside(pins_path)
+      and last file_changes.snapshot returned seen
+      and seen.bytes == replaced.bytes
+  }
+
+  claim before discard_draft(path, _) { path == draft_beside(pins_path) }
 
   claim never uses files except [files.read, edit_text, keep_draft, save_pins, discard_draft]
 
@@ -69,9 +85,9 @@ fn run_editor(text: Str) -> user.EditResult { user.any_editor(text, io.temp_fold
 // Returns none if the user has no editor.
 fn edit_text(text: Str) -> Text? {
   claim never uses files except [user.any_editor]
-  claim before run_editor(shown) { shown == text }
+  claim before user.any_editor(shown, _, _) { shown == text }
   claim if succeeds and result is some(edited) {
-    any run_editor(_) returned outcome { outcome is :saved(saved) and saved == edited }
+    any user.any_editor(_, _, _) returned outcome { outcome is :saved(saved) and saved == edited }
   }
 
   // The editor has to draw on the terminal, even if the names go to a file or a pipe.
