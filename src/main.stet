@@ -54,6 +54,7 @@ fn run(log_path: Path, pins_path: Path, may_edit: Bool) {
   claim before pinning.ask(path, listed) {
     may_edit
       and path == pins_path
+      and listed.all_distinct(device => device)
       and last event_log.read returned history
       and last load_pins returned pins
       and every device: Device {

@@ -37,7 +37,11 @@ pub fn ask(pins_path: Path, conflicts: [Device]) -> Bool {
 
   claim before edit_text(shown) {
     last file_changes.snapshot returned seen
-      and if seen.bytes is some(kept) { shown.starts_with(kept.utf8_lossy()) }
+      and if seen.bytes is some(kept) {
+        shown.starts_with(kept.utf8_lossy()) and shown == draft.resume(kept.utf8_lossy(), conflicts)
+      } else {
+        shown == draft.new(conflicts)
+      }
   }
 
   claim before keep_draft(path, replaced, _) {
