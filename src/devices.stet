@@ -31,6 +31,7 @@ pub spec fn serial_or_blank(device: Device) -> [u8] {
   if device.serial is some(serial) { serial.bytes } else { [] }
 }
 
+// The text is "PORT" or "PORT SERIAL" for this device.
 pub spec fn spells(text: [u8], device: Device) -> Bool {
   first_word(text) == device.port and after_first_word(text) == serial_or_blank(device)
 }

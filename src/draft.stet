@@ -60,6 +60,7 @@ pub fn resume(kept: Str, conflicts: [Device]) -> Text {
   add_blank_lines(kept, conflicts.filter(device => not mentioned.has(:at_port(device))))
 }
 
+// Each conflict has a line, with or without a name.
 pub spec fn lists_all(text: [u8], conflicts: [Device]) -> Bool {
   every device in conflicts { mentions(rows(text), :at_port(device)) }
 }

@@ -14,6 +14,7 @@ spec fn entries_among(all: [[u8]]) -> [[u8]] {
 
 spec fn without_byte_order_mark(file: [u8]) -> [u8] { file.strip_prefix("\u{feff}") else file }
 
+// What `entries` finds, without the line numbers, which change when files are joined.
 pub spec fn entry_texts(file: [u8]) -> [[u8]] {
   entries_among(without_byte_order_mark(file).line_list())
 }

@@ -12,6 +12,7 @@ pub data Entry { target: Target, name: Name? }
 // The three fields of a line, whether or not they're valid. One that's left out is empty.
 pub spec data Row { port: [u8], serial: [u8], name: [u8] }
 
+// A line with no = gives an empty row, which is never valid.
 pub spec fn row_in(text: [u8]) -> Row {
   at = text.find_last('=') else return Row { port: [], serial: [], name: [] }
   left = text[..at].trim()
@@ -87,6 +88,7 @@ pub spec fn are_pins(all: [Row]) -> Bool {
     and all.all_distinct(row => row.name)
 }
 
+// `found` has a pin for each row, and no others.
 pub spec fn lists(all: [Row], found: Pins) -> Bool {
   every target: Target, name: Name {
     (found.names.get(target) == name) == all.has(row_for(target, name))

@@ -16,6 +16,7 @@ pub type Replay {
   last_port: Map<Serial, Port> = Map(),
   // What was attached after each plug. No other event brings two devices together.
   pub readonly moments: ProofOnly<List<Map<Port, Device>>> = proof_only([]),
+  // The events that have been applied, in order.
   pub readonly events: ProofOnly<List<Event>> = proof_only([]),
 }
   claim every port, device in @attached { device.port == port }

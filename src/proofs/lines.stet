@@ -17,6 +17,7 @@ proof fn entries_among_join(a: [[u8]], b: [[u8]]) {
   claim entries_among(a + b) == entries_among(a) + entries_among(b)
 }
 
+// A byte order mark is only dropped at the start of a file, so `more` mustn't have one.
 pub proof fn entries_join(file: [u8], more: [u8]) {
   claim if (file.size == 0 or file.ends_with("\n")) and not more.starts_with("\u{feff}") {
     entry_texts(file + more) == entry_texts(file) + entry_texts(more)
@@ -45,6 +46,7 @@ proof fn trim_drops_a_return(line: [u8]) {
   claim line[..line.size - 1].trim() == line.trim()
 }
 
+// Adding LF after a final CR makes that CR part of the line ending, but it was trimmed anyway.
 proof fn ended_lines_trim_alike(file: [u8]) {
   require file.size > 0, file[file.size - 1] != '\n'
   decreases file.size

@@ -71,6 +71,7 @@ proof fn line_reads_back(row: Row) {
   fields_read_back(row)
 }
 
+// The text is at least as long as a byte order mark, so the next line can't complete one.
 proof fn lines_read_back(entries: [Entry], written: [[u8]]) {
   require written.size == entries.size
   require every at in 0..entries.size { written[at] == spelled(row_of(entries[at])) + "\n" }
