@@ -48,19 +48,48 @@ duplicated if the log has it at two ports at once, or at two ports where it's pi
 name that a pin has taken gets a `_` in front, as in `_serial-A17`.
 
 ## What's proved
-For any events and any pins:
-- A board whose serial isn't duplicated has the same name on every port.
+For any log, any pin file and any draft:
+
+**Names**
+- A board whose serial isn't duplicated has the same name on every port. With no pin, it's named
+  from that serial, whatever else the log has.
 - A board with no serial or a duplicated one, and no pin at its port, is named from its port.
 - Two boards that are attached at the same time never have the same name.
 - A board that's pinned at its port gets that name. A `*` pin applies whenever its serial isn't
   duplicated, and isn't pinned at a port where the log has it.
-- If two of a draft's lines pin the same device, the draft is rejected.
-- What you wrote is saved as the draft before the pin file is touched, and that draft is removed
-  only after the pins have been saved.
-- Saving pins only adds to the end of the file.
+- Pinning twins renames no other board, unless you give one of them that board's generated name.
 
-Only tested: reading lines into events and pins, passing the events to the replay in order, what's
-printed and what's added to the pin file, which file each thing is saved in, which boards the editor
-lists, and reopening a draft. So are crashes, failing disks and two runs at once. The command's
-output is compared with a plain model on generated logs and pins, and a script runs a million events
-through it.
+**Reading and printing**
+- Each event in the log is replayed once, in order. The pins are exactly the pin file's lines.
+  Either file is refused only for a line that's malformed, or that contradicts earlier ones.
+- A line is printed for each plug, in order, with its name under the pins that were last read.
+  They're read again after a draft is accepted.
+
+**The editor**
+- A new draft has one blank line for each twin that has no pin, and no other boards. A kept draft is
+  shown with a blank line added for each such twin that it doesn't mention.
+- If two lines of the text that you saved pin the same device, nothing is pinned, the run fails, and
+  the draft isn't removed.
+- A draft passes its checks exactly when the pin file is valid, every line can be read, no device or
+  name is used twice, and each name is either saved for that device already, or is a free one for a
+  listed board that has no pin.
+- What you wrote is saved as the draft before the pin file is touched, and that draft is removed
+  only after the pins have been saved. A draft that another run has kept meanwhile isn't lost.
+- Saving pins only adds to the end of the file. The result reads back as the old pins and every name
+  that you wrote, and nothing else, even if a port or a serial has `=` or `#`, or a serial has
+  spaces.
+
+The proofs are about runs that don't panic or run out of memory. They stop at the standard library's
+calls to read a file, update it, remove it, run the editor and print.
+
+## What's only tested
+- Crashes, failing disks, two runs at once, and running the editor.
+- Which characters a port, a serial or a name may have. The proofs use the program's own rules for
+  those, and its own way to write a device in the printed lines.
+- The command line, exit codes, warnings, messages and their line numbers, and that the draft's file
+  is named PINS.draft.
+- That the checks above are the only reason, besides a file error, for a run to refuse a draft.
+
+The command is compared with a plain model on generated logs, pins and edits, with and without an
+editor. That covers the boards that are listed, the names, the warnings and both files afterward. A
+script runs a million events and a draft of 50,000 twins through the built program.
