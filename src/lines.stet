@@ -49,9 +49,9 @@ pub fn append(file: Str, more: Str) -> Text {
 
   proof entries_join(file, more)
 
-  // If the last line is open, ending it keeps its entry, and then the files join as above.
+  // If the last line is open, ending it keeps its entry.
   proof ending_a_line_changes_nothing(file)
-  proof entries_join(file + "\n", more)
+  proof entries_join(file + "\n", more)  // The ended file joins like any other.
 
   if file.is_empty() or more.is_empty() or file.ends_with("\n") {
     file + more

@@ -26,7 +26,7 @@ pub proof fn entries_join(file: [u8], more: [u8]) {
   if file.ends_with("\n") {
     spec body = without_byte_order_mark(file)
     prove without_byte_order_mark(file + more) == body + more
-    line_lists_join(body, more)
+    line_lists_join(body, more)  // No line spans the two files.
   }
 }
 
@@ -63,7 +63,7 @@ proof fn ended_lines_trim_alike(file: [u8]) {
     entries_among_join(head.line_list(), (rest + "\n").line_list())
     ended_lines_trim_alike(rest)
   } else {
-    prove file.line_list() == [file]
+    prove file.line_list() == [file]  // This is the last line, which is the one that's open.
     if file[end - 1] == '\r' {
       trim_drops_a_return(file)
     } else {
