@@ -1,6 +1,8 @@
 // Has the user name the conflicts in their editor, and saves the answer. Nothing else writes files.
+import exec { Exec }
 import file_changes { Snapshot }
 import io
+import net { Net }
 import terminal
 import user
 import ./devices { Device }
@@ -92,6 +94,14 @@ fn edit_text(text: Str) -> Text? {
   claim before user.any_editor(shown, _, _) { shown == text }
   claim if succeeds and result is some(edited) {
     any user.any_editor(_, _, _) returned outcome { outcome is :saved(saved) and saved == edited }
+  }
+
+  // The editor's keys come from the terminal or from nowhere, and never from this program's input.
+  claim before user.any_editor(_, _, _) {
+    terminal.take_over_input returned _
+      or any Exec.standard_stream(stream) returned :ok(input) {
+        stream == :input and Net.close(input) called
+      }
   }
 
   // The editor has to draw on the terminal, even if the names go to a file or a pipe.
