@@ -35,6 +35,8 @@
 - A missing pin file has no pins, and a message says so. It's created when a draft is accepted.
 - The editor lists only the twins that have no pin, and a draft can pin only those. To change a pin,
   edit the pin file.
+- The editor reads its keys from the terminal, even if the command's input is redirected, as with
+  `/dev/stdin` for a log. With no terminal, its input is empty.
 - With no editor set, twins are named from their ports. Each twin without a pin gets a warning.
 - A run that stops for a rejected draft or a failed editor prints no names. If the editor failed
   after a save, the message says which temporary file has the text.

@@ -10,7 +10,10 @@ import server/scenarios {
 with scenarios
 
 fn with_files(log: Str, pinned: Str, scene: fn()) {
-  scenarios.run(main, autostart: false, files: [("log", log.bytes), ("pins", pinned.bytes)], scene)
+  scenarios.run(main, autostart: false, files: [("log", log.bytes), ("pins", pinned.bytes)], () => {
+    Exec.standard_input = Script {}  // The command closes this before it opens an editor.
+    scene()
+  })
 }
 
 test "each plug is printed with its name" {

@@ -88,6 +88,17 @@ pub fn ask(pins_path: Path, conflicts: [Device]) -> Bool {
 
 fn run_editor(text: Str) -> user.EditResult { user.any_editor(text, io.temp_folder(), ".pins") }
 
+// The editor inherits standard input, and would take a log that's redirected there for keys. So
+// this puts the terminal in its place, or /dev/null if there's no terminal.
+fn replace_input() {
+  _ = terminal.take_over_input() catch _ {
+    match Exec.standard_stream(:input) {
+      :ok(input) => Net.close(input)
+      :failed(reason) => fail io.error("/dev/stdin", reason)
+    }
+  }
+}
+
 // Returns none if the user has no editor.
 fn edit_text(text: Str) -> Text? {
   claim never uses files except [user.any_editor]
@@ -103,6 +114,8 @@ fn edit_text(text: Str) -> Text? {
         stream == :input and Net.close(input) called
       }
   }
+
+  replace_input()
 
   // The editor has to draw on the terminal, even if the names go to a file or a pipe.
   outcome = terminal.take_over_output(() => run_editor(text)) catch terminal.NoTerminal(_) {
