@@ -1,5 +1,6 @@
 // These tests run the real main on a simulated machine.
 import exec { Script }
+import file_details
 import sim
 import tasks
 import server/scenarios {
@@ -257,6 +258,27 @@ test "a draft that can't be saved is printed" {
     result = finish(process)
     expect result.exit_code == 2 and result.stderr.contains("so here it is:\n1 A = left\n")
     set_disk_fault(:ok)
+  })
+}
+
+fn make_link(target: Path, at: Path) {
+  main_host().edit_disk(disk => {
+    with Fs, Disk, FileInfo, FileControl = edit disk {
+      file_details.make_symlink(target, at) catch error { panic("{error}") }
+    }
+  })
+}
+
+test "a link in the draft's place doesn't damage the file that it leads to" {
+  with_files(twins, "", () => {
+    write_file("notes", "# mine\n")
+    make_link("notes", "pins.draft")
+    Exec.register("sh", Script {})
+    result = run_command("EDITOR=vi log pins")
+    expect read_file("notes") == "# mine\n"
+    stderr = "stable-names: pins.draft: it's a symbolic link, which isn't followed\n"
+    expect result == CommandResult { exit_code: 2, stderr }
+    expect Exec.calls.is_empty()
   })
 }
 
