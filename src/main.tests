@@ -4,8 +4,8 @@ import file_details
 import sim
 import tasks
 import server/scenarios {
-  CommandResult, HostProcess, main_host, read_file, read_file_bytes, run_command, set_disk_fault,
-  start_command, write_file,
+  CommandResult, HostProcess, main_host, read_file, read_file_bytes, remove_file, run_command,
+  set_disk_fault, start_command, write_file,
 }
 
 with scenarios
@@ -279,6 +279,76 @@ test "a link in the draft's place doesn't damage the file that it leads to" {
     stderr = "stable-names: pins.draft: it's a symbolic link, which isn't followed\n"
     expect result == CommandResult { exit_code: 2, stderr }
     expect Exec.calls.is_empty()
+  })
+}
+
+// A way for the draft's path to stand for another file.
+type Overlap =
+  | draft_to_notes
+  | draft_to_pins
+  | draft_to_log
+  | draft_to_nothing
+  | pins_to_draft
+  | log_to_draft
+
+fn move_to_draft(name: Str, path: Path) {
+  write_file("pins.draft", read_file(name) else panic("{name} is missing"))
+  remove_file(name)
+  make_link("pins.draft", path)
+}
+
+fn set_up(overlap: Overlap) {
+  write_file("notes", "# mine\n")
+  match overlap {
+    :draft_to_notes => make_link("notes", "pins.draft")
+    :draft_to_pins => make_link("pins", "pins.draft")
+    :draft_to_log => make_link("log", "pins.draft")
+    :draft_to_nothing => make_link("nothing", "pins.draft")
+    :pins_to_draft => move_to_draft("pins", "pins")
+    :log_to_draft => move_to_draft("log", "log")
+  }
+}
+
+// A link reads as none here, and its file is read under that file's own name.
+fn every_file() -> List<Text?> {
+  ["log", "pins", "pins.draft", "notes", "nothing"].map(name => read_file(name))
+}
+
+test "if the draft's path stands for another file, the editor isn't opened and nothing changes" {
+  overlap = each(Overlap.all)
+  with_files(twins, "3 = probe\n", () => {
+    set_up(overlap)
+    before = every_file()
+    Exec.register("sh", Script {})
+    result = run_command("EDITOR=vi log pins")
+    expect every_file() == before
+    expect result.exit_code == 2 and result.stdout == "" and Exec.calls.is_empty()
+    expect run_command("log pins --no-edit").stdout == "1 A = port-1\n2 A = port-2\n"
+  })
+}
+
+test "if that comes about during the edit, the draft is printed and nothing changes" {
+  overlap = each(Overlap.all)
+  text = each("1 A = left\n", "1 A = a\n1 A = b\n")
+  with_files(twins, "3 = probe\n", () => {
+    (process, path) = start_editing()
+    write_file(path, text)
+    set_up(overlap)
+    before = every_file()
+    result = finish(process)
+    expect every_file() == before
+    expect result.exit_code == 2 and result.stdout == ""
+    expect result.stderr.contains("so here it is:\n{text}")
+  })
+}
+
+test "a pin file that's a link to a draft yet to be made isn't removed with that draft" {
+  with_files(twins, "", () => {
+    remove_file("pins")
+    make_link("pins.draft", "pins")
+    text = "1 A = left\n2 A = right\n"
+    expect run_editing(text).exit_code == 2
+    expect run_command("log pins") == CommandResult { stdout: text }
   })
 }
 

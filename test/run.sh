@@ -46,3 +46,15 @@ test ! -e ../config/pins
 expect_exit 0 env EDITOR="sed -i 's/^1-1 A = right/1-2 A = right/'" "$PROGRAM" ../log ../config/pins
 diff ../expected ../config/pins
 test "$(ls -A ../config)" = pins
+
+# The pin file may be a link, which stays one.
+ln -s ../config/pins linked
+: > ../config/pins
+expect_exit 0 env EDITOR="sed -i -e '/^1-1/s/$/left/' -e '/^1-2/s/$/right/'" "$PROGRAM" ../log linked
+diff ../expected ../config/pins
+test -L linked
+
+# A named pipe in the draft's place is refused, and not waited for.
+mkfifo pins.draft
+expect_exit 2 timeout 20 env EDITOR=true "$PROGRAM" ../log pins
+expect_text err "pins.draft: it's a pipe"
