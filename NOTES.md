@@ -42,3 +42,5 @@
   after a save, the message says which temporary file has the text.
 - A kept draft is reopened only while there's a conflict, with a line added for each new one. If two
   runs keep drafts at once, the file has both. A draft that can't be saved goes to standard error.
+- PINS may be a link, but PINS.draft has to be a plain file that's neither the log nor the pin file.
+  Otherwise a run that needs the editor stops with exit code 2, and doesn't replace or remove it.

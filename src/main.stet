@@ -51,8 +51,9 @@ fn print_names(naming: Naming, plugs: [Device]) {
 
 fn run(log_path: Path, pins_path: Path, may_edit: Bool) {
   // The editor is asked about just the twins that have no pin.
-  claim before pinning.ask(path, listed) {
+  claim before pinning.ask(log, path, listed) {
     may_edit
+      and log == log_path
       and path == pins_path
       and listed.all_distinct(device => device)
       and last event_log.read returned history
@@ -74,7 +75,7 @@ fn run(log_path: Path, pins_path: Path, may_edit: Bool) {
   }
 
   claim before load_pins(path) { path == pins_path }
-  claim after pinning.ask(_, _) returned true { load_pins called }
+  claim after pinning.ask(_, _, _) returned true { load_pins called }
   claim before print_names(naming, plugs) {
     last event_log.read returned history
       and last load_pins returned pins
@@ -90,7 +91,7 @@ fn run(log_path: Path, pins_path: Path, may_edit: Bool) {
 
   var naming = Naming.new(history, load_pins(pins_path))
   conflicts = naming.conflicts(history.plugs)
-  if may_edit and not conflicts.is_empty() and pinning.ask(pins_path, conflicts) {
+  if may_edit and not conflicts.is_empty() and pinning.ask(log_path, pins_path, conflicts) {
     naming = Naming.new(history, load_pins(pins_path))
   }
 

@@ -1,6 +1,7 @@
 // Has the user name the conflicts in their editor, and saves the answer. Nothing else writes files.
 import exec { Exec }
 import file_changes { Snapshot }
+import file_details
 import io
 import net { Net }
 import terminal
@@ -12,12 +13,36 @@ import ./messages { Stopped, say, say_at }
 
 fn draft_beside(pins_path: Path) -> Path { "{pins_path}.draft" }
 
+// The draft is overwritten and then removed, so it has to be a plain file of its own, or missing.
+fn check_draft(path: Path, inputs: [Path]) {
+  claim if succeeds {
+    any file_details.metadata(seen, follow) returned found {
+      seen == path and not follow and if found is some(details) { details.kind == :file }
+    }
+  }
+
+  details = file_details.metadata(path, follow: false) else return
+  match details.kind {
+    :file => {}
+    :link => fail io.error(path, :link)
+    :folder => fail io.error(path, :is_folder)
+    else => fail io.error(path, :not_file)
+  }
+
+  for input in inputs {
+    if io.is_same_file(path, input) {
+      say("{input} is the same file as {path}, where drafts are kept")
+      fail io.error(path, :exists)
+    }
+  }
+}
+
 // Returns false if the user has no editor.
-pub fn ask(pins_path: Path, conflicts: [Device]) -> Bool {
+pub fn ask(log_path: Path, pins_path: Path, conflicts: [Device]) -> Bool {
   // What the user wrote is saved as the draft first, and is only removed once its pins are saved.
   claim after edit_text(_) returned some(edited) { keep_draft(text: edited) called }
   claim before save_pins(_, saved, _) { keep_draft(text: saved) returned _ }
-  claim before discard_draft(_, discarded) { save_pins(text: discarded) returned _ }
+  claim before discard_draft(_, discarded, _) { save_pins(text: discarded) returned _ }
 
   // A draft that names a device twice stops the run, and is never removed.
   claim if any edit_text(_) returned some(edited) { draft.repeats_a_device(edited) } {
@@ -46,17 +71,19 @@ pub fn ask(pins_path: Path, conflicts: [Device]) -> Bool {
       }
   }
 
-  claim before keep_draft(path, replaced, _) {
+  claim before keep_draft(path, replaced, _, _) {
     path == draft_beside(pins_path)
       and last file_changes.snapshot returned seen
       and seen.bytes == replaced.bytes
   }
 
-  claim before discard_draft(path, _) { path == draft_beside(pins_path) }
+  claim before discard_draft(path, _, _) { path == draft_beside(pins_path) }
 
   claim never uses files except [files.read, edit_text, keep_draft, save_pins, discard_draft]
 
   draft_path = draft_beside(pins_path)
+  inputs = [log_path, pins_path]
+  check_draft(draft_path, inputs)
   earlier = file_changes.snapshot(draft_path)
   opening = if earlier.bytes is some(kept) {
     draft.resume(kept.utf8_lossy(), conflicts)
@@ -67,7 +94,7 @@ pub fn ask(pins_path: Path, conflicts: [Device]) -> Bool {
   text = edit_text(opening) else return false
 
   // The draft is saved before it's judged, so that no failure from here on can lose it.
-  keep_draft(draft_path, earlier, text)
+  keep_draft(draft_path, earlier, text, inputs)
   save_pins(pins_path, text, conflicts) catch failure {
     match failure {
       Rejected(rejected) => for mistake in rejected.mistakes { say_at(draft_path, mistake) }
@@ -82,7 +109,7 @@ pub fn ask(pins_path: Path, conflicts: [Device]) -> Bool {
     fail Stopped {}
   }
 
-  discard_draft(draft_path, text)
+  discard_draft(draft_path, text, inputs)
   true
 }
 
@@ -141,23 +168,27 @@ fn edit_text(text: Str) -> Text? {
 
 // Replaces the draft that this run opened. One that another run has kept since then goes after this
 // one, so that neither is lost and this one's line numbers stay right.
-fn keep_draft(path: Path, earlier: Snapshot, text: Str) {
+fn keep_draft(path: Path, earlier: Snapshot, text: Str, inputs: [Path]) {
   claim if succeeds { io.update returned _ }
   claim before io.update(updated, _, _, _) { updated == path and io.update never called }
-  claim never uses files except [io.update]
+  claim before io.update(_, _, _, _) { check_draft(path, inputs) returned _ }
+  claim never uses files except [files.read, io.update]
 
-  io.update(path, contents => {
-    claim result.starts_with(text)
-    claim if contents is some(other) and earlier.bytes != other {
-      result.ends_with(other.utf8_lossy())
-    }
+  {
+    check_draft(path, inputs)
+    io.update(path, contents => {
+      claim result.starts_with(text)
+      claim if contents is some(other) and earlier.bytes != other {
+        result.ends_with(other.utf8_lossy())
+      }
 
-    if contents is some(other) and earlier.bytes != other and other != text.bytes {
-      lines.append(text, other.utf8_lossy()).into_bytes()
-    } else {
-      copy text.bytes
-    }
-  }) catch error {
+      if contents is some(other) and earlier.bytes != other and other != text.bytes {
+        lines.append(text, other.utf8_lossy()).into_bytes()
+      } else {
+        copy text.bytes
+      }
+    })
+  } catch error {
     say("your draft couldn't be saved, so here it is:")
     io.print_error(text.trim_end())
     fail error
@@ -183,13 +214,15 @@ fn save_pins(path: Path, text: Str, conflicts: [Device]) {
 }
 
 // Leaves the file if it has anything but `text`, since that's another run's.
-fn discard_draft(path: Path, text: Str) {
+fn discard_draft(path: Path, text: Str, inputs: [Path]) {
   claim before Snapshot.remove_if_unchanged(seen, removed) {
     removed == path and seen.bytes == text.bytes
   }
 
-  claim never uses files except [Snapshot.remove_if_unchanged]
+  claim before Snapshot.remove_if_unchanged(_, _) { check_draft(path, inputs) returned _ }
+  claim never uses files except [files.read, Snapshot.remove_if_unchanged]
 
+  check_draft(path, inputs)
   Snapshot { bytes: copy text.bytes }.remove_if_unchanged(
     path
   ) catch io.Error { reason: :changed, .. } {}
