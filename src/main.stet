@@ -69,6 +69,10 @@ fn run(log_path: Path, pins_path: Path, may_edit: Bool) {
     pinning.ask called or every Naming.conflicts(_, _) returned twins { twins.is_empty() }
   }
 
+  // A draft that's rejected, or an editor that fails, stops the run before any name is printed.
+  claim if succeeds { pinning.ask never failed _ }
+  claim before print_names(_, _) { pinning.ask never failed _ }
+
   // The names come from the whole log, and from the pin file as it was after any edit.
   claim before event_log.read(log) {
     any io.read_text(from, _) returned file { from == log_path and file == log }

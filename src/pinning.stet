@@ -56,6 +56,7 @@ pub fn ask(log_path: Path, pins_path: Path, conflicts: [Device]) -> Bool {
   }
 
   claim if succeeds and result { save_pins returned _ }
+  claim if succeeds and not result { last edit_text returned none }
 
   // The only draft that's replaced is the one that the editor opened with.
   claim before file_changes.snapshot(path, _) {
@@ -133,6 +134,8 @@ fn edit_text(text: Str) -> Text? {
   claim if succeeds and result is some(edited) {
     any user.any_editor(_, _, _) returned outcome { outcome is :saved(saved) and saved == edited }
   }
+
+  claim if succeeds and result is none { user.any_editor returned :no_editor }
 
   // The editor's keys come from the terminal or from nowhere, and never from this program's input.
   claim before user.any_editor(_, _, _) {
