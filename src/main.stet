@@ -69,6 +69,13 @@ fn run(log_path: Path, pins_path: Path, may_edit: Bool) {
     pinning.ask called or every Naming.conflicts(_, _) returned twins { twins.is_empty() }
   }
 
+  // A twin isn't named from its port until the user has been asked.
+  claim before print_names(naming, plugs) {
+    not may_edit
+      or pinning.ask returned _
+      or every device in plugs { not names.is_unpinned_twin(naming, device) }
+  }
+
   // A draft that's rejected, or an editor that fails, stops the run before any name is printed.
   claim if succeeds { pinning.ask never failed _ }
   claim before print_names(_, _) { pinning.ask never failed _ }
