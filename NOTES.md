@@ -13,6 +13,26 @@
    have a `reboot` line, which unplugs everything.
 4. **Does a rejection cover the draft's other lines?** Yes. Nothing is pinned until the whole draft
    is accepted.
+5. **Should a `*` pin survive a twin?** With `* A = dut`, a second board with the serial A leaves
+   neither named `dut`. Both are named from their ports, with a warning, until they're pinned there.
+   The alternative is to let the first one keep `dut`, at the risk of naming the wrong board.
+6. **Should a port's pin follow its board into a new log?** With `1 A = left`, a log that has A only
+   at port 3 gives `serial-A`, with no warning, since that may be the other twin. The alternative is
+   to warn, or to use the pin if it's the serial's only one.
+7. **Is a blank line for an unlisted board a mistake?** It's ignored, so that an old draft still
+   passes. But so is `1 A left =`, with the name on the wrong side: the draft is accepted and
+   removed, and the twin gets its usual warning. The alternative is to reject such lines.
+8. **Can a line end with a comment?** No, since a serial may have `#` in it. So `plug 2 A # moved`
+   is a board whose serial is `A # moved`, with no warning. The alternative is to end a line at ` #`.
+9. **Should one garbled serial stop the run?** A serial with a control character, or with bytes that
+   aren't UTF-8, refuses the whole log, the latter with no line number. The alternative is to name
+   that board from its port.
+10. **Should the editor open when there's no terminal?** It does, for editors with windows and for
+    scripts. What it prints then comes before the names on standard output, so use `--no-edit` in a
+    cron job. The alternative is to skip the editor there.
+11. **Should two runs edit at once?** They can, and no name is lost. But their joined draft may stay
+    after both are accepted, with some lines twice, for the next edit to clean up. The alternative is
+    to make the second run wait.
 
 ## Rules that must always hold
 1. A board whose serial is unique keeps its name, whatever port I plug it into.

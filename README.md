@@ -66,10 +66,12 @@ For any log, any pin file and any draft:
   They're read again after a draft is accepted.
 
 **The editor**
+- If a twin has no pin, no names are printed until the editor has run, unless you have none or pass
+  `--no-edit`. It never starts with redirected input left in place of your keyboard.
 - A new draft has one blank line for each twin that has no pin, and no other boards. A kept draft is
   shown with a blank line added for each such twin that it doesn't mention.
-- If two lines of the text that you saved pin the same device, nothing is pinned, the run fails, and
-  the draft isn't removed.
+- If two lines of the text that you saved pin the same device, nothing is pinned, no names are
+  printed, and the draft isn't removed.
 - A draft passes its checks exactly when the pin file is valid, every line can be read, no device or
   name is used twice, and each name is either saved for that device already, or is a free one for a
   listed board that has no pin.
@@ -84,6 +86,9 @@ calls to read a file, update it, remove it, run the editor and print.
 
 ## What's only tested
 - Crashes, failing disks, two runs at once, and running the editor.
+- That a draft never overwrites another file. The proofs take different paths for different files,
+  so a PINS.draft that's a link, the log or the pin file is refused. That's checked just before each
+  write, and a link that's made in the instant between can be missed.
 - Which characters a port, a serial or a name may have. The proofs use the program's own rules for
   those, and its own way to write a device in the printed lines.
 - The command line, exit codes, warnings, messages and their line numbers, and that the draft's file
