@@ -195,6 +195,48 @@ test "two lines that pin one device are rejected, and the draft is kept for the 
   })
 }
 
+fn stray(line_number: Int) -> Text {
+  "stable-names: pins.draft:{line_number}: no board in the log has just this port and serial: "
+    + "the name goes after the =, or the line may be deleted\n"
+}
+
+test "names on the wrong side of the = are rejected, and the draft is kept until they're moved" {
+  with_files("plug 1-1 A\nplug 1-2 A\n", "", () => {
+    text = "1-1 A left =\n1-2 A right =\n"
+    rejected = CommandResult { exit_code: 1, stderr: stray(1) + stray(2) + kept_message }
+    expect run_editing(text) == rejected
+    expect read_file("pins") == "" and read_file("pins.draft") == text
+
+    // Saving it again unchanged doesn't get it through.
+    added = "1-1 A = \n1-2 A = \n"
+    expect finish(start_editing().0) == rejected
+    expect read_file("pins") == "" and read_file("pins.draft") == text + added
+
+    moved = "1-1 A = left\n1-2 A = right\n"
+    expect run_editing(moved + added) == CommandResult { stdout: moved }
+    expect read_file("pins") == moved and read_file("pins.draft") is none
+  })
+}
+
+test "a blank line that's left over in a kept draft is rejected if its board isn't in the log" {
+  with_files(twins, "", () => {
+    kept = "1 A = left\n2 A = right\n3 A =\n"
+    write_file("pins.draft", kept)
+    expect finish(start_editing().0)
+      == CommandResult { exit_code: 1, stderr: stray(3) + kept_message }
+    expect read_file("pins") == "" and read_file("pins.draft") == kept
+  })
+}
+
+test "a blank line passes for any board in the log, even one that's pinned or unplugged" {
+  with_files(twins + "plug 3 Rev B\nplug 4\nunplug 4\n", "1 A = left\n", () => {
+    write_file("pins.draft", "1 A =\n2 A = right\n3  Rev B=\n4 =\n")
+    stdout = "1 A = left\n2 A = right\n3 Rev B = serial-Rev%20B\n4 = port-4\n"
+    expect finish(start_editing().0) == CommandResult { stdout }
+    expect read_file("pins.draft") is none
+  })
+}
+
 test "a pin file that was damaged during the edit is left alone, and the draft is kept" {
   with_files(twins, "", () => {
     (process, path) = start_editing()
