@@ -7,6 +7,7 @@ import server/scenarios {
   CommandResult, HostProcess, main_host, read_file, read_file_bytes, remove_file, run_command,
   set_disk_fault, start_command, write_file,
 }
+import ./pins { Name }
 
 with scenarios
 
@@ -215,6 +216,28 @@ test "names on the wrong side of the = are rejected, and the draft is kept until
     moved = "1-1 A = left\n1-2 A = right\n"
     expect run_editing(moved + added) == CommandResult { stdout: moved }
     expect read_file("pins") == moved and read_file("pins.draft") is none
+  })
+}
+
+test "a name that's typed anywhere on a board's line is pinned, or else the draft is kept" (
+  name: Name,
+  place: u8,
+  gap: u8,
+  is_spaced: Bool,
+) {
+  serial = each("A", "Rev B", "Q= =")
+  line = "usb-1 {serial} = "
+  at = place % (line.size + 1)
+  typed = ["", " ", "\t"][gap % 3] + name + if is_spaced { " " } else { "" }
+  text = line[..at] + typed + line[at..] + "\n"
+  with_files("plug usb-1 {serial}\nplug usb-2 {serial}\n", "", () => {
+    result = run_editing(text)
+    if at > (line.find_last('=') else panic("the line has no =")) {
+      expect result.exit_code == 0 and read_file("pins") == "{line}{name}\n"
+    } else {
+      expect result == CommandResult { exit_code: 1, stderr: stray(1) + kept_message }
+      expect read_file("pins") == "" and read_file("pins.draft") == text
+    }
   })
 }
 
@@ -557,6 +580,7 @@ type Edit =
   | give_fresh_name(line: Small)
   | give_common_name(line: Small, name: Small)
   | add_line(Wish)
+  | add_blank_line(port: Small, serial: Small)
 
 type Edits = List<Edit> where it.size <= 4
 
@@ -569,6 +593,7 @@ fn edited(listed: [Board], edits: [Edit]) -> List<ModelPin> {
       :give_common_name(line, name) => draft[line % draft.size].name = pinned_names[name]
       :add_line(wish) =>
         draft.push(ModelPin { port: wish.port, serial: wish.serial, name: pinned_names[wish.name] })
+      :add_blank_line(port, serial) => draft.push(ModelPin { port, serial, name: "" })
     }
   }
 
@@ -576,7 +601,12 @@ fn edited(listed: [Board], edits: [Edit]) -> List<ModelPin> {
 }
 
 // The pins after a draft, or none if it has to be rejected.
-fn model_merge(pinned: [ModelPin], listed: [Board], draft: [ModelPin]) -> List<ModelPin>? {
+fn model_merge(log: ModelLog, pinned: [ModelPin], draft: [ModelPin]) -> List<ModelPin>? {
+  for line in draft.filter(line => line.name == "") {
+    if not log.plugs.has(Board { port: line.port, serial: line.serial }) { return none }
+  }
+
+  listed = model_twins(log, pinned)
   named = draft.filter(line => line.name != "")
   var merged = copy pinned
   for line in named {
@@ -605,7 +635,7 @@ test "a run with an editor matches a plain model" (
   pinned = model_pins(wishes)
   listed = model_twins(log, pinned)
   text = pin_text(edited(listed, edits))
-  merged = model_merge(pinned, listed, edited(listed, edits))
+  merged = model_merge(log, pinned, edited(listed, edits))
 
   with_files(log.text, pin_text(pinned), () => {
     (process, path) = start_editing()
