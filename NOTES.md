@@ -1,11 +1,8 @@
 # Notes
 
 ## Open questions about the spec
-The owner's ticket answers these two as faults, which are still to be fixed.
+The owner's ticket answers this one as a fault, which is still to be fixed.
 
-7. **Is a blank line for an unlisted board a mistake?** It's ignored, so that an old draft still
-   passes. But so is `1 A left =`, with the name on the wrong side: the draft is accepted and
-   removed, and the twin gets its usual warning. The alternative is to reject such lines.
 9. **Should one garbled serial stop the run?** A serial with a control character, or with bytes that
    aren't UTF-8, refuses the whole log, the latter with no line number. The alternative is to name
    that board from its port.
@@ -17,6 +14,7 @@ The owner's ticket answers these two as faults, which are still to be fixed.
 4. A name that I pinned always wins over a generated one.
 5. If two of my lines pin the same device, they're rejected, and my draft is kept.
 6. Saving new pins never loses or damages the ones that I already had.
+7. A name that I type on a board's line, on either side of the `=`, is never silently thrown away.
 
 ## Other rules that a user would notice
 The owner has settled these, which keep the numbers that they had as questions.
@@ -33,6 +31,9 @@ The owner has settled these, which keep the numbers that they had as questions.
    at port 3 gives `serial-A`. When a board with a serial is printed with a generated name, there's
    one warning for each pin for that serial whose name isn't printed at all, going by the pins after
    any edit. It gives the pin's port or `*`, its serial and its name. Other unused pins get none.
+7. **A draft's line with no name** has to be for a board that the log plugs in, with just that port
+   and serial, though it may have been pinned since. Any other rejects the draft, even if it's left
+   over in a kept one. The message says that the name goes after the `=`, or to delete the line.
 8. **A line can't end with a comment,** since a serial may have `#` in it. So `plug 2 A # moved` is a
    board whose serial is `A # moved`, with no warning.
 10. **The editor opens even with no terminal,** for editors with windows and for scripts. What it

@@ -21,8 +21,9 @@ EDITOR), a line each:
     2-2 0001 =
 
 Write a name after each `=`, or leave it blank to keep the port's name. Your names are added to the
-pin file, and used at once. If a line is wrong, or two lines pin the same device, nothing is pinned.
-The draft is kept beside the pin file, as `pins.draft` here, and the next run opens it again.
+pin file, and used at once. If a line is wrong, as with a name before the `=`, or two lines pin the
+same device, nothing is pinned. The draft is kept beside the pin file, as `pins.draft` here, and the
+next run opens it again.
 
 The exit code is 0 if the names were printed, and 1 for a mistake in the log, the pins or the draft,
 or an editor that failed. It's 2 for a wrong command line, or a file that can't be read or written.
@@ -71,10 +72,11 @@ For any log, any pin file and any draft:
 - A new draft has one blank line for each twin that has no pin, and no other boards. A kept draft is
   shown with a blank line added for each such twin that it doesn't mention.
 - If two lines of the text that you saved pin the same device, nothing is pinned, no names are
-  printed, and the draft isn't removed.
-- A draft passes its checks exactly when the pin file is valid, every line can be read, no device or
-  name is used twice, and each name is either saved for that device already, or is a free one for a
-  listed board that has no pin.
+  printed, and the draft isn't removed. The same goes for a line with no name, unless it has just
+  the port and serial of a board that the log plugs in.
+- A draft passes its checks exactly when the pin file is valid, every line can be read, each line
+  with no name is for a board in the log, no device or name is used twice, and each name is either
+  saved for that device already, or is a free one for a listed board that has no pin.
 - What you wrote is saved as the draft before the pin file is touched, and that draft is removed
   only after the pins have been saved. A draft that another run has kept meanwhile isn't lost.
 - Saving pins only adds to the end of the file. The result reads back as the old pins and every name

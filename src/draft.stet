@@ -2,7 +2,7 @@
 part proofs/draft
 
 import ./devices { Device }
-import ./lines { Mistake }
+import ./lines { Line, Mistake }
 import ./pin_file { Entry, Row, row_for, rows }
 import ./pins { Name, Pins, Target }
 
@@ -71,27 +71,50 @@ spec fn rows_for(choices: [Choice]) -> [Row] {
   choices.map(choice => row_for(choice.target, choice.name))
 }
 
-pub fn read(text: Str) -> List<Choice> {
-  claim succeeds == every row in rows(text) { pin_file.is_valid(row) }
+// The row has no name, and isn't for a board in the log. So a name may be hidden in its port or its
+// serial, as in "1-1 A left =".
+spec fn is_stray(row: Row, plugs: [Device]) -> Bool {
+  row.name.size == 0 and not any device in plugs { row == row_for(:at_port(device), "") }
+}
+
+pub spec fn has_stray_line(text: [u8], plugs: [Device]) -> Bool {
+  any row in rows(text) { is_stray(row, plugs) }
+}
+
+fn stray_mistake(line: Line) -> Mistake {
+  line.mistake(
+    "no board in the log has just this port and serial: "
+      + "the name goes after the =, or the line may be deleted"
+  )
+}
+
+pub fn read(text: Str, plugs: [Device]) -> List<Choice> {
+  claim succeeds == every row in rows(text) { pin_file.is_valid(row) and not is_stray(row, plugs) }
 
   // Every line that has a name is returned, in order, and nothing else is.
   claim if succeeds { rows_for(result) == named_rows(text) }
 
+  boards = Set.of(plugs)
   var choices = List<Choice>(), mistakes = List<Mistake>()
   for at, line in lines.entries(text) {
-    invariant mistakes.is_empty() == every row in rows(text)[..at] { pin_file.is_valid(row) }
+    invariant mistakes.is_empty()
+      == every row in rows(text)[..at] { pin_file.is_valid(row) and not is_stray(row, plugs) }
+
     invariant if mistakes.is_empty() {
       rows_for(choices) == rows(text)[..at].filter(row => row.name.size > 0)
     }
 
     prove rows(text)[at] == pin_file.row_in(line.text)
     entry = pin_file.parse_entry(line) catch mistake {
-      mistakes.push(mistake)
+      // A misplaced name can also spoil the serial, if there's a tab before it.
+      mistakes.push(if line.text.ends_with("=") { stray_mistake(line) } else { mistake })
       continue
     }
 
     if entry.name is some(name) {
       choices.push(Choice { line_number: line.number, target: entry.target, name })
+    } else if not (entry.target is :at_port(device) and boards.has(device)) {
+      mistakes.push(stray_mistake(line))
     }
   }
 
@@ -250,21 +273,21 @@ pub spec fn is_merged(file: [u8], text: [u8], merged: [u8]) -> Bool {
 
 // Returns the pin file with the draft's pins at its end, so that its comments and order are kept.
 // Fails with a Mistake if the fault is in the pin file, and with Rejected if it's in the draft.
-pub fn merge(file: Str, text: Str, conflicts: [Device]) -> Text {
+pub fn merge(file: Str, text: Str, plugs: [Device], conflicts: [Device]) -> Text {
   claim if succeeds {
-    result.starts_with(file) and not pins_a_device_twice(read(text))
+    result.starts_with(file) and not pins_a_device_twice(read(text, plugs))
   }
 
-  claim if repeats_a_device(text) { fails }
+  claim if repeats_a_device(text) or has_stray_line(text, plugs) { fails }
   claim if succeeds { is_merged(file, text, result) }
 
   // A draft is accepted if its lines can be read, and its pins can be added.
   claim succeeds
-    == (read(text) returns choices
+    == (read(text, plugs) returns choices
       and pin_file.read(file) returns saved
       and is_acceptable(choices, conflicts, saved))
 
-  choices = read(text)
+  choices = read(text, plugs)
   saved = pin_file.read(file)
   added = accept(choices, conflicts, saved)
   entries = added.map(choice => Entry { target: choice.target, name: choice.name })
@@ -275,8 +298,8 @@ pub fn merge(file: Str, text: Str, conflicts: [Device]) -> Text {
 }
 
 // A merged file is read as just the pins that it had, and those that the user wrote.
-pub proof fn merged_pins_read_back(file: Str, text: Str, conflicts: [Device]) {
-  claim if merge(file, text, conflicts) returns merged {
+pub proof fn merged_pins_read_back(file: Str, text: Str, plugs: [Device], conflicts: [Device]) {
+  claim if merge(file, text, plugs, conflicts) returns merged {
     every target: Target, name: Name {
       (pin_file.read(merged).names.get(target) == name)
         == (pin_file.read(file).names.get(target) == name

@@ -2,7 +2,7 @@ const twins: List<Device> = [Device { port: "1", serial: "A" }, Device { port: "
 
 // Why the draft is rejected, with a line for each mistake.
 fn rejection(text: Str, file: Str = "") -> Text {
-  _ = merge(file, text, twins) catch Rejected(rejected) {
+  _ = merge(file, text, twins, twins) catch Rejected(rejected) {
     return rejected.mistakes
       .map(each_one => "{each_one.line_number}: {each_one.message}")
       .join("\n")
@@ -22,11 +22,11 @@ test "a kept draft is resumed as it was, with lines for new conflicts" {
 }
 
 test "a draft that's unchanged or emptied pins nothing" {
-  expect merge("3 = probe", each(new(twins), ""), twins) == "3 = probe"
+  expect merge("3 = probe", each(new(twins), ""), twins, twins) == "3 = probe"
 }
 
 test "the names that were filled in go after the old pins" {
-  expect merge("# bench\n3=probe", "1 A =\n2  A=right \r\n", twins)
+  expect merge("# bench\n3=probe", "1 A =\n2  A=right \r\n", twins, twins)
     == "# bench\n3=probe\n2 A = right\n"
 }
 
@@ -38,7 +38,14 @@ test "two lines that pin one device are rejected, even if they agree" {
 }
 
 test "a blank line for a device doesn't count as a second pin" {
-  expect merge("", "1 A =\n1 A = left", twins) == "1 A = left\n"
+  expect merge("", "1 A =\n1 A = left", twins, twins) == "1 A = left\n"
+}
+
+test "a line with no name has to be for a board in the log" {
+  line = each("1 A left =", "1 A\tleft =", "1 A = left =", "3 A =", "1 =", "* A =", "* =", "=")
+  expect rejection("2 A = right\n{line}")
+    == "2: no board in the log has just this port and serial: "
+      + "the name goes after the =, or the line may be deleted"
 }
 
 test "a name can't be used twice" {
@@ -48,7 +55,7 @@ test "a name can't be used twice" {
 
 test "a pin that's already saved is neither changed nor repeated" {
   expect rejection("1 A = y", "1 A = x") == "1: 1 A is already pinned as x"
-  expect merge("1 A = x\n", "1 A = x", twins) == "1 A = x\n"
+  expect merge("1 A = x\n", "1 A = x", twins, twins) == "1 A = x\n"
 }
 
 test "only the boards in conflict can be pinned" {
@@ -65,6 +72,6 @@ test "a merged file reads back as the old pins and the new one" (device: Device,
   before = each("", "* old = old.name", "\u{feff}", "# note\r")
   var expected = pin_file.read(before)
   expected.add(:at_port(device), name) catch _ { return }
-  merged = merge(before, new([device]).trim() + name, [device])
+  merged = merge(before, new([device]).trim() + name, [device], [device])
   expect pin_file.read(merged).names == expected.names
 }

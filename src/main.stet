@@ -51,13 +51,14 @@ fn print_names(naming: Naming, plugs: [Device]) {
 
 fn run(log_path: Path, pins_path: Path, may_edit: Bool) {
   // The editor is asked about just the twins that have no pin.
-  claim before pinning.ask(log, path, listed) {
+  claim before pinning.ask(log, path, plugs, listed) {
     may_edit
       and log == log_path
       and path == pins_path
       and listed.all_distinct(device => device)
       and last event_log.read returned history
       and last load_pins returned pins
+      and plugs == history.plugs
       and every device: Device {
         listed.has(device)
           == (history.plugs.has(device)
@@ -86,7 +87,7 @@ fn run(log_path: Path, pins_path: Path, may_edit: Bool) {
   }
 
   claim before load_pins(path) { path == pins_path }
-  claim after pinning.ask(_, _, _) returned true { load_pins called }
+  claim after pinning.ask(_, _, _, _) returned true { load_pins called }
   claim before print_names(naming, plugs) {
     last event_log.read returned history
       and last load_pins returned pins
@@ -102,7 +103,9 @@ fn run(log_path: Path, pins_path: Path, may_edit: Bool) {
 
   var naming = Naming.new(history, load_pins(pins_path))
   conflicts = naming.conflicts(history.plugs)
-  if may_edit and not conflicts.is_empty() and pinning.ask(log_path, pins_path, conflicts) {
+  if may_edit
+      and not conflicts.is_empty()
+      and pinning.ask(log_path, pins_path, history.plugs, conflicts) {
     naming = Naming.new(history, load_pins(pins_path))
   }
 

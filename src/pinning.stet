@@ -38,10 +38,10 @@ fn check_draft(path: Path, inputs: [Path]) {
 }
 
 // Returns false if the user has no editor.
-pub fn ask(log_path: Path, pins_path: Path, conflicts: [Device]) -> Bool {
+pub fn ask(log_path: Path, pins_path: Path, plugs: [Device], conflicts: [Device]) -> Bool {
   // What the user wrote is saved as the draft first, and is only removed once its pins are saved.
   claim after edit_text(_) returned some(edited) { keep_draft(text: edited) called }
-  claim before save_pins(_, saved, _) { keep_draft(text: saved) returned _ }
+  claim before save_pins(_, saved, _, _) { keep_draft(text: saved) returned _ }
   claim before discard_draft(_, discarded, _) { save_pins(text: discarded) returned _ }
 
   // A draft that names a device twice stops the run, and is never removed.
@@ -49,10 +49,19 @@ pub fn ask(log_path: Path, pins_path: Path, conflicts: [Device]) -> Bool {
     fails and discard_draft never called
   }
 
+  // So does one with a line that may have a name on the wrong side of its =.
+  claim if any edit_text(_) returned some(edited) { draft.has_stray_line(edited, plugs) } {
+    fails and discard_draft never called
+  }
+
   // The editor lists every conflict, and only a draft for those goes into the pin file.
   claim before edit_text(shown) { draft.lists_all(shown, conflicts) }
-  claim before save_pins(path, saved, listed) {
-    path == pins_path and listed == conflicts and last edit_text returned edited and edited == saved
+  claim before save_pins(path, saved, boards, listed) {
+    path == pins_path
+      and boards == plugs
+      and listed == conflicts
+      and last edit_text returned edited
+      and edited == saved
   }
 
   claim if succeeds and result { save_pins returned _ }
@@ -96,7 +105,7 @@ pub fn ask(log_path: Path, pins_path: Path, conflicts: [Device]) -> Bool {
 
   // The draft is saved before it's judged, so that no failure from here on can lose it.
   keep_draft(draft_path, earlier, text, inputs)
-  save_pins(pins_path, text, conflicts) catch failure {
+  save_pins(pins_path, text, plugs, conflicts) catch failure {
     match failure {
       Rejected(rejected) => for mistake in rejected.mistakes { say_at(draft_path, mistake) }
       Mistake(mistake) => say_at(pins_path, mistake)
@@ -199,20 +208,20 @@ fn keep_draft(path: Path, earlier: Snapshot, text: Str, inputs: [Path]) {
 }
 
 // The file is read again, since it may have changed while the editor was open.
-fn save_pins(path: Path, text: Str, conflicts: [Device]) {
+fn save_pins(path: Path, text: Str, plugs: [Device], conflicts: [Device]) {
   claim if succeeds { io.update returned _ }
   claim before io.update(updated, _, _, _) { updated == path and io.update never called }
   claim never uses files except [io.update]
-  claim if draft.repeats_a_device(text) { fails }
+  claim if draft.repeats_a_device(text) or draft.has_stray_line(text, plugs) { fails }
 
   io.update(path, contents => {
     claim if succeeds and contents is some(before) { result.starts_with(before) }
-    claim if succeeds { not draft.pins_a_device_twice(draft.read(text)) }
-    claim if draft.repeats_a_device(text) { fails }
+    claim if succeeds { not draft.pins_a_device_twice(draft.read(text, plugs)) }
+    claim if draft.repeats_a_device(text) or draft.has_stray_line(text, plugs) { fails }
     claim if succeeds { draft.is_merged(contents else [], text, result) }
 
     file = (contents else []).utf8() else fail io.error(path, :not_utf8)
-    draft.merge(file, text, conflicts).into_bytes()
+    draft.merge(file, text, plugs, conflicts).into_bytes()
   })
 }
 
