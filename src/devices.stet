@@ -37,27 +37,37 @@ pub spec fn spells(text: [u8], device: Device) -> Bool {
 }
 
 // Returns the first word of some trimmed text, and the rest without the space before it.
-pub fn cut_word(text: Str) -> (Str, Str) {
+pub fn cut_word(text: [u8]) -> ([u8], [u8]) {
   claim if text == text.trim() {
     result.0 == first_word(text) and result.1 == after_first_word(text)
   }
 
   word = text.words().first() else ""
-  (word, text.trim_prefix(word).trim())
+  (word, (text.strip_prefix(word) else text).trim())
 }
 
-pub fn parse_serial(text: Str) -> Serial { Serial.of(text) else fail Problem.bad_serial }
+pub fn parse_port(text: [u8]) -> Port {
+  decoded = text.utf8() else fail Problem.bad_port
+  Port.of(decoded) else fail Problem.bad_port
+}
+
+pub fn parse_serial(text: [u8]) -> Serial {
+  decoded = text.utf8() else fail Problem.bad_serial
+  Serial.of(decoded) else fail Problem.bad_serial
+}
 
 // Reads "PORT" or "PORT SERIAL". The serial is all of the rest, since real ones can have spaces.
-pub fn parse(text: Str) -> Device {
+pub fn parse(text: [u8]) -> Device {
   claim if text == text.trim() and succeeds { spells(text, result) }
   claim every device: Device {
     if text == text.trim() and spells(text, device) { succeeds }
   }
 
   (first, rest) = cut_word(text)
-  port = Port.of(first) else fail Problem.bad_port
-  Device { port, serial: if rest.is_empty() { none } else { parse_serial(rest) } }
+  Device {
+    port: parse_port(first),
+    serial: if rest.is_empty() { none } else { parse_serial(rest) },
+  }
 }
 
 pub Device is Shown {

@@ -12,7 +12,7 @@ fn rejection(text: Str, file: Str = "") -> Text {
 }
 
 test "a new draft has a line with a blank name for each device" {
-  expect lines.entries(new(twins)).map(line => "{line.text}") == ["1 A =", "2 A ="]
+  expect lines.entries(new(twins)).map(line => line.text.utf8_lossy()) == ["1 A =", "2 A ="]
 }
 
 test "a kept draft is resumed as it was, with lines for new conflicts" {

@@ -29,11 +29,11 @@ fn parse_event(line: Line) -> Event {
   }
 }
 
-fn parse_device(line: Line, text: Str) -> devices.Device {
+fn parse_device(line: Line, text: [u8]) -> devices.Device {
   devices.parse(text) catch problem { fail line.mistake(problem.message) }
 }
 
-pub fn read(log: Str) -> Replay {
+pub fn read(log: [u8]) -> Replay {
   // Each line is replayed once, in order, as the event that it spells.
   spec texts = lines.entry_texts(log)
   claim if succeeds {

@@ -1,7 +1,7 @@
 // What the program's text files have in common: one entry on each line, and comments.
 part proofs/lines
 
-pub data Line { number: Int, text: Str }
+pub data Line { number: Int, text: [u8] }
 
 // Something that's wrong with a line, in words for the user.
 pub data Mistake { line_number: Int, message: Text }
@@ -20,14 +20,14 @@ pub spec fn entry_texts(file: [u8]) -> [[u8]] {
 }
 
 // Returns the lines that aren't blank or comments, trimmed.
-pub fn entries(file: Str) -> List<Line> {
-  claim result.map(line => line.text.bytes) == entry_texts(file)
+pub fn entries(file: [u8]) -> List<Line> {
+  claim result.map(line => line.text) == entry_texts(file)
   claim every line in result { line.text == line.text.trim() }
 
-  proof lines_skip_the_mark(file)
+  body = file.strip_prefix("\u{feff}") else file
   var found = List<Line>()
-  for index, line in file.lines() {
-    invariant found.map(entry => entry.text.bytes)
+  for index, line in body.lines() {
+    invariant found.map(entry => entry.text)
       == entries_among(without_byte_order_mark(file).line_list()[..index])
 
     text = line.trim()

@@ -42,7 +42,7 @@ pub spec fn is_valid(row: Row) -> Bool {
 }
 
 // A serial can have an = in it, but a name can't.
-fn sides(line: Line) -> (Str, Str) {
+fn sides(line: Line) -> ([u8], [u8]) {
   (left, some(right)) =
     line.text.cut_last('=') else fail line.mistake("expected PORT [SERIAL] = NAME")
   (left.trim(), right.trim())
@@ -65,6 +65,8 @@ pub fn parse_target(line: Line) -> Target {
   }
 }
 
+fn name_in(text: [u8]) -> Name? { Name.of(try text.utf8()) }
+
 pub fn parse_entry(line: Line) -> Entry {
   claim if succeeds {
     row_in(line.text) == row_for(result.target, result.name else "")
@@ -76,7 +78,7 @@ pub fn parse_entry(line: Line) -> Entry {
   (_, right) = sides(line)
   if right.is_empty() { return Entry { target, name: none } }
 
-  name = Name.of(right)
+  name = name_in(right)
     else fail line.mistake("a name is a letter or a digit, and then letters, digits or - . _ ~ %")
   Entry { target, name }
 }

@@ -1,9 +1,5 @@
 part of lines
 
-proof fn lines_skip_the_mark(file: Str) {
-  claim file.lines().map(line => line.bytes) == without_byte_order_mark(file).line_list()
-}
-
 proof fn line_lists_join(file: [u8], more: [u8]) {
   require file.size == 0 or file[file.size - 1] == '\n'
   decreases file.size
