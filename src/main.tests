@@ -11,8 +11,8 @@ import ./pins { Name }
 
 with scenarios
 
-fn with_files(log: Str, pinned: Str, scene: fn()) {
-  scenarios.run(main, autostart: false, files: [("log", log.bytes), ("pins", pinned.bytes)], () => {
+fn with_files(log: [u8], pinned: Str, scene: fn()) {
+  scenarios.run(main, autostart: false, files: [("log", log), ("pins", pinned.bytes)], () => {
     Exec.standard_input = Script {}  // The command closes this before it opens an editor.
     scene()
   })
@@ -63,6 +63,75 @@ test "a mistake in the pin file is reported with its line" {
   with_files("plug 1-1 A\n", "* A = dut\n* B = dut\n", () => {
     stderr = "stable-names: pins:2: the name dut is already pinned to * A\n"
     expect run_command("log pins") == CommandResult { exit_code: 1, stderr }
+  })
+}
+
+fn garbled(line_number: Int, port: Str) -> Text {
+  "stable-names: log:{line_number}: the serial at {port} is garbled, so it counts as having none\n"
+}
+
+const blank_eeprom: List<u8> = [0xff, 0xff]
+
+test "a board with a garbled serial is named from its port, and the others keep their names" {
+  serial = each(blank_eeprom, copy "B\u{1}C".bytes)
+  with_files(concat(["plug 1-1 A17\nplug 1-2 ", serial, "\n"]), "", () => {
+    stdout = "1-1 A17 = serial-A17\n1-2 = port-1-2\n"
+    expect run_command("log pins --no-edit") == CommandResult { stdout, stderr: garbled(2, "1-2") }
+  })
+}
+
+test "a garbled serial takes its port's pin, and in an unplug it matches any board" {
+  log = "plug 1-2 \u{1}\u{2}\nunplug 1-2 \u{1}\u{3}\nplug 1-3 \u{1}\u{2}\n"
+    + "plug 1-2 B\nunplug 1-2 B\u{1}\n"
+  with_files(log, "1-2 = probe\n", () => {
+    stdout = "1-2 = probe\n1-3 = port-1-3\n1-2 B = serial-B\n"
+    stderr = garbled(1, "1-2") + garbled(3, "1-3")
+    expect run_command("log pins --no-edit") == CommandResult { stdout, stderr }
+  })
+}
+
+test "boards with garbled serials are never twins" {
+  with_files("plug 1-1 A17\nplug 1-2 A17\u{7f}\nplug 1-3 A17\u{7f}\n", "* A17 = dut\n", () => {
+    stdout = "1-1 A17 = dut\n1-2 = port-1-2\n1-3 = port-1-3\n"
+    stderr = garbled(2, "1-2") + garbled(3, "1-3")
+    expect run_command("log pins") == CommandResult { stdout, stderr }
+  })
+}
+
+test "a serial that's only unusual isn't garbled" {
+  with_files("\u{feff}plug 1 \t\u{e9}\u{fffd}\t\u{c}\r\n", "", () => {
+    stdout = "1 \u{e9}\u{fffd} = serial-%C3%A9%EF%BF%BD\n"
+    expect run_command("log pins") == CommandResult { stdout }
+  })
+}
+
+test "bad bytes outside a serial are a mistake, which is reported with its line" {
+  bad = each(blank_eeprom, copy "\u{1}".bytes)
+  no_port = "expected a port path, such as 1-1.4"
+  no_event = "expected plug PORT [SERIAL], unplug PORT [SERIAL] or reboot"
+  (before, after, message) = each(
+    ("plug 1", "-2 B", no_port),
+    ("unplug 1-1", "", no_port),
+    ("plug", " 1-2 B", no_event),
+    ("reboot ", "", no_event),
+    ("", "# note", no_event),
+  )
+  with_files(concat(["plug 1-1 A17\n", before, bad, after, "\n"]), "", () => {
+    expect run_command("log pins --no-edit")
+      == CommandResult { exit_code: 1, stderr: "stable-names: log:2: {message}\n" }
+  })
+}
+
+test "the pin file can't have a garbled serial, or any bytes that aren't UTF-8" {
+  with_files("plug 1-2 B\u{1}C\n", "1-2 B\u{1}C = probe\n", () => {
+    stderr = garbled(1, "1-2") + "stable-names: pins:1: a serial can't have control characters\n"
+    expect run_command("log pins --no-edit") == CommandResult { exit_code: 1, stderr }
+
+    write_file("pins", concat([each("1-2 ", "# "), blank_eeprom, " = probe\n"]))
+    expect run_command("log pins --no-edit") == CommandResult {
+      exit_code: 2,
+      stderr: garbled(1, "1-2") + "stable-names: pins: it isn't UTF-8 text\n",
+    }
   })
 }
 
