@@ -644,6 +644,58 @@ test "the output matches a plain model" (steps: List<Step>, wishes: List<Wish>) 
   })
 }
 
+// Each of these garbles a serial, whatever comes before and after it.
+const flaws: List<List<u8>> = [
+  [0x00],
+  [0x0b],
+  [0x1b],
+  [0x7f],
+  ['x', '\t', 'x'],
+  ['x', '\r', 'x'],
+  [0xc2, 0x85],        // a control character that isn't ASCII
+  [0xe2, 0x80, 0xae],  // a mark that reverses the text after it
+  [0xff],
+  ['x', 0x80],
+  [0xc3, 'x'],
+  [0xc0, 0xaf],
+  [0xed, 0xa0, 0x80],
+]
+
+data Noise { before: List<u8>, flaw: u8, after: List<u8> }
+
+fn Noise.bytes(self) -> List<u8> {
+  concat([@before, flaws[@flaw % flaws.size], @after]).filter(byte => byte != '\n')
+}
+
+test "garbled serials give the same names as no serials, and a comment may hold any bytes" (
+  steps: List<Step>,
+  wishes: List<Wish>,
+  noises: List<Noise?>,
+  comment: Noise,
+) {
+  log = model_log(steps)
+  var text = concat(["#", comment.bytes(), "\n"]), warnings = "", warned = Set<Text>()
+  for at, line in log.text.lines() {
+    text.extend(line)
+    if line.words().list() is [verb, port] and noises.get(at) is some(some(noise)) {
+      text.extend(concat([" ", noise.bytes()]))
+      if verb == "plug" and not warned.has(port) {
+        warned.add(port)
+        warnings.add(garbled(at + 2, port))
+      }
+    }
+
+    text.push('\n')
+  }
+
+  pinned = model_pins(wishes)
+  expected = model_result(log, pinned)
+  with_files(text, pin_text(pinned), () => {
+    expect run_command("log pins --no-edit")
+      == CommandResult { ..expected, stderr: warnings + expected.stderr }
+  })
+}
+
 // What the user does in the editor. `line` counts round the draft's lines.
 type Edit =
   | give_fresh_name(line: Small)
