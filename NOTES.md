@@ -1,11 +1,7 @@
 # Notes
 
 ## Open questions about the spec
-The owner's ticket answers this one as a fault, which is still to be fixed.
-
-9. **Should one garbled serial stop the run?** A serial with a control character, or with bytes that
-   aren't UTF-8, refuses the whole log, the latter with no line number. The alternative is to name
-   that board from its port.
+None. The owner has settled all eleven, and the answers are the numbered rules in the last section.
 
 ## Rules that must always hold
 1. A board whose serial is unique keeps its name, whatever port I plug it into.
@@ -15,6 +11,7 @@ The owner's ticket answers this one as a fault, which is still to be fixed.
 5. If two of my lines pin the same device, they're rejected, and my draft is kept.
 6. Saving new pins never loses or damages the ones that I already had.
 7. A name that I type on a board's line, on either side of the `=`, is never silently thrown away.
+8. A log with garbled serials gets the same names as it would with those serials left out.
 
 ## Other rules that a user would notice
 The owner has settled these, which keep the numbers that they had as questions.
@@ -36,6 +33,10 @@ The owner has settled these, which keep the numbers that they had as questions.
    over in a kept one. The message says that the name goes after the `=`, or to delete the line.
 8. **A line can't end with a comment,** since a serial may have `#` in it. So `plug 2 A # moved` is a
    board whose serial is `A # moved`, with no warning.
+9. **A garbled serial doesn't stop the run.** That's one in the log that, once trimmed, has a control
+   character or bytes that aren't UTF-8. Its plug or unplug counts as that line with no serial. Each
+   port that has such a plug gets one warning, with the first one's line and none of its bytes. A
+   comment in the log may hold any bytes, but bad ones elsewhere are a mistake on their line.
 10. **The editor opens even with no terminal,** for editors with windows and for scripts. What it
     prints then comes before the names on standard output, so use `--no-edit` in a cron job.
 11. **Two runs can edit at once,** and no name is lost. But their joined draft may stay after both
@@ -45,8 +46,11 @@ The rest are the program's own choices.
 
 - A log that contradicts itself is refused: a plug on a taken port, an unplug of an empty one, or an
   unplug with another serial. So a log has to begin with a plug for each board that's already there.
-- Ports and serials are compared exactly, case included, and can't have control characters. A port
-  can't be `*`, or begin with `#` or a byte order mark.
+- Ports and serials are compared exactly, case included. A port can't be `*`, or begin with `#` or a
+  byte order mark.
+- A port can't have control characters, and nor can a serial in the pin file or a draft. They include
+  a tab, Unicode's line and paragraph separators, and marks that change the direction of text.
+- A log that's refused gets just that message, and no warnings about garbled serials.
 - A generated name is percent-encoded, so the serial `a/b` gives `serial-a%2Fb`.
 - A board with a unique serial that's pinned at one of the ports it uses in the log has that name on
   all of them.

@@ -30,7 +30,9 @@ or an editor that failed. It's 2 for a wrong command line, or a file that can't 
 
 ## The files
 Both are UTF-8. Blank lines, and lines that begin with `#`, are skipped. A port is one word, and a
-serial may have spaces in it.
+serial may have spaces in it. In the log, a comment may hold any bytes, and so may a serial. One with
+a control character or bytes that aren't UTF-8 is garbled: it counts as left out, and you get a
+warning for each port where one is plugged in.
 
 | In the log | Means |
 |-|-|
@@ -63,6 +65,7 @@ For any log, any pin file and any draft:
 **Reading and printing**
 - Each event in the log is replayed once, in order. The pins are exactly the pin file's lines.
   Either file is refused only for a line that's malformed, or that contradicts earlier ones.
+- A plug or an unplug with a garbled serial is replayed as that line with no serial.
 - A line is printed for each plug, in order, with its name under the pins that were last read.
   They're read again after a draft is accepted.
 

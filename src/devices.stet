@@ -36,6 +36,21 @@ pub spec fn spells(text: [u8], device: Device) -> Bool {
   first_word(text) == device.port and after_first_word(text) == serial_or_blank(device)
 }
 
+// The text has a control character, or bytes that aren't UTF-8.
+pub spec fn is_garbled(text: [u8]) -> Bool {
+  decoded = text.utf8() else return true
+  any char in decoded.chars { char.is_unsafe_to_print() }
+}
+
+// The same as `spells`, except that a garbled serial counts as one that was left out.
+pub spec fn reports(text: [u8], device: Device) -> Bool {
+  if is_garbled(after_first_word(text)) {
+    first_word(text) == device.port and device.serial is none
+  } else {
+    spells(text, device)
+  }
+}
+
 // Returns the first word of some trimmed text, and the rest without the space before it.
 pub fn cut_word(text: [u8]) -> ([u8], [u8]) {
   claim if text == text.trim() {
@@ -46,15 +61,14 @@ pub fn cut_word(text: [u8]) -> ([u8], [u8]) {
   (word, (text.strip_prefix(word) else text).trim())
 }
 
-pub fn parse_port(text: [u8]) -> Port {
+fn parse_port(text: [u8]) -> Port {
   decoded = text.utf8() else fail Problem.bad_port
   Port.of(decoded) else fail Problem.bad_port
 }
 
-pub fn parse_serial(text: [u8]) -> Serial {
-  decoded = text.utf8() else fail Problem.bad_serial
-  Serial.of(decoded) else fail Problem.bad_serial
-}
+fn serial_in(text: [u8]) -> Serial? { Serial.of(try text.utf8()) }
+
+pub fn parse_serial(text: [u8]) -> Serial { serial_in(text) else fail Problem.bad_serial }
 
 // Reads "PORT" or "PORT SERIAL". The serial is all of the rest, since real ones can have spaces.
 pub fn parse(text: [u8]) -> Device {
@@ -70,6 +84,17 @@ pub fn parse(text: [u8]) -> Device {
   }
 }
 
+// Reads the same from a log, where a board may report anything as its serial.
+pub fn parse_report(text: [u8]) -> Device {
+  claim if text == text.trim() and succeeds { reports(text, result) }
+  claim every device: Device {
+    if text == text.trim() and reports(text, device) { succeeds }
+  }
+
+  (first, rest) = cut_word(text)
+  Device { port: parse_port(first), serial: serial_in(rest) }
+}
+
 pub Device is Shown {
   fn text(self) -> Text {
     if @serial is some(serial) { "{@port} {serial}" } else { @port }
@@ -81,4 +106,5 @@ expect parse("1-1.4") == Device { port: "1-1.4", serial: none }
 expect parse("1-1\t Rev B 07") == Device { port: "1-1", serial: "Rev B 07" }
 expect parse(each("", "*", "#1", "\u{feff}", "1\u{1b}")) fails Problem.bad_port
 expect parse("1-1 A\u{1b}[2J") fails Problem.bad_serial
+expect parse_report("1-1 A\u{1b}[2J") == Device { port: "1-1", serial: none }
 expect "{parse("1-1  A")}" == "1-1 A"

@@ -1,6 +1,6 @@
 import ./lines { Mistake }
 
-fn duplicated(log: Str) -> Text { read(log).duplicated.keys().join(" ") }
+fn duplicated(log: Str) -> Text { read(log).history.duplicated.keys().join(" ") }
 
 test "a serial is duplicated only if it's at two ports at once" {
   expect duplicated("plug 1 A\nplug 2 A\nunplug 1\nunplug 2") == "A"
@@ -14,8 +14,14 @@ test "cables may be shuffled during a reboot" {
 }
 
 test "a line that isn't an event is refused" {
-  line = each("add 1", "plug", "unplug", "plug * A", "reboot 1", "plug 1 A\u{7}")
+  line = each("add 1", "plug", "unplug", "plug * A", "reboot 1", "plug 1\u{7} A")
   expect read("# bench\n{line}") fails Mistake { line_number: 2, .. }
+}
+
+test "a garbled serial counts as none, and each port's first such plug is noted" {
+  log = read("plug 1 A\nunplug 1 A\u{7}\nplug 2\nplug 1 A\u{7}\nreboot\nplug 1 A\tB")
+  expect log.history.plugs.map(device => "{device}") == ["1 A", "2", "1", "1"]
+  expect log.garbled.size == 1 and log.garbled.get("1") == 4
 }
 
 test "an event that contradicts the earlier ones is refused" {

@@ -2,9 +2,9 @@
 import cli
 import io
 import ./devices { Device }
-import ./event_log
+import ./event_log { EventLog }
 import ./lines { Mistake }
-import ./messages { Stopped, say, stop_at }
+import ./messages { Stopped, say, say_at, stop_at }
 import ./names { Naming }
 import ./pin_file
 import ./pinning
@@ -51,18 +51,17 @@ fn print_names(naming: Naming, plugs: [Device]) {
 
 fn run(log_path: Path, pins_path: Path, may_edit: Bool) {
   // The editor is asked about just the twins that have no pin.
-  claim before pinning.ask(log, path, plugs, listed) {
+  claim before pinning.ask(from, path, plugs, listed) {
     may_edit
-      and log == log_path
+      and from == log_path
       and path == pins_path
       and listed.all_distinct(device => device)
-      and last event_log.read returned history
+      and last event_log.read returned log
       and last load_pins returned pins
-      and plugs == history.plugs
+      and plugs == log.history.plugs
       and every device: Device {
         listed.has(device)
-          == (history.plugs.has(device)
-            and names.is_unpinned_twin(Naming.new(history, pins), device))
+          == (plugs.has(device) and names.is_unpinned_twin(Naming.new(log.history, pins), device))
       }
   }
 
@@ -83,22 +82,27 @@ fn run(log_path: Path, pins_path: Path, may_edit: Bool) {
 
   // The names come from the whole log, and from the pin file as it was after any edit.
   claim before event_log.read(log) {
-    any io.read_text(from, _) returned file { from == log_path and file == log }
+    any io.read(from, _) returned file { from == log_path and file == log }
   }
 
   claim before load_pins(path) { path == pins_path }
   claim after pinning.ask(_, _, _, _) returned true { load_pins called }
   claim before print_names(naming, plugs) {
-    last event_log.read returned history
+    last event_log.read returned log
       and last load_pins returned pins
-      and plugs == history.plugs
-      and identical(naming, Naming.new(history, pins))
+      and plugs == log.history.plugs
+      and identical(naming, Naming.new(log.history, pins))
   }
 
   claim if succeeds { print_names.calls.size == 1 }
 
-  history = event_log.read(io.read_text(log_path)) catch Mistake(mistake) {
+  EventLog { history, garbled } = event_log.read(io.read(log_path)) catch Mistake(mistake) {
     fail stop_at(log_path, mistake)
+  }
+
+  for port, line_number in garbled {
+    message = "the serial at {port} is garbled, so it counts as having none"
+    say_at(log_path, Mistake { line_number, message })
   }
 
   var naming = Naming.new(history, load_pins(pins_path))

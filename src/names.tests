@@ -3,7 +3,7 @@ import ./pin_file
 
 // The name at each plug of the log.
 fn names(log: Str, pinned: Str = "") -> Text {
-  history = event_log.read(log)
+  history = event_log.read(log).history
   naming = Naming.new(history, pin_file.read(pinned))
   history.plugs.map(device => naming.name_of(device)).join(" ")
 }
@@ -57,7 +57,7 @@ test "pinned twins that take turns keep their own names" {
 test "the conflicts are the unpinned twins, each once, in order of serial and port" {
   history = event_log.read(
     "plug 4 B\nplug 2 A\nplug 3 B\nplug 1 A\nplug 5 A\nplug 6 C\nplug 7\nplug 8\nreboot\nplug 1 A"
-  )
+  ).history
   conflicts = Naming.new(history, pin_file.read("5 A = x")).conflicts(history.plugs)
   expect conflicts.map(device => "{device}") == ["1 A", "2 A", "3 B", "4 B"]
 }
