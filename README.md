@@ -48,7 +48,8 @@ warning for each port where one is plugged in.
 
 A name is a letter or a digit, and then letters, digits or `- . _ ~ %`, all ASCII. A serial is
 duplicated if the log has it at two ports at once, or at two ports where it's pinned. A generated
-name that a pin has taken gets a `_` in front, as in `_serial-A17`.
+name that a pin has taken gets a `_` in front, as in `_serial-A17`. If a board gets a
+generated name, there's a warning for each pin for its serial whose name isn't printed.
 
 ## What's proved
 For any log, any pin file and any draft:
@@ -61,6 +62,8 @@ For any log, any pin file and any draft:
 - A board that's pinned at its port gets that name. A `*` pin applies whenever its serial isn't
   duplicated, and isn't pinned at a port where the log has it.
 - Pinning twins renames no other board, unless you give one of them that board's generated name.
+- A pin is found to be passed over exactly when no board gets its name, and one with its serial gets
+  a generated name. Printing the warning for it is only tested.
 
 **Reading and printing**
 - Each event in the log is replayed once, in order. The pins are exactly the pin file's lines.

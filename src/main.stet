@@ -117,6 +117,12 @@ fn run(log_path: Path, pins_path: Path, may_edit: Bool) {
     say("{device} shares its serial and has no pin, so it's named from its port")
   }
 
+  for target, name in naming.passed_over(history.plugs) {
+    say(
+      "the pin {target} = {name} isn't used, though a board with that serial has a generated name"
+    )
+  }
+
   print_names(naming, history.plugs)
 }
 

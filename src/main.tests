@@ -190,6 +190,44 @@ fn unpinned(device: Str) -> Text {
   "stable-names: {device} shares its serial and has no pin, so it's named from its port\n"
 }
 
+fn unused(pin: Str) -> Text {
+  "stable-names: the pin {pin} isn't used, though a board with that serial has a generated name\n"
+}
+
+test "pins at other ports are reported when their serial gets a generated name" {
+  with_files("plug 1-3 A\n", "1-1 A = left\n1-2 A = right\n", () => {
+    stderr = unused("1-1 A = left") + unused("1-2 A = right")
+    expect run_command("log pins --no-edit")
+      == CommandResult { stdout: "1-3 A = serial-A\n", stderr }
+  })
+}
+
+test "a * pin is reported when twins are named from their ports" {
+  with_files("plug 1-1 A\nplug 1-2 A\n", "* A = dut\n", () => {
+    stderr = unpinned("1-1 A") + unpinned("1-2 A") + unused("* A = dut")
+    expect run_command("log pins --no-edit")
+      == CommandResult { stdout: "1-1 A = port-1-1\n1-2 A = port-1-2\n", stderr }
+  })
+}
+
+test "a pin that's used, or that's for another serial or for none, isn't reported" {
+  pinned = "1-1 A = left\n1-2 A = right\n* C = spare\n" + each("", "2-1 = probe\n")
+  with_files("plug 1-1 A\nplug 1-3 A\nplug 2-1 B\n", pinned, () => {
+    stdout = "1-1 A = left\n1-3 A = port-1-3\n2-1 B = serial-B\n"
+    stderr = unpinned("1-3 A") + unused("1-2 A = right")
+    expect run_command("log pins --no-edit") == CommandResult { stdout, stderr }
+  })
+}
+
+test "an unused pin is reported only if a board still has a generated name after the edit" {
+  with_files(twins, "* A = dut\n", () => {
+    stderr = unpinned("2 A") + unused("* A = dut")
+    expect run_editing("1 A = left\n")
+      == CommandResult { stdout: "1 A = left\n2 A = port-2\n", stderr }
+    expect run_editing("2 A = right\n") == CommandResult { stdout: "1 A = left\n2 A = right\n" }
+  })
+}
+
 test "the editor draws on the terminal when the names go to a pipe" {
   with_files(twins, "", () => {
     Exec.register("sh", Script { steps: [:stdout("the editor's screen")] })
@@ -622,6 +660,18 @@ fn model_twins(log: ModelLog, pinned: [ModelPin]) -> List<Board> {
   found
 }
 
+// The pins whose names aren't printed, though their serial is printed with a generated name.
+fn model_unused(log: ModelLog, pinned: [ModelPin]) -> List<ModelPin> {
+  printed = log.plugs.map(board => model_name(board, log, pinned))
+  generated =
+    log.plugs.filter(board => pinned.all(pin => pin.name != model_name(board, log, pinned)))
+  pinned.filter(pin => {
+    pin.serial != 0
+      and generated.any(board => board.serial == pin.serial)
+      and not printed.has(pin.name)
+  })
+}
+
 // What a run prints if it ends with these pins.
 fn model_result(log: ModelLog, pinned: [ModelPin]) -> CommandResult {
   for moment in log.moments {
@@ -632,6 +682,7 @@ fn model_result(log: ModelLog, pinned: [ModelPin]) -> CommandResult {
     board => "{spelled(board.port, board.serial)} = {model_name(board, log, pinned)}\n"
   )
   warnings = model_twins(log, pinned).map(board => unpinned(spelled(board.port, board.serial)))
+    + model_unused(log, pinned).map(pin => unused(pin_text([pin]).trim()))
   CommandResult { stdout: named.join(""), stderr: warnings.join("") }
 }
 

@@ -1,6 +1,6 @@
 // Decides which name each device gets.
 import ./devices { Device, Port, Serial }
-import ./pins { Pins, Target, underscore_is_free }
+import ./pins { Name, Pins, Target, underscore_is_free }
 import ./replay { Replay }
 
 // Decided once from the whole log, so that a name doesn't depend on how far the replay has got.
@@ -105,6 +105,57 @@ pub fn Naming.conflicts(self, plugs: [Device]) -> List<Device> {
   Set.of(unpinned).keys().sorted_by(device => (device.serial else "", device.port[..]))
 }
 
+// The pins that go unused while a board with their serial gets a generated name.
+pub fn Naming.passed_over(self, plugs: [Device]) -> Map<Target, Name> {
+  // No board gets the pin's name, and one that has its serial gets a name that's no pin's.
+  claim if every device in plugs { @name_of(device) returns _ } {
+    every target: Target, name: Name {
+      (result.get(target) == name)
+        == (@pins.names.get(target) == name
+          and target.serial() is some(serial)
+          and (every device in plugs { @name_of(device) != name })
+          and any device in plugs {
+            device.serial == serial and not @pins.owners.has(@name_of(device))
+          })
+    }
+  }
+
+  var used = Set<Target>(), unnamed = Set<Serial>()
+  for at, device in plugs {
+    invariant every target: Target {
+      used.has(target)
+        == (@pins.names.has(target) and any done in plugs[..at] { @identity(done) == target })
+    }
+
+    invariant every serial: Serial {
+      unnamed.has(serial) == any done in plugs[..at] {
+        done.serial == serial and not @pins.names.has(@identity(done))
+      }
+    }
+
+    target = @identity(device)
+    if @pins.names.has(target) {
+      used.add(target)
+    } else if device.serial is some(serial) {
+      unnamed.add(serial)
+    }
+  }
+
+  prove every device in plugs {
+    @pins.owners.get(@name_of(device))
+      == if @pins.names.has(@identity(device)) { some(@identity(device)) } else { none }
+  } by {
+    only_a_pin_gives_its_name(self, device)
+  }
+
+  var found = copy @pins.names
+  found.retain(
+    (target, _) => not used.has(target) and target.serial() is some(serial) and unnamed.has(serial)
+  )
+
+  found
+}
+
 // A board whose serial is unique keeps its name, whatever port it's plugged into.
 pub proof fn unique_serial_keeps_its_name(naming: Naming, a: Device, b: Device) {
   require a.serial is some(serial) and b.serial == serial and not naming.duplicated.has(serial)
@@ -203,6 +254,14 @@ pub proof fn pinning_twins_leaves_others_alone(
   prove generated_name(later.identity(other)) == generated
   prove every taken, _ in before.owners { after.owners.has(taken) }
   underscore_is_free(after, generated)
+}
+
+proof fn only_a_pin_gives_its_name(naming: Naming, device: Device) {
+  spec target = naming.identity(device)
+  claim naming.pins.owners.get(naming.name_of(device))
+    == if naming.pins.names.has(target) { some(target) } else { none }
+
+  underscore_is_free(naming.pins, generated_name(target))
 }
 
 proof fn names_differ(naming: Naming, a: Device, b: Device) {

@@ -15,6 +15,13 @@ fn is_name(text: Str) -> Bool {
 // What a pin names: the board that has a serial, wherever it is, or a device at one port.
 pub type Target = any_port(Serial) | at_port(Device)
 
+pub fn Target.serial(self) -> read Serial? {
+  match self {
+    :any_port(serial) => serial
+    :at_port(device) => device.serial
+  }
+}
+
 pub Target is Shown {
   fn text(self) -> Text {
     match self {
