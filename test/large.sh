@@ -17,3 +17,18 @@ EDITOR="sed -i -E 's/^(p[0-9]+) clone = /&board-\1/'" "$PROGRAM" log pins > out 
 test "$(wc -l < out)" -eq 500000
 test "$(wc -l < pins)" -eq 50000
 awk '$4 != ($2 == "clone" ? "board-" $1 : "serial-" $2) { print "wrong name: " $0; exit 1 }' out
+
+# The same twins are left blank in the editor, and each has a pin at a port that's not in the log.
+sed 's/^p/q/' pins > moved
+EDITOR=true "$PROGRAM" log moved > out 2> err
+test "$(grep -c ' clone = port-' out)" -eq 250000
+test "$(grep -c "isn't used" err)" -eq 50000
+test ! -e moved.draft
+
+# Every serial is garbled, which gives the names of a log with no serials, and a warning per port.
+LC_ALL=C sed "s/\$/ $(printf '\377\377')/" log > garbled
+cut -d ' ' -f 1,2 log > bare
+"$PROGRAM" garbled pins > out 2> err
+"$PROGRAM" bare pins | cmp - out
+test "$(wc -l < out)" -eq 500000
+test "$(grep -c 'is garbled' err)" -eq 100000
