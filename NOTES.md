@@ -1,7 +1,13 @@
 # Notes
 
 ## Open questions about the spec
-None. The owner has settled all eleven, and the answers are the numbered rules in the last section.
+The owner has settled the first eleven, whose answers are the numbered rules in the last section.
+
+12. **What if a misplaced name spells another board?** Say that the log has both `1 A` and, at another
+    time, `1 A left`. Typing `left` before the first one's `=` makes the very line that leaves the
+    second one blank, so it passes, and `1 A` gets only the usual warning for a twin with no pin.
+    That's the one known gap in "never silently thrown away". The alternative is to reject such a
+    line, though its board is in the log.
 
 ## Rules that must always hold
 1. A board whose serial is unique keeps its name, whatever port I plug it into.

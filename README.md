@@ -101,8 +101,11 @@ calls to read a file, update it, remove it, run the editor and print.
   those, and its own way to write a device in the printed lines.
 - The command line, exit codes, warnings, messages and their line numbers, and that the draft's file
   is named PINS.draft.
+- That a log with garbled serials gets the same names as one without them. The proof stops at the
+  events that are replayed.
 - That the checks above are the only reason, besides a file error, for a run to refuse a draft.
 
 The command is compared with a plain model on generated logs, pins and edits, with and without an
 editor. That covers the boards that are listed, the names, the warnings and both files afterward. A
-script runs a million events and a draft of 50,000 twins through the built program.
+script runs a million events and a draft of 50,000 twins through the built program, and then the
+same with unused pins and with garbled serials.
