@@ -1,13 +1,15 @@
 # Notes
 
 ## Open questions about the spec
-The owner has settled the first eleven, whose answers are the numbered rules in the last section.
+The owner has settled the first twelve, whose answers are the numbered rules in the last section.
 
-12. **What if a misplaced name spells another board?** Say that the log has both `1 A` and, at another
-    time, `1 A left`. Typing `left` before the first one's `=` makes the very line that leaves the
-    second one blank, so it passes, and `1 A` gets only the usual warning for a twin with no pin.
-    That's the one known gap in "never silently thrown away". The alternative is to reject such a
-    line, though its board is in the log.
+13. **Should a kept rename be brought up to date?** It's reopened as it was written. If the pin file
+    has changed since, saving it unread puts the old names back, and a line that was blank removes a
+    pin that's been made meanwhile. The rejection says to check the lines, and each removed pin is
+    reported. The alternative is to add a comment for each line that differs from today's pin.
+14. **May a rename hand one twin the other's name?** Say `1 A = left` and `2 A = right` only take
+    turns, and `2 A` is attached. A blank on its line removes `right`, so A no longer counts as
+    duplicated, and "the usual rules" name the board `left`. The alternative is to reject that.
 
 ## Rules that must always hold
 1. A board whose serial is unique keeps its name, whatever port I plug it into.
@@ -15,9 +17,15 @@ The owner has settled the first eleven, whose answers are the numbered rules in 
 3. Two boards that are attached at the same time never have the same name.
 4. A name that I pinned always wins over a generated one.
 5. If two of my lines pin the same device, they're rejected, and my draft is kept.
-6. Saving new pins never loses or damages the ones that I already had.
-7. A name that I type on a board's line, on either side of the `=`, is never silently thrown away.
+6. Saving new pins never loses or damages the ones that I already had. Only a rename may change or
+   remove a pin.
+7. A name that I type on a board's line, on either side of the `=`, is never silently thrown away,
+   except as in 12 below.
 8. A log with garbled serials gets the same names as it would with those serials left out.
+9. After a rename, each board has the name that I wrote on its line.
+10. A rename is saved whole or not at all, and touches only the own pins of boards whose names I
+    changed, and pins whose names I gave away.
+11. `--now` gives each board the name that it has in the full listing.
 
 ## Other rules that a user would notice
 The owner has settled these, which keep the numbers that they had as questions.
@@ -47,6 +55,26 @@ The owner has settled these, which keep the numbers that they had as questions.
     prints then comes before the names on standard output, so use `--no-edit` in a cron job.
 11. **Two runs can edit at once,** and no name is lost. But their joined draft may stay after both
     are accepted, with some lines twice, for the next edit to clean up.
+12. **A misplaced name that spells another board passes** in a draft, as that board's blank line.
+
+These are the owner's rules for `--now` and for renames.
+
+- `--now` prints the boards that are attached when the log ends, in the order of their last plugs.
+  Only an attached twin opens the editor, is listed there or gets the twin's warning. Drafts and the
+  other warnings still go by the whole log.
+- A rename has a line for each attached board, and all take effect together. A board's own pin is the
+  one that names it beforehand. A new name goes into that pin, a blank removes it, and a board with
+  no line keeps it. A pin that names no attached board is removed if its name is written.
+- A named board with no own pin gets one at the file's end. It's `* SERIAL` if the serial isn't
+  duplicated and no pin had it, and otherwise it's at the board's port.
+- Each removed pin is reported. The pin file's other lines stay byte for byte, and it isn't written
+  if nothing changes. Then the run prints what `--now --no-edit` would.
+- A rename is rejected whole for a line that can't be read or isn't for an attached board, two lines
+  for one board, one name on two lines, a name that a board with no line keeps, or a pin file that
+  changed while the editor was open.
+- `--rename` keeps rejected text as PINS.rename, with all the care that PINS.draft gets, and reopens
+  it with a line for each attached board that it doesn't mention. No other run touches that file,
+  and no rename touches PINS.draft.
 
 The rest are the program's own choices.
 
@@ -61,10 +89,11 @@ The rest are the program's own choices.
 - A board with a unique serial that's pinned at one of the ports it uses in the log has that name on
   all of them.
 - A name belongs to one pin, even if the two boards are never attached together. To move a name from
-  a `*` pin to one of two twins, delete the `*` pin first.
-- A missing pin file has no pins, and a message says so. It's created when a draft is accepted.
-- The editor lists only the twins that have no pin, and a draft can pin only those. To change a pin,
-  edit the pin file.
+  a `*` pin to one of two twins, use a rename.
+- A missing pin file has no pins, and a message says so. It's created when a draft is accepted, or
+  when a rename adds a pin.
+- A draft lists only the twins that have no pin, and can pin only those. To change a pin, use a
+  rename or edit the pin file.
 - The editor reads its keys from the terminal, even if the command's input is redirected, as with
   `/dev/stdin` for a log. With no terminal, its input is empty.
 - With no editor set, twins are named from their ports. Each twin without a pin gets a warning.
@@ -74,3 +103,8 @@ The rest are the program's own choices.
   runs keep drafts at once, the file has both. A draft that can't be saved goes to standard error.
 - PINS may be a link, but PINS.draft has to be a plain file that's neither the log nor the pin file.
   Otherwise a run that needs the editor stops with exit code 2, and doesn't replace or remove it.
+- A rename changes just the name in a pin's line, and keeps its spacing and its line ending. A byte
+  order mark stays at the file's start, even if the first pin is removed.
+- The pin file has changed if its bytes have, even in a comment. That rejects a `--rename` that would
+  itself change nothing. `--rename-from` is judged again against the new file, so two can run at once.
+- A FILE for `--rename-from` that isn't UTF-8 is unreadable, like such a pin file, and gives 2.
