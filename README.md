@@ -25,6 +25,13 @@ pin file, and used at once. If a line is wrong, as with a name before the `=`, o
 same device, nothing is pinned. The draft is kept beside the pin file, as `pins.draft` here, and the
 next run opens it again.
 
+There's one limit to that. If the log has both `1 A` and, at another time, `1 A left`, then typing
+`left` before the first one's `=` makes the second one's blank line. It passes and pins nothing, and
+`1 A` gets only the usual warning for a twin with no pin.
+
+`--now` prints only the boards that are attached when the log ends, in the order of their last plugs.
+Their names still come from the whole log. Only a twin that's attached opens the editor.
+
 The exit code is 0 if the names were printed, and 1 for a mistake in the log, the pins or the draft,
 or an editor that failed. It's 2 for a wrong command line, or a file that can't be read or written.
 

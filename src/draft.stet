@@ -162,7 +162,7 @@ spec fn is_saved(choice: Choice, saved: Pins) -> Bool {
   saved.names.get(choice.target) == choice.name
 }
 
-// The choice is for a board that the editor listed, and no saved pin has that board or that name.
+// The choice is for a board in conflict, and no saved pin has that board or that name.
 spec fn is_free(choice: Choice, conflicts: [Device], saved: Pins) -> Bool {
   choice.target is :at_port(device)
     and conflicts.has(device)

@@ -1,4 +1,4 @@
-// stable-names LOG PINS [--no-edit]
+// stable-names LOG PINS [--now] [--no-edit]
 import cli
 import io
 import ./devices { Device }
@@ -9,11 +9,13 @@ import ./names { Naming }
 import ./pin_file
 import ./pinning
 import ./pins { Pins }
+import ./replay { Replay }
 
 // Replays a log of plug and unplug events, and prints the name that each device gets.
 data Options {
   log: cli.File,   // the events, one on each line
   pins: cli.File,  // the pinned names
+  now: Bool,       // print only the boards that are attached when the log ends
   no_edit: Bool,   // never open the editor
 }
 
@@ -49,9 +51,13 @@ fn print_names(naming: Naming, plugs: [Device]) {
   io.with_stdout(add => for device in plugs { add("{device} = {naming.name_of(device)}\n") })
 }
 
-fn run(log_path: Path, pins_path: Path, may_edit: Bool) {
-  // The editor is asked about just the twins that have no pin.
-  claim before pinning.ask(from, path, plugs, listed) {
+spec fn shown_boards(history: Replay, only_now: Bool) -> [Device] {
+  if only_now { history.attached_boards() } else { history.plugs }
+}
+
+fn run(log_path: Path, pins_path: Path, only_now: Bool, may_edit: Bool) {
+  // The editor lists just the twins that are shown and have no pin. A draft may pin any in the log.
+  claim before pinning.ask(from, path, plugs, conflicts, listed) {
     may_edit
       and from == log_path
       and path == pins_path
@@ -60,8 +66,10 @@ fn run(log_path: Path, pins_path: Path, may_edit: Bool) {
       and last load_pins returned pins
       and plugs == log.history.plugs
       and every device: Device {
-        listed.has(device)
-          == (plugs.has(device) and names.is_unpinned_twin(Naming.new(log.history, pins), device))
+        conflicts.has(device)
+            == (plugs.has(device) and names.is_unpinned_twin(Naming.new(log.history, pins), device))
+          and listed.has(device)
+            == (conflicts.has(device) and shown_boards(log.history, only_now).has(device))
       }
   }
 
@@ -86,11 +94,11 @@ fn run(log_path: Path, pins_path: Path, may_edit: Bool) {
   }
 
   claim before load_pins(path) { path == pins_path }
-  claim after pinning.ask(_, _, _, _) returned true { load_pins called }
+  claim after pinning.ask(_, _, _, _, _) returned true { load_pins called }
   claim before print_names(naming, plugs) {
     last event_log.read returned log
       and last load_pins returned pins
-      and plugs == log.history.plugs
+      and plugs == shown_boards(log.history, only_now)
       and identical(naming, Naming.new(log.history, pins))
   }
 
@@ -105,15 +113,18 @@ fn run(log_path: Path, pins_path: Path, may_edit: Bool) {
     say_at(log_path, Mistake { line_number, message })
   }
 
+  attached: List<Device> = if only_now { history.attached_boards() } else { [] }
+  shown = if only_now { attached[..] } else { history.plugs[..] }
   var naming = Naming.new(history, load_pins(pins_path))
-  conflicts = naming.conflicts(history.plugs)
-  if may_edit
-      and not conflicts.is_empty()
-      and pinning.ask(log_path, pins_path, history.plugs, conflicts) {
-    naming = Naming.new(history, load_pins(pins_path))
+  listed = naming.conflicts(shown)
+  if may_edit and not listed.is_empty() {
+    conflicts = if only_now { naming.conflicts(history.plugs) } else { copy listed }
+    if pinning.ask(log_path, pins_path, history.plugs, conflicts, listed) {
+      naming = Naming.new(history, load_pins(pins_path))
+    }
   }
 
-  for device in naming.conflicts(history.plugs) {
+  for device in naming.conflicts(shown) {
     say("{device} shares its serial and has no pin, so it's named from its port")
   }
 
@@ -123,12 +134,12 @@ fn run(log_path: Path, pins_path: Path, may_edit: Bool) {
     )
   }
 
-  print_names(naming, history.plugs)
+  print_names(naming, shown)
 }
 
 fn main() -> u8 {
   options = cli.read<Options>("stable-names") catch e { return cli.report(e) }
-  run(options.log.path(), options.pins.path(), not options.no_edit) catch failure {
+  run(options.log.path(), options.pins.path(), options.now, not options.no_edit) catch failure {
     return match failure {
       Stopped(_) => 1
       io.Error(error) => {

@@ -139,9 +139,9 @@ const twins = "plug 1 A\nplug 2 A\n"
 
 // Starts the command, and returns it with the file that its editor has open. The editor exits with
 // `code` after `wait`.
-fn start_editing(code: Int = 0, wait: Duration = 1m) -> (HostProcess, Text) {
+fn start_editing(code: Int = 0, wait: Duration = 1m, options: Str = "") -> (HostProcess, Text) {
   Exec.register("sh", Script { steps: [:sleep(wait)], code })
-  process = start_command("EDITOR=vi log pins")
+  process = start_command("EDITOR=vi log pins {options}")
   _ = tasks.sleep(1s)
   path = main_host().edit_disk(
     disk => disk.files.keys().last_where(name => name.ends_with(".pins")).map(name => copy name)
@@ -154,8 +154,8 @@ fn finish(process: HostProcess) -> CommandResult {
   CommandResult { exit_code, stdout: process.stdout(), stderr: process.stderr() }
 }
 
-fn run_editing(text: Str, code: Int = 0) -> CommandResult {
-  (process, path) = start_editing(code)
+fn run_editing(text: Str, code: Int = 0, options: Str = "") -> CommandResult {
+  (process, path) = start_editing(code, options: options)
   write_file(path, text)
   finish(process)
 }
@@ -550,6 +550,38 @@ test "after a crash or a disk failure, a rejected draft is whole and nothing is 
   })
 }
 
+test "--now prints the boards that are still attached, in the order of their last plugs" {
+  log = "plug 2-1 C\nplug 1-1 A\nplug 1-2 A\nreboot\nplug 1-4 B\nplug 1-2 A\nplug 1-3\nplug 1-5 D\n"
+    + "unplug 1-4\nunplug 1-5\nplug 1-1 B\n"
+  with_files(log, "* B = dut\n", () => {
+    stdout = "1-2 A = port-1-2\n1-3 = port-1-3\n1-1 B = dut\n"
+    expect run_command("log pins --now --no-edit")
+      == CommandResult { stdout, stderr: unpinned("1-2 A") }
+  })
+}
+
+test "with --now, twins that are gone don't open the editor, but the other warnings stay" {
+  with_files(twins + "plug 3 \u{1}\nreboot\n", "* A = dut\n", () => {
+    stderr = garbled(3, "3") + unused("* A = dut")
+    expect run_command("EDITOR=vi log pins --now") == CommandResult { stderr }
+    expect Exec.calls.is_empty()
+  })
+}
+
+test "with --now, the editor lists only attached twins, but a draft may pin one that's gone" {
+  kept = each(none, some("# mine\n"))
+  with_files(twins + "plug 3 A\nunplug 1\nunplug 3\n", "", () => {
+    if kept is some(text) { write_file("pins.draft", text) }
+    (process, path) = start_editing(options: "--now")
+    expect read_file(path) is some(shown)
+      and shown.lines().filter(line => not line.starts_with("#")) == ["2 A = "]
+
+    write_file(path, "1 A = left\n2 A = right\n3 A =\n")
+    expect finish(process) == CommandResult { stdout: "2 A = right\n" }
+    expect read_file("pins") == "1 A = left\n2 A = right\n"
+  })
+}
+
 // The model's world is small, so that ports, serials and names often meet. Serial 0 means none, and
 // port 0 in a pin means any port.
 type Small = Int where 0 <= it <= 3
@@ -672,16 +704,20 @@ fn model_unused(log: ModelLog, pinned: [ModelPin]) -> List<ModelPin> {
   })
 }
 
+fn ModelLog.attached(self) -> List<Board> { @moments.last() else [] }
+
 // What a run prints if it ends with these pins.
-fn model_result(log: ModelLog, pinned: [ModelPin]) -> CommandResult {
+fn model_result(log: ModelLog, pinned: [ModelPin], only_now: Bool = false) -> CommandResult {
   for moment in log.moments {
     expect Set.of(moment.map(board => model_name(board, log, pinned))).size == moment.size
   }
 
-  named = log.plugs.map(
-    board => "{spelled(board.port, board.serial)} = {model_name(board, log, pinned)}\n"
-  )
-  warnings = model_twins(log, pinned).map(board => unpinned(spelled(board.port, board.serial)))
+  shown = if only_now { log.attached() } else { log.plugs }
+  named =
+    shown.map(board => "{spelled(board.port, board.serial)} = {model_name(board, log, pinned)}\n")
+  warnings = model_twins(log, pinned)
+      .filter(board => shown.has(board))
+      .map(board => unpinned(spelled(board.port, board.serial)))
     + model_unused(log, pinned).map(pin => unused(pin_text([pin]).trim()))
   CommandResult { stdout: named.join(""), stderr: warnings.join("") }
 }
@@ -692,6 +728,7 @@ test "the output matches a plain model" (steps: List<Step>, wishes: List<Wish>) 
   expected = model_result(log, pinned)
   with_files(log.text, pin_text(pinned), () => {
     expect run_command("log pins --no-edit") == expected
+    expect run_command("log pins --now --no-edit") == model_result(log, pinned, only_now: true)
   })
 }
 
@@ -801,16 +838,18 @@ test "a run with an editor matches a plain model" (
   steps: List<Step>,
   wishes: List<Wish>,
   edits: Edits,
+  only_now: Bool,
 ) {
   // Each log ends with twins. No wish can pin the one at port 4, so the editor always opens.
   log = model_log(steps + [:reboot, :toggle(2, 2), :toggle(3, 2)])
   pinned = model_pins(wishes)
-  listed = model_twins(log, pinned)
+  listed = model_twins(log, pinned).filter(board => not only_now or log.attached().has(board))
+  options = if only_now { "--now" } else { "" }
   text = pin_text(edited(listed, edits))
   merged = model_merge(log, pinned, edited(listed, edits))
 
   with_files(log.text, pin_text(pinned), () => {
-    (process, path) = start_editing()
+    (process, path) = start_editing(options: options)
     shown = read_file(path) else panic("the editor's file is gone")
     expect shown.lines().filter(line => not line.starts_with("#"))
       == pin_text(edited(listed, [])).lines()
@@ -818,9 +857,9 @@ test "a run with an editor matches a plain model" (
     write_file(path, text)
     result = finish(process)
     if merged is some(after) {
-      expect result == model_result(log, after)
+      expect result == model_result(log, after, only_now)
       expect read_file("pins") == pin_text(after) and read_file("pins.draft") is none
-      expect run_command("log pins --no-edit") == result
+      expect run_command("log pins --no-edit {options}") == result
     } else {
       expect result.exit_code == 1 and result.stdout == "" and result.stderr.ends_with(kept_message)
       expect read_file("pins") == pin_text(pinned) and read_file("pins.draft") == text

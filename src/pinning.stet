@@ -37,8 +37,15 @@ fn check_draft(path: Path, inputs: [Path]) {
   }
 }
 
-// Returns false if the user has no editor.
-pub fn ask(log_path: Path, pins_path: Path, plugs: [Device], conflicts: [Device]) -> Bool {
+// The editor shows the `listed` twins, but the draft may pin any of the `conflicts`. Returns false
+// if the user has no editor.
+pub fn ask(
+  log_path: Path,
+  pins_path: Path,
+  plugs: [Device],
+  conflicts: [Device],
+  listed: [Device],
+) -> Bool {
   // What the user wrote is saved as the draft first, and is only removed once its pins are saved.
   claim after edit_text(_) returned some(edited) { keep_draft(text: edited) called }
   claim before save_pins(_, saved, _, _) { keep_draft(text: saved) returned _ }
@@ -54,12 +61,12 @@ pub fn ask(log_path: Path, pins_path: Path, plugs: [Device], conflicts: [Device]
     fails and discard_draft never called
   }
 
-  // The editor lists every conflict, and only a draft for those goes into the pin file.
-  claim before edit_text(shown) { draft.lists_all(shown, conflicts) }
-  claim before save_pins(path, saved, boards, listed) {
+  // The editor shows every listed twin, and only a draft for the conflicts goes into the pin file.
+  claim before edit_text(shown) { draft.lists_all(shown, listed) }
+  claim before save_pins(path, saved, boards, allowed) {
     path == pins_path
       and boards == plugs
-      and listed == conflicts
+      and allowed == conflicts
       and last edit_text returned edited
       and edited == saved
   }
@@ -75,9 +82,9 @@ pub fn ask(log_path: Path, pins_path: Path, plugs: [Device], conflicts: [Device]
   claim before edit_text(shown) {
     last file_changes.snapshot returned seen
       and if seen.bytes is some(kept) {
-        shown.starts_with(kept.utf8_lossy()) and shown == draft.resume(kept.utf8_lossy(), conflicts)
+        shown.starts_with(kept.utf8_lossy()) and shown == draft.resume(kept.utf8_lossy(), listed)
       } else {
-        shown == draft.new(conflicts)
+        shown == draft.new(listed)
       }
   }
 
@@ -96,9 +103,9 @@ pub fn ask(log_path: Path, pins_path: Path, plugs: [Device], conflicts: [Device]
   check_draft(draft_path, inputs)
   earlier = file_changes.snapshot(draft_path)
   opening = if earlier.bytes is some(kept) {
-    draft.resume(kept.utf8_lossy(), conflicts)
+    draft.resume(kept.utf8_lossy(), listed)
   } else {
-    draft.new(conflicts)
+    draft.new(listed)
   }
 
   text = edit_text(opening) else return false

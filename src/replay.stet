@@ -113,6 +113,16 @@ fn Replay.unplug(edit self, device: Device) {
   _ = @attached.swap_remove(device.port)
 }
 
+// The boards that are attached, in the order of their last plugs.
+pub fn Replay.attached_boards(self) -> List<Device> {
+  var seen = Set<Port>(), newest_first = List<Device>()
+  for device in reverse @plugs {
+    if @attached.has(device.port) and seen.add(device.port) { newest_first.push(device) }
+  }
+
+  newest_first.reversed()
+}
+
 pub fn Contradiction.message(self) -> Text {
   match self {
     :port_taken(present) => "{present} is still attached: is an unplug or a reboot missing?"
