@@ -140,3 +140,39 @@ pub fn append(file: Str, entries: [Entry]) -> Text {
   proof lines_read_back(entries, written)
   lines.append(file, written.join(""))
 }
+
+// `line` is a pin's, with its line ending. The old name is the last thing on it.
+fn with_name(line: Str, old_name: Name, name: Name) -> Text {
+  end = line.trim_end().size
+  line[..end - old_name.size] + name + line[end..]
+}
+
+// A line of a valid pin file as it should be for `wanted`. It's empty if its pin is gone.
+fn rewrite_line(line: Str, wanted: Pins) -> Text {
+  text = line.trim()
+  if text.is_empty() or text.starts_with("#") { return line }
+
+  entry = parse_entry(Line { number: 0, text: text.bytes }) catch _ {
+    panic("the file was read before")
+  }
+
+  old_name = entry.name else panic("a pin has a name")
+  name = wanted.names.get(entry.target) else return ""
+  with_name(line, old_name, name)
+}
+
+// Returns `file`, whose pins are `saved`, with `wanted` in their place. A pin that's in both keeps
+// its line, and new ones go at the end, in order. All else stays byte for byte.
+pub fn rewrite(file: Str, saved: Pins, wanted: Pins) -> Text {
+  body = file.trim_prefix("\u{feff}")
+  var kept = ""
+  for line in body.split_inclusive('\n') { kept.add(rewrite_line(line, wanted)) }
+
+  added = wanted.names.filter_map((target, name) => if saved.names.has(target) {
+    none
+  } else {
+    Entry { target, name }
+  })
+
+  file[..file.size - body.size] + append(kept, added)
+}
