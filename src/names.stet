@@ -56,6 +56,12 @@ fn Naming.identity(self, device: Device) -> Target {
   if @pinned_at_port.get(serial) is some(pinned) { :at_port(pinned) } else { :any_port(serial) }
 }
 
+// The pin that names the device, or none if its name is generated.
+pub fn Naming.own_pin(self, device: Device) -> Target? {
+  target = @identity(device)
+  if @pins.names.has(target) { target } else { none }
+}
+
 // Percent-encoding makes a name safe to use as a file's, and keeps different serials apart, which
 // replacing odd characters wouldn't.
 fn generated_name(target: Target) -> Text {

@@ -64,5 +64,15 @@ pub fn Pins.add(edit self, target: Target, name: Name) {
   @owners[name] = target
 }
 
+// The last pin moves into the gap, so the order is lost.
+pub fn Pins.remove(edit self, target: Target) {
+  claim every other: Target {
+    @names.get(other) == if other == target { none } else { (old @names).get(other) }
+  }
+
+  name = @names.swap_remove(target) else return
+  @owners.swap_remove(name)
+}
+
 // So a generated name that has given way to one pin can't meet another.
 pub proof fn underscore_is_free(pins: Pins, name: Text) { claim not pins.owners.has("_{name}") }
