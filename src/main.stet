@@ -1,10 +1,10 @@
-// stable-names LOG PINS [--now] [--no-edit]
+// stable-names LOG PINS [--now] [--no-edit] [--rename-from FILE]
 import cli
 import io
 import ./devices { Device }
 import ./event_log { EventLog }
 import ./lines { Mistake }
-import ./messages { Stopped, say, say_at, stop_at }
+import ./messages { Stopped, say, say_at, say_no_pins, stop_at }
 import ./names { Naming }
 import ./pin_file
 import ./pinning
@@ -13,13 +13,29 @@ import ./replay { Replay }
 
 // Replays a log of plug and unplug events, and prints the name that each device gets.
 data Options {
-  log: cli.File,   // the events, one on each line
-  pins: cli.File,  // the pinned names
-  now: Bool,       // print only the boards that are attached when the log ends
-  no_edit: Bool,   // never open the editor
+  log: cli.File,           // the events, one on each line
+  pins: cli.File,          // the pinned names
+  now: Bool,               // print only the boards that are attached when the log ends
+  no_edit: Bool,           // never open the editor
+  rename_from: cli.File?,  // rename the attached boards as the lines in FILE say
 }
 
-Options is cli.Cli { log as "LOG", pins as "PINS" }
+Options is cli.Cli {
+  log as "LOG", pins as "PINS", rename_from as "--rename-from FILE"
+}
+
+fn load_log(log_path: Path) -> Replay {
+  EventLog { history, garbled } = event_log.read(io.read(log_path)) catch Mistake(mistake) {
+    fail stop_at(log_path, mistake)
+  }
+
+  for port, line_number in garbled {
+    message = "the serial at {port} is garbled, so it counts as having none"
+    say_at(log_path, Mistake { line_number, message })
+  }
+
+  history
+}
 
 fn load_pins(path: Path) -> Pins {
   claim before io.read_text(from, _) { from == path }
@@ -33,12 +49,23 @@ fn load_pins(path: Path) -> Pins {
   }
 
   file = io.read_text(path) catch io.Error { reason: :missing, .. } {
-    // This is normal on a first run, but the path may also be mistyped.
-    say("{path} doesn't exist, so no names are pinned yet")
+    say_no_pins(path)
     ""
   }
 
   pin_file.read(file) catch mistake { fail stop_at(path, mistake) }
+}
+
+fn warn(naming: Naming, plugs: [Device], shown: [Device]) {
+  for device in naming.conflicts(shown) {
+    say("{device} shares its serial and has no pin, so it's named from its port")
+  }
+
+  for target, name in naming.passed_over(plugs) {
+    say(
+      "the pin {target} = {name} isn't used, though a board with that serial has a generated name"
+    )
+  }
 }
 
 spec fn listing(naming: Naming, plugs: [Device]) -> [u8] {
@@ -104,15 +131,7 @@ fn run(log_path: Path, pins_path: Path, only_now: Bool, may_edit: Bool) {
 
   claim if succeeds { print_names.calls.size == 1 }
 
-  EventLog { history, garbled } = event_log.read(io.read(log_path)) catch Mistake(mistake) {
-    fail stop_at(log_path, mistake)
-  }
-
-  for port, line_number in garbled {
-    message = "the serial at {port} is garbled, so it counts as having none"
-    say_at(log_path, Mistake { line_number, message })
-  }
-
+  history = load_log(log_path)
   attached: List<Device> = if only_now { history.attached_boards() } else { [] }
   shown = if only_now { attached[..] } else { history.plugs[..] }
   var naming = Naming.new(history, load_pins(pins_path))
@@ -124,22 +143,29 @@ fn run(log_path: Path, pins_path: Path, only_now: Bool, may_edit: Bool) {
     }
   }
 
-  for device in naming.conflicts(shown) {
-    say("{device} shares its serial and has no pin, so it's named from its port")
-  }
-
-  for target, name in naming.passed_over(history.plugs) {
-    say(
-      "the pin {target} = {name} isn't used, though a board with that serial has a generated name"
-    )
-  }
-
+  warn(naming, history.plugs, shown)
   print_names(naming, shown)
+}
+
+fn run_rename(log_path: Path, pins_path: Path, source: Path) {
+  history = load_log(log_path)
+  naming = Naming.new(history, pinning.rename_from(source, pins_path, history))
+  attached = history.attached_boards()
+  warn(naming, history.plugs, attached)
+  print_names(naming, attached)
 }
 
 fn main() -> u8 {
   options = cli.read<Options>("stable-names") catch e { return cli.report(e) }
-  run(options.log.path(), options.pins.path(), options.now, not options.no_edit) catch failure {
+  log_path = options.log.path()
+  pins_path = options.pins.path()
+  {
+    if options.rename_from is some(source) {
+      run_rename(log_path, pins_path, source.path())
+    } else {
+      run(log_path, pins_path, options.now, not options.no_edit)
+    }
+  } catch failure {
     return match failure {
       Stopped(_) => 1
       io.Error(error) => {

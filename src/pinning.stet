@@ -1,4 +1,5 @@
-// Has the user name the conflicts in their editor, and saves the answer. Nothing else writes files.
+// Has the user name the conflicts or rename their boards, and saves the answer. Nothing else writes
+// files.
 import exec { Exec }
 import file_changes { Snapshot }
 import file_details
@@ -9,7 +10,12 @@ import user
 import ./devices { Device }
 import ./draft { Rejected }
 import ./lines { Mistake }
-import ./messages { Stopped, say, say_at }
+import ./messages { Stopped, say, say_at, say_no_pins, stop_at }
+import ./names { Naming }
+import ./pin_file
+import ./pins { Pins }
+import ./rename
+import ./replay { Replay }
 
 fn draft_beside(pins_path: Path) -> Path { "{pins_path}.draft" }
 
@@ -245,4 +251,55 @@ fn discard_draft(path: Path, text: Str, inputs: [Path]) {
   Snapshot { bytes: copy text.bytes }.remove_if_unchanged(
     path
   ) catch io.Error { reason: :changed, .. } {}
+}
+
+// The pin file as a rename found it, and the names that it gave then.
+data Found { snapshot: Snapshot, file: Text, naming: Naming }
+
+fn find_pins(path: Path, history: Replay) -> Found {
+  snapshot = file_changes.snapshot(path)
+  if snapshot.bytes is none { say_no_pins(path) }
+  file = (snapshot.bytes else []).utf8() else fail io.error(path, :not_utf8)
+  saved = pin_file.read(file) catch mistake { fail stop_at(path, mistake) }
+  Found { snapshot, file, naming: Naming.new(history, saved) }
+}
+
+// Returns the new pins. Fails with :changed, and saves nothing, if the file is no longer as found.
+fn save_rename(path: Path, found: Found, boards: [Device], text: Str) -> Pins {
+  renamed = rename.apply(found.file, found.naming, boards, text)
+  saved = pin_file.read(renamed) catch _ { panic("a rename leaves a valid pin file") }
+  if renamed != found.file {
+    found.snapshot.replace_if_unchanged(path, renamed)
+  } else if found.snapshot.bytes is not none {
+    // This may be a second try, after a run that replaced the file but couldn't sync it.
+    io.sync(path)
+    io.sync_parent(path)
+  }
+
+  for target, name in found.naming.pins.names {
+    if not saved.names.has(target) { say("removed the pin {target} = {name}") }
+  }
+
+  saved
+}
+
+// Carries out the rename that's in the file `source`, and returns the new pins.
+pub fn rename_from(source: Path, pins_path: Path, history: Replay) -> Pins {
+  text = io.read_text(source)
+  boards = history.attached_boards()
+  loop {
+    found = find_pins(pins_path, history)
+    return save_rename(pins_path, found, boards, text) catch failure {
+      match failure {
+        // Another run has saved first, so the lines are judged again against its pins.
+        io.Error { reason: :changed, .. } => continue
+        io.Error(error) => fail error
+        Rejected(rejected) => {
+          for mistake in rejected.mistakes { say_at(source, mistake) }
+          say("nothing was renamed")
+          fail Stopped {}
+        }
+      }
+    }
+  }
 }

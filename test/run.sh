@@ -58,3 +58,15 @@ test -L linked
 mkfifo pins.draft
 expect_exit 2 timeout 20 env EDITOR=true "$PROGRAM" ../log pins
 expect_text err "pins.draft: it's a pipe"
+
+# A rename goes through the link too. One that changes nothing leaves the very same file.
+printf '1-1 A = right\n1-2 A = left\n' > swapped
+expect_exit 0 "$PROGRAM" ../log linked --rename-from swapped
+diff swapped ../config/pins
+test -L linked
+ln ../config/pins same
+touch -t 200001010000 same
+expect_exit 0 "$PROGRAM" ../log linked --rename-from /dev/stdin < swapped
+diff swapped out
+test same -ef ../config/pins
+test ../log -nt same
