@@ -36,16 +36,13 @@ pub fn new(conflicts: [Device]) -> Text {
   add_blank_lines(instructions, conflicts)
 }
 
-spec fn mentions(all: [Row], target: Target) -> Bool {
+pub spec fn mentions(all: [Row], target: Target) -> Bool {
   any row in all { row == row_for(target, row.name) }
 }
 
-// Returns a draft that was kept, with a line added for each conflict that it doesn't mention.
-pub fn resume(kept: Str, conflicts: [Device]) -> Text {
-  claim result.starts_with(kept) and lists_all(result, conflicts)
-  claim rows(result)
-    == rows(kept)
-      + blank_rows(conflicts.filter(device => not mentions(rows(kept), :at_port(device))))
+// The boards that have no line in `kept`.
+pub fn unmentioned(kept: Str, boards: [Device]) -> List<Device> {
+  claim result == boards.filter(device => not mentions(rows(kept), :at_port(device)))
 
   var mentioned = Set<Target>()
   for at, line in lines.entries(kept) {
@@ -57,7 +54,17 @@ pub fn resume(kept: Str, conflicts: [Device]) -> Text {
     mentioned.add(pin_file.parse_target(line) catch _ { continue })
   }
 
-  add_blank_lines(kept, conflicts.filter(device => not mentioned.has(:at_port(device))))
+  boards.filter(device => not mentioned.has(:at_port(device)))
+}
+
+// Returns a draft that was kept, with a line added for each conflict that it doesn't mention.
+pub fn resume(kept: Str, conflicts: [Device]) -> Text {
+  claim result.starts_with(kept) and lists_all(result, conflicts)
+  claim rows(result)
+    == rows(kept)
+      + blank_rows(conflicts.filter(device => not mentions(rows(kept), :at_port(device))))
+
+  add_blank_lines(kept, unmentioned(kept, conflicts))
 }
 
 // Each conflict has a line, with or without a name.

@@ -1,4 +1,4 @@
-// stable-names LOG PINS [--now] [--no-edit] [--rename-from FILE]
+// stable-names LOG PINS [--now] [--no-edit] [--rename | --rename-from FILE]
 import cli
 import io
 import ./devices { Device }
@@ -17,8 +17,11 @@ data Options {
   pins: cli.File,          // the pinned names
   now: Bool,               // print only the boards that are attached when the log ends
   no_edit: Bool,           // never open the editor
+  rename: Bool,            // rename the attached boards in the editor
   rename_from: cli.File?,  // rename the attached boards as the lines in FILE say
 }
+  where not (rename and no_edit), "--rename needs the editor, so it can't go with --no-edit",
+    not rename or rename_from is none, "--rename can't go with --rename-from"
 
 Options is cli.Cli {
   log as "LOG", pins as "PINS", rename_from as "--rename-from FILE"
@@ -147,9 +150,16 @@ fn run(log_path: Path, pins_path: Path, only_now: Bool, may_edit: Bool) {
   print_names(naming, shown)
 }
 
-fn run_rename(log_path: Path, pins_path: Path, source: Path) {
+// The lines come from the editor if there's no `source`.
+fn run_rename(log_path: Path, pins_path: Path, source: Path?) {
   history = load_log(log_path)
-  naming = Naming.new(history, pinning.rename_from(source, pins_path, history))
+  saved = if source is some(path) {
+    pinning.rename_from(path, pins_path, history)
+  } else {
+    pinning.rename_in_editor(log_path, pins_path, history)
+  }
+
+  naming = Naming.new(history, saved)
   attached = history.attached_boards()
   warn(naming, history.plugs, attached)
   print_names(naming, attached)
@@ -160,8 +170,8 @@ fn main() -> u8 {
   log_path = options.log.path()
   pins_path = options.pins.path()
   {
-    if options.rename_from is some(source) {
-      run_rename(log_path, pins_path, source.path())
+    if options.rename or options.rename_from is not none {
+      run_rename(log_path, pins_path, options.rename_from?.path())
     } else {
       run(log_path, pins_path, options.now, not options.no_edit)
     }

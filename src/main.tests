@@ -39,7 +39,14 @@ test "a missing log is reported" {
 }
 
 test "a wrong command line is refused" {
-  arguments = each("log", "log pins other", "log pins --edit")
+  arguments = each(
+    "log",
+    "log pins other",
+    "log pins --edit",
+    "log pins --rename --no-edit",
+    "log pins --rename --rename-from pins",
+    "log pins --rename-from",
+  )
   with_files("plug 1-1 A\n", "", () => {
     result = run_command(arguments)
     expect result.exit_code == 2 and result.stdout == ""
@@ -699,6 +706,108 @@ test "two renames at once act as if they took turns" {
     write_file("new", "1 A = first\n")
     write_file("other", other)
     check_concurrent("log pins --rename-from new", "log pins --rename-from other")
+  })
+}
+
+// Starts --rename, and returns it with the file that its editor has open.
+fn start_renaming(wait: Duration = 1m) -> (HostProcess, Text) {
+  start_editing(wait: wait, options: "--rename")
+}
+
+fn run_renaming(text: Str) -> CommandResult { run_editing(text, options: "--rename") }
+
+const rename_kept = "stable-names: nothing was renamed; your draft is kept in pins.rename, and the next --rename opens it again\n"
+
+test "--rename shows each attached board with its pinned name, and the spare pins as comments" {
+  log = "plug 4 B\nplug 5 C\nunplug 5\nplug 3\nplug 1 A\n"
+  with_files(log, "* C = spare\n* B = dut\n9 A = left\n", () => {
+    (process, path) = start_editing(options: each("--rename", "--rename --now"))
+    expect read_file(path)
+      == """
+        # These pins name no attached board. If you write one's name below, that pin is removed.
+        # * C = spare
+        # 9 A = left
+        #
+        # These boards are attached. Write a name after each = to pin it, or to change its pin.
+        # A blank removes the board's pin. A board whose line is deleted keeps its pin.
+        #
+        # PORT [SERIAL] = NAME
+
+        """
+        + "4 B = dut\n3 = \n1 A = \n"
+
+    write_file(path, "4 B = scope\n3 =\n1 A = left\n")
+    expect finish(process) == CommandResult {
+      stdout: "4 B = scope\n3 = port-3\n1 A = left\n",
+      stderr: removed("9 A = left"),
+    }
+
+    expect read_file("pins") == "* C = spare\n* B = scope\n1 A = left\n"
+    expect read_file("pins.rename") is none
+  })
+}
+
+test "--rename opens the editor once, with twins left blank or with no board at all" {
+  log = each("", twins)
+  with_files(log, "", () => {
+    expect finish(start_renaming().0) == run_command("log pins --now --no-edit")
+    expect Exec.calls.size == 1
+  })
+}
+
+test "--rename stops if there's no editor, or if the editor fails" {
+  with_files(twins, "1 A = left\n", () => {
+    write_file("pins.rename", "1 A = top\n")
+    stderr = "stable-names: set VISUAL or EDITOR to rename boards, or use --rename-from\n"
+    expect run_command("log pins --rename") == CommandResult { exit_code: 1, stderr }
+    expect run_editing("1 A = other\n", code: 1, options: "--rename")
+      is CommandResult { exit_code: 1, stdout: "", .. }
+    expect read_file("pins") == "1 A = left\n" and read_file("pins.rename") == "1 A = top\n"
+  })
+}
+
+test "a rejected rename is kept, and reopened with the names of the boards that it leaves out" {
+  with_files(twins + "plug 3\n", "1 A = left\n2 A = right\n", () => {
+    text = "# mine\n1 A = top\n1 A ="
+    stderr = "stable-names: pins.rename:3: this line and line 2 are both for 1 A\n" + rename_kept
+    expect run_renaming(text) == CommandResult { exit_code: 1, stderr }
+    expect read_file("pins") == "1 A = left\n2 A = right\n" and read_file("pins.rename") == text
+
+    (process, path) = start_renaming()
+    expect read_file(path) == text + "\n2 A = right\n3 = \n"
+    write_file(path, "1 A = top\n2 A = right\n3 = \n")
+    expect finish(process) == CommandResult { stdout: "1 A = top\n2 A = right\n3 = port-3\n" }
+    expect read_file("pins.rename") is none
+  })
+}
+
+const pins_changed =
+  "stable-names: pins changed while the editor was open, so check your lines against it\n"
+
+test "a rename is rejected if the pin file changed while the editor was open" {
+  text = each("1 A = top\n", "1 A = left\n", "oops\n")
+  changed = each(none, some(copy "1 A = left\n#".bytes), some(blank_eeprom))
+  with_files(twins, "1 A = left\n", () => {
+    (process, path) = start_renaming()
+    write_file(path, text)
+    if changed is some(bytes) { write_file("pins", bytes) } else { remove_file("pins") }
+    expect finish(process) == CommandResult { exit_code: 1, stderr: pins_changed + rename_kept }
+    expect read_file_bytes("pins") == changed and read_file("pins.rename") == text
+  })
+}
+
+test "a rename leaves the twins' draft alone, and other runs leave the rename's alone" {
+  with_files(twins, "", () => {
+    write_file("pins.draft", "1 A = draft\n")
+    expect run_renaming("oops\n").exit_code == 1
+    expect rename_from("1 A = left\n").exit_code == 0
+    expect read_file("pins.rename") == "oops\n"
+    expect run_renaming("1 A = top\n").exit_code == 0
+    expect read_file("pins.draft") == "1 A = draft\n"
+
+    write_file("pins.rename", "oops\n")
+    expect run_editing("2 A = right\n") == CommandResult { stdout: "1 A = top\n2 A = right\n" }
+    expect read_file("pins.rename") == "oops\n"
   })
 }
 

@@ -18,6 +18,7 @@ import ./rename
 import ./replay { Replay }
 
 fn draft_beside(pins_path: Path) -> Path { "{pins_path}.draft" }
+fn rename_beside(pins_path: Path) -> Path { "{pins_path}.rename" }
 
 // The draft is overwritten and then removed, so it has to be a plain file of its own, or missing.
 fn check_draft(path: Path, inputs: [Path]) {
@@ -114,7 +115,10 @@ pub fn ask(
     draft.new(listed)
   }
 
-  text = edit_text(opening) else return false
+  text = edit_text(opening) else {
+    say("set VISUAL or EDITOR to pin boards that share a serial")
+    return false
+  }
 
   // The draft is saved before it's judged, so that no failure from here on can lose it.
   keep_draft(draft_path, earlier, text, inputs)
@@ -176,10 +180,7 @@ fn edit_text(text: Str) -> Text? {
 
   match outcome {
     :saved(edited) => edited
-    :no_editor => {
-      say("set VISUAL or EDITOR to pin boards that share a serial")
-      none
-    }
+    :no_editor => none
     :failed(_) => {
       say("the editor failed, so nothing was pinned")
       fail Stopped {}
@@ -302,4 +303,52 @@ pub fn rename_from(source: Path, pins_path: Path, history: Replay) -> Pins {
       }
     }
   }
+}
+
+// Has the user rename the attached boards in their editor, and returns the new pins.
+pub fn rename_in_editor(log_path: Path, pins_path: Path, history: Replay) -> Pins {
+  boards = history.attached_boards()
+  found = find_pins(pins_path, history)
+  draft_path = rename_beside(pins_path)
+  inputs = [log_path, pins_path]
+  check_draft(draft_path, inputs)
+  earlier = file_changes.snapshot(draft_path)
+  opening = if earlier.bytes is some(kept) {
+    rename.resume(kept.utf8_lossy(), found.naming, boards)
+  } else {
+    rename.new(found.naming, boards)
+  }
+
+  text = edit_text(opening) else {
+    say("set VISUAL or EDITOR to rename boards, or use --rename-from")
+    fail Stopped {}
+  }
+
+  keep_draft(draft_path, earlier, text, inputs)
+  saved = {
+    // A save would notice this too, but a rename that changes nothing doesn't save.
+    if file_changes.snapshot(pins_path).bytes != found.snapshot.bytes {
+      fail io.error(pins_path, :changed)
+    }
+
+    save_rename(pins_path, found, boards, text)
+  } catch failure {
+    match failure {
+      Rejected(rejected) => for mistake in rejected.mistakes { say_at(draft_path, mistake) }
+      io.Error { reason: :changed, .. } =>
+        say("{pins_path} changed while the editor was open, so check your lines against it")
+      io.Error(error) => {
+        say("your draft is kept in {draft_path}")
+        fail error
+      }
+    }
+
+    say(
+      "nothing was renamed; your draft is kept in {draft_path}, and the next --rename opens it again"
+    )
+    fail Stopped {}
+  }
+
+  discard_draft(draft_path, text, inputs)
+  saved
 }

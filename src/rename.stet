@@ -3,8 +3,53 @@ import ./devices { Device, Serial }
 import ./draft { Rejected }
 import ./lines { Line, Mistake }
 import ./names { Naming }
-import ./pin_file
+import ./pin_file { Entry }
 import ./pins { Name, Pins, Target }
+
+const instructions = """
+  # These boards are attached. Write a name after each = to pin it, or to change its pin.
+  # A blank removes the board's pin. A board whose line is deleted keeps its pin.
+  #
+  # PORT [SERIAL] = NAME
+
+  """
+
+const spare_heading = """
+  # These pins name no attached board. If you write one's name below, that pin is removed.
+
+  """
+
+// Each board with the name in its own pin, or a blank if its name is generated.
+fn current_names(naming: Naming, boards: [Device]) -> List<Entry> {
+  boards.map(board => Entry {
+    target: :at_port(board),
+    name: naming.own_pin(board).map(own => naming.pins.names[own]),
+  })
+}
+
+fn own_pins(naming: Naming, boards: [Device]) -> Set<Target> {
+  Set.of(boards.filter_map(board => naming.own_pin(board)))
+}
+
+fn heading(naming: Naming, boards: [Device]) -> Text {
+  in_use = own_pins(naming, boards)
+  var spare = ""
+  for target, name in naming.pins.names {
+    if not in_use.has(target) { spare.add("# {target} = {name}\n") }
+  }
+
+  if spare.is_empty() { instructions } else { "{spare_heading}{spare}#\n{instructions}" }
+}
+
+// The text that the editor opens with. `boards` are the attached ones.
+pub fn new(naming: Naming, boards: [Device]) -> Text {
+  pin_file.append(heading(naming, boards), current_names(naming, boards))
+}
+
+// Returns a rename that was kept, with a line added for each board that it doesn't mention.
+pub fn resume(kept: Str, naming: Naming, boards: [Device]) -> Text {
+  pin_file.append(kept, current_names(naming, draft.unmentioned(kept, boards)))
+}
 
 // A line of a rename. The name is none if it was left blank.
 data Wish { line_number: Int, board: Device, name: Name? }
@@ -52,7 +97,7 @@ fn read(text: Str, boards: [Device]) -> List<Wish> {
 
 // The pins that the wishes leave alone.
 fn untouched(naming: Naming, boards: [Device], wishes: [Wish]) -> Pins {
-  in_use = Set.of(boards.filter_map(board => naming.own_pin(board)))
+  in_use = own_pins(naming, boards)
   var kept = copy naming.pins
   for wish in wishes {
     if naming.own_pin(wish.board) is some(own) { kept.remove(own) }
