@@ -431,7 +431,7 @@ test "one run doesn't lose a draft that another has kept" {
 
 test "a draft that can't be saved is printed" {
   with_files(twins, "", () => {
-    (process, path) = start_editing()
+    (process, path) = start_editing(options: each("", "--rename"))
     write_file(path, "1 A = left\n")
     set_disk_fault(:full)
     result = finish(process)
@@ -470,36 +470,38 @@ type Overlap =
   | pins_to_draft
   | log_to_draft
 
-fn move_to_draft(name: Str, path: Path) {
-  write_file("pins.draft", read_file(name) else panic("{name} is missing"))
+fn move_to_draft(name: Str, path: Path, draft: Path) {
+  write_file(draft.display(), read_file(name) else panic("{name} is missing"))
   remove_file(name)
-  make_link("pins.draft", path)
+  make_link(draft, path)
 }
 
-fn set_up(overlap: Overlap) {
+fn set_up(overlap: Overlap, options: Str) {
+  draft: Path = if options == "--rename" { "pins.rename" } else { "pins.draft" }
   write_file("notes", "# mine\n")
   match overlap {
-    :draft_to_notes => make_link("notes", "pins.draft")
-    :draft_to_pins => make_link("pins", "pins.draft")
-    :draft_to_log => make_link("log", "pins.draft")
-    :draft_to_nothing => make_link("nothing", "pins.draft")
-    :pins_to_draft => move_to_draft("pins", "pins")
-    :log_to_draft => move_to_draft("log", "log")
+    :draft_to_notes => make_link("notes", draft)
+    :draft_to_pins => make_link("pins", draft)
+    :draft_to_log => make_link("log", draft)
+    :draft_to_nothing => make_link("nothing", draft)
+    :pins_to_draft => move_to_draft("pins", "pins", draft)
+    :log_to_draft => move_to_draft("log", "log", draft)
   }
 }
 
 // A link reads as none here, and its file is read under that file's own name.
 fn every_file() -> List<Text?> {
-  ["log", "pins", "pins.draft", "notes", "nothing"].map(name => read_file(name))
+  ["log", "pins", "pins.draft", "pins.rename", "notes", "nothing"].map(name => read_file(name))
 }
 
 test "if the draft's path stands for another file, the editor isn't opened and nothing changes" {
   overlap = each(Overlap.all)
+  options = each("", "--rename")
   with_files(twins, "3 = probe\n", () => {
-    set_up(overlap)
+    set_up(overlap, options)
     before = every_file()
     Exec.register("sh", Script {})
-    result = run_command("EDITOR=vi log pins")
+    result = run_command("EDITOR=vi log pins {options}")
     expect every_file() == before
     expect result.exit_code == 2 and result.stdout == "" and Exec.calls.is_empty()
     expect run_command("log pins --no-edit").stdout == "1 A = port-1\n2 A = port-2\n"
@@ -508,11 +510,12 @@ test "if the draft's path stands for another file, the editor isn't opened and n
 
 test "if that comes about during the edit, the draft is printed and nothing changes" {
   overlap = each(Overlap.all)
+  options = each("", "--rename")
   text = each("1 A = left\n", "1 A = a\n1 A = b\n")
   with_files(twins, "3 = probe\n", () => {
-    (process, path) = start_editing()
+    (process, path) = start_editing(options: options)
     write_file(path, text)
-    set_up(overlap)
+    set_up(overlap, options)
     before = every_file()
     result = finish(process)
     expect every_file() == before
@@ -808,6 +811,71 @@ test "a rename leaves the twins' draft alone, and other runs leave the rename's 
     write_file("pins.rename", "oops\n")
     expect run_editing("2 A = right\n") == CommandResult { stdout: "1 A = top\n2 A = right\n" }
     expect read_file("pins.rename") == "oops\n"
+  })
+}
+
+test "of two renames whose editors close together, one is saved and the other is kept" {
+  texts: List<Text> = ["1 A = left\n", "2 A = right\n"]
+  with_files(twins, "", () => {
+    codes = simulate(only: [], () => {
+      sim.set_max_delay(0s)  // So the editors open on time, and close at the same moment.
+      (first, first_path) = start_renaming(1m + 1s)
+      (second, second_path) = start_renaming()
+      write_file(first_path, texts[0])
+      write_file(second_path, texts[1])
+      [finish(first).exit_code, finish(second).exit_code]
+    })
+
+    expect codes.sorted() == [0, 1]
+    (won, lost) = if codes[0] == 0 { (texts[0], texts[1]) } else { (texts[1], texts[0]) }
+    expect read_file("pins") == won
+    expect read_file("pins.rename") is some(kept) and kept.contains(lost)
+  })
+}
+
+test "one rename doesn't lose the text that another has kept" {
+  (text, exit_code) = each(("1 A = left\n", 0), ("1 A left\n", 1))
+  with_files(twins, "", () => {
+    (slow, path) = start_renaming(2m)
+    write_file(path, text)
+    expect run_renaming("oops\n").exit_code == 1
+    expect finish(slow).exit_code == exit_code
+    expect read_file("pins.rename") == text + "oops\n"
+  })
+}
+
+test "after a crash or a disk failure, a rename is either saved whole or still kept" {
+  before = "1 A = left\n9 A = right\n"
+  text = "1 A = right\n2 A = left\n"
+  with_files(twins, before, () => {
+    write_file("pins.rename", text)
+    Exec.register("sh", Script {})  // This editor leaves the text as it is.
+    result = simulate(() => run_command("EDITOR=vi log pins --rename"))
+
+    is_saved = read_file("pins") == text
+    expect is_saved or (read_file("pins") == before and read_file("pins.rename") == text)
+    expect is_saved or result.exit_code != 0
+    expect run_command("EDITOR=vi log pins --rename").stdout == text
+  })
+}
+
+test "a name that's typed anywhere on a rename's line is given, or else the text is kept" (
+  name: Name,
+  place: u8,
+  gap: u8,
+) {
+  board = each("usb-1", "usb-1 Rev B")
+  line = "{board} = "
+  at = place % (line.size + 1)
+  text = line[..at] + ["", " ", "\t"][gap % 3] + name + line[at..] + "\n"
+  with_files("plug {board} {name}\nunplug usb-1\nplug {board}\n", "{board} = old\n", () => {
+    result = run_renaming(text)
+    if at >= line.size - 1 {
+      expect result == CommandResult { stdout: "{line}{name}\n" }
+    } else {
+      expect result.exit_code == 1 and result.stdout == ""
+      expect read_file("pins") == "{board} = old\n" and read_file("pins.rename") == text
+    }
   })
 }
 
