@@ -1090,18 +1090,20 @@ type Edit =
 
 type Edits = List<Edit> where it.size <= 4
 
+fn apply_edit(edit draft: List<ModelPin>, change: Edit, fresh_name: Str) {
+  match change {
+    :give_fresh_name(line) => draft[line % draft.size].name = fresh_name
+    :give_common_name(line, name) => draft[line % draft.size].name = pinned_names[name]
+    :add_line(wish) =>
+      draft.push(ModelPin { port: wish.port, serial: wish.serial, name: pinned_names[wish.name] })
+    :add_blank_line(port, serial) => draft.push(ModelPin { port, serial, name: "" })
+  }
+}
+
 // The draft's lines after the edits. A blank name is empty.
 fn edited(listed: [Board], edits: [Edit]) -> List<ModelPin> {
   var draft = listed.map(board => ModelPin { port: board.port, serial: board.serial, name: "" })
-  for at, change in edits {
-    match change {
-      :give_fresh_name(line) => draft[line % draft.size].name = "fresh-{at}"
-      :give_common_name(line, name) => draft[line % draft.size].name = pinned_names[name]
-      :add_line(wish) =>
-        draft.push(ModelPin { port: wish.port, serial: wish.serial, name: pinned_names[wish.name] })
-      :add_blank_line(port, serial) => draft.push(ModelPin { port, serial, name: "" })
-    }
-  }
+  for at, change in edits { apply_edit(edit draft, change, "fresh-{at}") }
 
   draft
 }
@@ -1160,6 +1162,130 @@ test "a run with an editor matches a plain model" (
     } else {
       expect result.exit_code == 1 and result.stdout == "" and result.stderr.ends_with(kept_message)
       expect read_file("pins") == pin_text(pinned) and read_file("pins.draft") == text
+    }
+  })
+}
+
+// What the user does to a rename's lines, besides the edits that a draft gets.
+type RenameEdit =
+  | edit_line(Edit)
+  | blank(line: Small)
+  | delete(line: Small)
+  | swap_names(line: Small, other: Small)
+  | swap_lines(line: Small, other: Small)
+
+type RenameEdits = List<RenameEdit> where it.size <= 5
+
+fn rename_edited(shown: [ModelPin], edits: [RenameEdit]) -> List<ModelPin> {
+  var draft = copy shown
+  for at, change in edits {
+    if draft.is_empty() { break }
+    size = draft.size
+    match change {
+      :edit_line(inner) => apply_edit(edit draft, inner, "fresh-{at}")
+      :blank(line) => draft[line % size].name = ""
+      :delete(line) => _ = draft.remove(line % size)
+      :swap_names(line, other) => {
+        name = draft[line % size].name
+        draft[line % size].name = replace(edit draft[other % size].name, name)
+      }
+      :swap_lines(line, other) => draft.swap(line % size, other % size)
+    }
+  }
+
+  draft
+}
+
+fn ModelPin.board(self) -> Board { Board { port: @port, serial: @serial } }
+
+// The name in the pin that names the board, or "" if it has no such pin.
+fn own_name(board: Board, log: ModelLog, pinned: [ModelPin]) -> Text {
+  name = model_name(board, log, pinned)
+  if pinned.any(pin => pin.name == name) { name } else { "" }
+}
+
+data ModelRename { pins: List<ModelPin> = [], removed: List<ModelPin> = [] }
+
+// What a rename does, or none if it has to be rejected.
+fn model_rename(log: ModelLog, pinned: [ModelPin], draft: [ModelPin]) -> ModelRename? {
+  named = draft.filter(line => line.name != "")
+  unlisted = log.attached().filter(board => draft.all(line => line.board() != board))
+  if draft.any(line => not log.attached().has(line.board()))
+      or draft.any(line => draft.count(other => other.board() == line.board()) > 1)
+      or named.any(line => named.count(other => other.name == line.name) > 1)
+      or named.any(line => unlisted.any(board => own_name(board, log, pinned) == line.name)) {
+    return none
+  }
+
+  var after = ModelRename {}
+  for pin in pinned {
+    match draft.first_where(line => own_name(line.board(), log, pinned) == pin.name) {
+      some(line) if line.name == "" => after.removed.push(pin)
+      some(line) => after.pins.push(ModelPin { ..pin, name: line.name })
+      none if named.any(line => line.name == pin.name) => after.removed.push(pin)
+      none => after.pins.push(pin)
+    }
+  }
+
+  for line in named.filter(line => own_name(line.board(), log, pinned) == "") {
+    is_anywhere =
+      is_unique(line.serial, log, pinned) and pinned.all(pin => pin.serial != line.serial)
+    after.pins.push(ModelPin { ..line, port: if is_anywhere { 0 } else { line.port } })
+  }
+
+  after
+}
+
+test "a rename matches a plain model" (
+  steps: List<Step>,
+  last_steps: [(Small, Small); 3],
+  wishes: List<Wish>,
+  edits: RenameEdits,
+  in_editor: Bool,
+) {
+  // The last steps make it likely that several boards are attached.
+  log = model_log(steps + last_steps[..].map(((port, serial)) => Step.toggle(port, serial)))
+  pinned = model_pins(wishes)
+  shown = log.attached().map(board => ModelPin {
+    port: board.port,
+    serial: board.serial,
+    name: own_name(board, log, pinned),
+  })
+
+  draft = rename_edited(shown, edits)
+  text = pin_text(draft)
+
+  with_files(log.text, pin_text(pinned), () => {
+    result = if in_editor {
+      (process, path) = start_renaming()
+      opened =
+        (read_file(path) else panic("the editor's file is gone")).lines().map(line => copy line)
+      expect opened.filter(line => not line.starts_with("#")).map(line => line + "\n").join("")
+        == pin_text(shown)
+      for pin in pinned {
+        expect opened.has("# " + pin_text([pin]).trim()) == shown.all(line => line.name != pin.name)
+      }
+
+      write_file(path, text)
+      finish(process)
+    } else {
+      rename_from(text)
+    }
+
+    if model_rename(log, pinned, draft) is some(after) {
+      listing = model_result(log, after.pins, only_now: true)
+      reports = after.removed.map(pin => removed(pin_text([pin]).trim())).join("")
+      expect result == CommandResult { ..listing, stderr: reports + listing.stderr }
+      expect read_file("pins") == pin_text(after.pins) and read_file("pins.rename") is none
+      expect run_command("log pins --now --no-edit") == listing
+      for line in draft.filter(line => line.name != "") {
+        expect model_name(line.board(), log, after.pins) == line.name
+      }
+    } else {
+      expect result.exit_code == 1 and result.stdout == ""
+      expect result.stderr.ends_with(if in_editor { rename_kept } else { not_renamed })
+      expect read_file("pins") == pin_text(pinned)
+      expect read_file("pins.rename") == if in_editor { some(text) } else { none }
     }
   })
 }

@@ -1,5 +1,6 @@
 #!/bin/sh
-# Replays a million events on 100,000 ports, and pins 50,000 twins from one draft.
+# Replays a million events on 100,000 ports, and pins 50,000 twins from one draft. Then it
+# renames a board on every port.
 set -e
 unset VISUAL
 
@@ -32,3 +33,20 @@ cut -d ' ' -f 1,2 log > bare
 "$PROGRAM" bare pins | cmp - out
 test "$(wc -l < out)" -eq 500000
 test "$(grep -c 'is garbled' err)" -eq 100000
+
+# The last round stays attached, and its 100,000 boards are all renamed. Its twins have moved from
+# the ports that begin with q, and take those pins' names.
+head -n 900000 log > attached
+"$PROGRAM" attached pins | tail -n 100000 > expected
+"$PROGRAM" attached pins --now | cmp - expected
+sed -E 's/serial-/dut-/' expected > new
+"$PROGRAM" attached moved --rename-from new > out 2> err
+cmp new out
+test "$(grep -c 'removed the pin q' err)" -eq 50000
+test "$(wc -l < moved)" -eq 100000
+
+# In the editor, every one of those pins gets another name.
+EDITOR="sed -i 's/ = / = new-/'" "$PROGRAM" attached moved --rename > out
+sed 's/ = / = new-/' new | cmp - out
+test "$(grep -c ' = new-' moved)" -eq 100000
+test ! -e moved.rename
