@@ -20,6 +20,7 @@ pub type Replay {
   pub readonly events: ProofOnly<List<Event>> = proof_only([]),
 }
   claim every port, device in @attached { device.port == port }
+  claim every _, device in @attached { @plugs.has(device) }
   claim every port, device in @attached {
     if device.serial is some(serial) { @duplicated.has(serial) or @last_port.get(serial) == port }
   }
@@ -113,11 +114,35 @@ fn Replay.unplug(edit self, device: Device) {
   _ = @attached.swap_remove(device.port)
 }
 
+spec fn last_plug(plugs: [Device], device: Device) -> Int { plugs.find_last(device) else -1 }
+
 // The boards that are attached, in the order of their last plugs.
 pub fn Replay.attached_boards(self) -> List<Device> {
+  claim every device: Device { result.has(device) == (@attached.get(device.port) == device) }
+  claim every later in 0..result.size {
+    every earlier in 0..later {
+      last_plug(@plugs, result[earlier]) < last_plug(@plugs, result[later])
+    }
+  }
+
   var seen = Set<Port>(), newest_first = List<Device>()
-  for device in reverse @plugs {
-    if @attached.has(device.port) and seen.add(device.port) { newest_first.push(device) }
+  for at, device in reverse @plugs {
+    invariant every board: Device {
+      newest_first.has(board)
+        == (@attached.get(board.port) == board and last_plug(@plugs, board) >= at)
+    }
+
+    invariant every port: Port {
+      seen.has(port) == (@attached.get(port) is some(board) and last_plug(@plugs, board) >= at)
+    }
+
+    invariant every older in 0..newest_first.size {
+      every newer in 0..older {
+        last_plug(@plugs, newest_first[older]) < last_plug(@plugs, newest_first[newer])
+      }
+    }
+
+    if @attached.get(device.port) == device and seen.add(device.port) { newest_first.push(device) }
   }
 
   newest_first.reversed()
