@@ -8,11 +8,11 @@ pub data Mistake { line_number: Int, message: Text }
 
 pub spec fn is_entry(text: [u8]) -> Bool { text.size > 0 and text[0] != '#' }
 
-spec fn entries_among(all: [[u8]]) -> [[u8]] {
+pub spec fn entries_among(all: [[u8]]) -> [[u8]] {
   all.map(line => line.trim()).filter(text => is_entry(text))
 }
 
-spec fn without_byte_order_mark(file: [u8]) -> [u8] { file.strip_prefix("\u{feff}") else file }
+pub spec fn without_byte_order_mark(file: [u8]) -> [u8] { file.strip_prefix("\u{feff}") else file }
 
 // What `entries` finds, without the line numbers, which change when files are joined.
 pub spec fn entry_texts(file: [u8]) -> [[u8]] {
@@ -36,6 +36,25 @@ pub fn entries(file: [u8]) -> List<Line> {
   }
 
   found
+}
+
+// The text is one line, with or without its ending, or it's empty.
+pub spec fn is_one_line(text: [u8]) -> Bool {
+  every at in 0..text.size - 1 { text[at] != '\n' }
+}
+
+// Joining these wouldn't make one line run into the next.
+pub spec fn are_whole(all: [[u8]]) -> Bool {
+  every at, line in all {
+    is_one_line(line) and (at == all.size - 1 or line.size == 0 or line.ends_with("\n"))
+  }
+}
+
+// Returns every line, with its ending.
+pub fn with_endings(body: Str) -> List<Str> {
+  claim result.join("") == body and are_whole(result)
+
+  body.split_inclusive('\n')
 }
 
 // Adds whole lines to a file, whose last line may not have been ended.

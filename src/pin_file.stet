@@ -143,36 +143,92 @@ pub fn append(file: Str, entries: [Entry]) -> Text {
 
 // `line` is a pin's, with its line ending. The old name is the last thing on it.
 fn with_name(line: Str, old_name: Name, name: Name) -> Text {
+  proved require row_in(line.trim()).name == old_name,
+    lines.is_entry(line.trim()),
+    lines.is_one_line(line)
+
+  claim row_in(result.trim()) == Row { ..row_in(line.trim()), name: name.bytes }
+  claim lines.is_entry(result.trim()) and lines.is_one_line(result)
+  claim result.ends_with("\n") == line.ends_with("\n")
+  claim if name == old_name { result == line }
+
   end = line.trim_end().size
+  proof name_is_replaced(line, end, old_name, name)
   line[..end - old_name.size] + name + line[end..]
 }
 
-// A line of a valid pin file as it should be for `wanted`. It's empty if its pin is gone.
+// What a line of a pin file has to become, for the file to have the `wanted` pins.
+spec fn is_rewritten(line: [u8], new: [u8], wanted: Pins) -> Bool {
+  if not lines.is_entry(line.trim()) { return new == line }
+
+  any target: Target, old_name: Name {
+    row_in(line.trim()) == row_for(target, old_name)
+      and if wanted.names.get(target) is some(name) {
+        lines.is_entry(new.trim())
+          and row_in(new.trim()) == row_for(target, name)
+          and (name != old_name or new == line)
+      } else {
+        new.size == 0
+      }
+  }
+}
+
+// `line` is from a file that has been read without a mistake.
 fn rewrite_line(line: Str, wanted: Pins) -> Text {
+  proved require lines.is_one_line(line)
+
+  claim is_rewritten(line, result, wanted)
+  claim lines.is_one_line(result)
+    and (result.size == 0 or result.ends_with("\n") == line.ends_with("\n"))
+  claim if line.size == 0 { result.size == 0 }
+
   text = line.trim()
   if text.is_empty() or text.starts_with("#") { return line }
 
-  entry = parse_entry(Line { number: 0, text: text.bytes }) catch _ {
-    panic("the file was read before")
-  }
-
+  entry = parse_entry(Line { number: 0, text: text.bytes }) catch _ { panic("the line is a pin") }
   old_name = entry.name else panic("a pin has a name")
   name = wanted.names.get(entry.target) else return ""
   with_name(line, old_name, name)
 }
 
+// The pins for targets that `saved` doesn't have, in order.
+fn new_entries(saved: Pins, wanted: Pins) -> List<Entry> {
+  claim result.all_distinct(entry => entry.target)
+  claim every entry in result { entry.name is not none and not saved.names.has(entry.target) }
+  claim every target, _ in wanted.names {
+    saved.names.has(target) or any entry in result { entry.target == target }
+  }
+
+  wanted.names.keys()
+    .filter(target => not saved.names.has(target))
+    .map(target => Entry { target, name: wanted.names[target] })
+}
+
 // Returns `file`, whose pins are `saved`, with `wanted` in their place. A pin that's in both keeps
 // its line, and new ones go at the end, in order. All else stays byte for byte.
 pub fn rewrite(file: Str, saved: Pins, wanted: Pins) -> Text {
-  body = file.trim_prefix("\u{feff}")
-  var kept = ""
-  for line in body.split_inclusive('\n') { kept.add(rewrite_line(line, wanted)) }
+  proved require are_pins(rows(file)), lists(rows(file), saved)
 
-  added = wanted.names.filter_map((target, name) => if saved.names.has(target) {
-    none
-  } else {
-    Entry { target, name }
-  })
+  claim are_pins(rows(result)) and lists(rows(result), wanted)
 
-  file[..file.size - body.size] + append(kept, added)
+  added = new_entries(saved, wanted)
+  whole = append(file, added)
+  body = whole.strip_prefix("\u{feff}") else whole
+  before = lines.with_endings(body)
+  after = before.map(line => rewrite_line(line, wanted))
+
+  proof each_wanted_pin_has_one_row(rows(file), saved, wanted, added)
+  proof lines.whole_lines_join(before)
+  prove rows_among(before) == rows(whole)
+  prove lines.are_whole(after)
+  proof lines.whole_lines_join(after)
+  proof rewritten_lines_are_pins(before, after, wanted)
+  prove every at in 0..after.size { not after[at].starts_with("\u{feff}") } by {
+    no_byte_order_mark(before[at], after[at], wanted)
+  }
+
+  rewritten = whole[..whole.size - body.size] + after.join("")
+  prove lines.without_byte_order_mark(rewritten) == after.join("")
+  prove rows(rewritten) == rows_among(after)
+  rewritten
 }

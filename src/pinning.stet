@@ -254,20 +254,22 @@ fn discard_draft(path: Path, text: Str, inputs: [Path]) {
   ) catch io.Error { reason: :changed, .. } {}
 }
 
-// The pin file as a rename found it, and the names that it gave then.
-data Found { snapshot: Snapshot, file: Text, naming: Naming }
+// The pin file as a rename found it.
+type Found { snapshot: Snapshot, file: Text, pins: Pins }
+  claim @file.bytes == (@snapshot.bytes else [])
+  claim pin_file.are_pins(pin_file.rows(@file)) and pin_file.lists(pin_file.rows(@file), @pins)
 
-fn find_pins(path: Path, history: Replay) -> Found {
+fn find_pins(path: Path) -> Found {
   snapshot = file_changes.snapshot(path)
   if snapshot.bytes is none { say_no_pins(path) }
   file = (snapshot.bytes else []).utf8() else fail io.error(path, :not_utf8)
   saved = pin_file.read(file) catch mistake { fail stop_at(path, mistake) }
-  Found { snapshot, file, naming: Naming.new(history, saved) }
+  Found { snapshot, file, pins: saved }
 }
 
 // Returns the new pins. Fails with :changed, and saves nothing, if the file is no longer as found.
-fn save_rename(path: Path, found: Found, boards: [Device], text: Str) -> Pins {
-  renamed = rename.apply(found.file, found.naming, boards, text)
+fn save_rename(path: Path, found: Found, history: Replay, text: Str) -> Pins {
+  renamed = rename.apply(found.file, found.pins, history, text)
   saved = pin_file.read(renamed) catch _ { panic("a rename leaves a valid pin file") }
   if renamed != found.file {
     found.snapshot.replace_if_unchanged(path, renamed)
@@ -277,7 +279,7 @@ fn save_rename(path: Path, found: Found, boards: [Device], text: Str) -> Pins {
     io.sync_parent(path)
   }
 
-  for target, name in found.naming.pins.names {
+  for target, name in found.pins.names {
     if not saved.names.has(target) { say("removed the pin {target} = {name}") }
   }
 
@@ -287,10 +289,9 @@ fn save_rename(path: Path, found: Found, boards: [Device], text: Str) -> Pins {
 // Carries out the rename that's in the file `source`, and returns the new pins.
 pub fn rename_from(source: Path, pins_path: Path, history: Replay) -> Pins {
   text = io.read_text(source)
-  boards = history.attached_boards()
   loop {
-    found = find_pins(pins_path, history)
-    return save_rename(pins_path, found, boards, text) catch failure {
+    found = find_pins(pins_path)
+    return save_rename(pins_path, found, history, text) catch failure {
       match failure {
         // Another run has saved first, so the lines are judged again against its pins.
         io.Error { reason: :changed, .. } => continue
@@ -308,15 +309,16 @@ pub fn rename_from(source: Path, pins_path: Path, history: Replay) -> Pins {
 // Has the user rename the attached boards in their editor, and returns the new pins.
 pub fn rename_in_editor(log_path: Path, pins_path: Path, history: Replay) -> Pins {
   boards = history.attached_boards()
-  found = find_pins(pins_path, history)
+  found = find_pins(pins_path)
+  naming = Naming.new(history, found.pins)
   draft_path = rename_beside(pins_path)
   inputs = [log_path, pins_path]
   check_draft(draft_path, inputs)
   earlier = file_changes.snapshot(draft_path)
   opening = if earlier.bytes is some(kept) {
-    rename.resume(kept.utf8_lossy(), found.naming, boards)
+    rename.resume(kept.utf8_lossy(), naming, boards)
   } else {
-    rename.new(found.naming, boards)
+    rename.new(naming, boards)
   }
 
   text = edit_text(opening) else {
@@ -331,7 +333,7 @@ pub fn rename_in_editor(log_path: Path, pins_path: Path, history: Replay) -> Pin
       fail io.error(pins_path, :changed)
     }
 
-    save_rename(pins_path, found, boards, text)
+    save_rename(pins_path, found, history, text)
   } catch failure {
     match failure {
       Rejected(rejected) => for mistake in rejected.mistakes { say_at(draft_path, mistake) }

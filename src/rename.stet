@@ -3,8 +3,9 @@ import ./devices { Device, Serial }
 import ./draft { Rejected }
 import ./lines { Line, Mistake }
 import ./names { Naming }
-import ./pin_file { Entry }
+import ./pin_file { Entry, rows }
 import ./pins { Name, Pins, Target }
+import ./replay { Replay }
 
 const instructions = """
   # These boards are attached. Write a name after each = to pin it, or to change its pin.
@@ -148,8 +149,11 @@ fn grant(naming: Naming, boards: [Device], wishes: [Wish]) -> Pins {
   after
 }
 
-// Returns the pin file after the rename in `text`. `naming` has the pins that `file` lists, and
-// `boards` are the attached ones. One bad line rejects them all.
-pub fn apply(file: Str, naming: Naming, boards: [Device], text: Str) -> Text {
-  pin_file.rewrite(file, naming.pins, grant(naming, boards, read(text, boards)))
+// Returns the pin file after the rename in `text`. One bad line rejects them all.
+pub fn apply(file: Str, saved: Pins, history: Replay, text: Str) -> Text {
+  proved require pin_file.are_pins(rows(file)), pin_file.lists(rows(file), saved)
+
+  boards = history.attached_boards()
+  wanted = grant(Naming.new(history, saved), boards, read(text, boards))
+  pin_file.rewrite(file, saved, wanted)
 }

@@ -3,8 +3,7 @@ import ./event_log
 // The pin file after the rename, or why it's rejected, with a line for each mistake.
 fn outcome(log: Str, file: Str, text: Str) -> Text {
   history = event_log.read(log).history
-  naming = Naming.new(history, pin_file.read(file))
-  apply(file, naming, history.attached_boards(), text) catch Rejected(rejected) {
+  apply(file, pin_file.read(file), history, text) catch Rejected(rejected) {
     rejected.mistakes.map(mistake => "{mistake.line_number}: {mistake.message}").join("\n")
   }
 }

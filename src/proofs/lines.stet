@@ -82,3 +82,49 @@ pub proof fn one_line(text: [u8]) {
 
   claim entry_texts(text + "\n") == [text.trim()]
 }
+
+proof fn one_line_is_one_entry(line: [u8]) {
+  require is_one_line(line)
+
+  claim entries_among(line.line_list()) == entries_among([line])
+
+  if line.size > 0 {
+    if line[line.size - 1] == '\n' {
+      spec open = line[..line.size - 1]
+      prove line == open + "\n"
+      prove line.trim() == open.trim()
+      if open.size > 0 {
+        ended_lines_trim_alike(open)
+        prove open.line_list() == [open]
+      }
+    } else {
+      prove line.line_list() == [line]
+    }
+  }
+}
+
+pub proof fn whole_lines_join(all: [[u8]]) {
+  require are_whole(all)
+  decreases all.size
+
+  spec text = all.join("")
+  claim entries_among(text.line_list()) == entries_among(all)
+  claim if text.starts_with("\u{feff}") {
+    any line in all { line.starts_with("\u{feff}") }
+  }
+
+  claim if every line in all { line.size == 0 or line.ends_with("\n") } {
+    text.size == 0 or text.ends_with("\n")
+  }
+
+  if all.last() is some(last) {
+    spec before = all[..all.size - 1]
+    whole_lines_join(before)
+    prove text == before.join("") + last
+    line_lists_join(before.join(""), last)
+    one_line_is_one_entry(last)
+    entries_among_join(before.join("").line_list(), last.line_list())
+    entries_among_join(before, [last])
+    prove all == before + [last]
+  }
+}

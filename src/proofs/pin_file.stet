@@ -100,3 +100,147 @@ pub proof fn pins_are_valid(target: Target, name: Name) {
 }
 
 proof fn entries_are_valid(entry: Entry) { claim is_valid(row_of(entry)) }
+
+proof fn name_is_replaced(line: [u8], end: Int, old_name: Name, name: Name) {
+  require row_in(line.trim()).name == old_name, lines.is_entry(line.trim()), lines.is_one_line(line)
+  require 0 <= end <= line.size, end == 0 or not line[end - 1].is_space()
+  require every i in end..line.size { line[i].is_space() }
+
+  spec start = end - old_name.size
+  claim start > 0 and line[start..end] == old_name
+  spec new = line[..start] + name.bytes + line[end..]
+  claim row_in(new.trim()) == Row { ..row_in(line.trim()), name: name.bytes }
+  claim lines.is_entry(new.trim()) and lines.is_one_line(new)
+  claim new.ends_with("\n") == line.ends_with("\n")
+
+  spec text = line.trim()
+  spec first = spaces_from(line, 0)
+  prove text == line[first..end] by { lines.trims_to(line, first, end) }
+  spec at = text.find_last('=') else 0
+  prove text.find_last('=') == at
+  spec right = text[at + 1..]
+  spec gap = spaces_from(right, 0)
+  prove right.trim() == right[gap..] by { lines.trims_to(right, gap, right.size) }
+  prove start == first + at + 1 + gap
+  prove name.size > 0 and every byte in name.bytes { byte > ' ' and byte != '=' }
+  spec new_right = right[..gap] + name.bytes
+  spec new_text = text[..at + 1] + new_right
+  prove new[first..start + name.size] == new_text
+  prove new.trim() == new_text by { lines.trims_to(new, first, start + name.size) }
+  prove new_text.find_last('=') == at
+  prove new_text[..at] == text[..at] and new_text[at + 1..] == new_right
+  prove new_right.trim() == name by { lines.trims_to(new_right, gap, new_right.size) }
+}
+
+spec fn rows_among(all: [[u8]]) -> [Row] { lines.entries_among(all).map(text => row_in(text)) }
+
+spec fn has_row(all: [Row], target: Target) -> Bool {
+  any row in all { row == row_for(target, row.name) }
+}
+
+proof fn each_wanted_pin_has_one_row(before: [Row], saved: Pins, wanted: Pins, added: [Entry]) {
+  require are_pins(before), lists(before, saved), added.all_distinct(entry => entry.target)
+  require every entry in added { not saved.names.has(entry.target) }
+  require every target, _ in wanted.names {
+    saved.names.has(target) or any entry in added { entry.target == target }
+  }
+
+  spec all = before + added.map(entry => row_of(entry))
+  claim all.all_distinct(row => (row.port, row.serial))
+  claim every target, _ in wanted.names { has_row(all, target) }
+
+  prove every row in before {
+    any target, name in saved.names { row == row_for(target, name) }
+  }
+}
+
+proof fn no_byte_order_mark(line: [u8], new: [u8], wanted: Pins) {
+  require is_rewritten(line, new, wanted)
+
+  claim not new.starts_with("\u{feff}")
+}
+
+// `after` has the wanted pins whose targets are in `before`, and no others.
+spec fn are_updated(before: [Row], after: [Row], wanted: Pins) -> Bool {
+  are_pins(after) and every target: Target, name: Name {
+    after.has(row_for(target, name))
+      == (wanted.names.get(target) == name and has_row(before, target))
+  }
+}
+
+proof fn one_more_pin(before: [Row], after: [Row], target: Target, old_name: Name, wanted: Pins) {
+  require are_updated(before, after, wanted), not has_row(before, target)
+
+  claim are_updated(
+    before + [row_for(target, old_name)],
+    if wanted.names.get(target) is some(name) { after + [row_for(target, name)] } else { after },
+    wanted,
+  )
+
+  prove every other: Target {
+    has_row(before + [row_for(target, old_name)], other)
+      == (other == target or has_row(before, other))
+  }
+
+  if wanted.names.get(target) is some(name) {
+    pins_are_valid(target, name)
+    prove every row in after {
+      any other, other_name in wanted.names {
+        other != target and row == row_for(other, other_name)
+      }
+    }
+
+    prove are_pins(after + [row_for(target, name)])
+  }
+}
+
+proof fn one_more_line(before: [Row], after: [Row], line: [u8], new: [u8], wanted: Pins) {
+  require are_updated(before, after, wanted), is_rewritten(line, new, wanted)
+  require (before + rows_among([line])).all_distinct(row => (row.port, row.serial))
+
+  claim are_updated(before + rows_among([line]), after + rows_among([new]), wanted)
+
+  if lines.is_entry(line.trim()) {
+    prove rows_among([line]) == [row_in(line.trim())]
+    prove every target: Target, old_name: Name {
+      if row_in(line.trim()) == row_for(target, old_name) {
+        are_updated(before + rows_among([line]), after + rows_among([new]), wanted)
+      }
+    } by {
+      prove (before + rows_among([line]))[before.size] == row_for(target, old_name)
+      prove not has_row(before, target)
+      one_more_pin(before, after, target, old_name, wanted)
+      prove after + rows_among([new])
+        == if wanted.names.get(target) is some(name) {
+          after + [row_for(target, name)]
+        } else {
+          after
+        }
+    }
+  } else {
+    prove before + rows_among([line]) == before and after + rows_among([new]) == after
+  }
+}
+
+proof fn rewritten_lines_are_pins(before: [[u8]], after: [[u8]], wanted: Pins) {
+  require before.size == after.size
+  require every at in 0..before.size { is_rewritten(before[at], after[at], wanted) }
+  require rows_among(before).all_distinct(row => (row.port, row.serial))
+  decreases before.size
+
+  claim are_updated(rows_among(before), rows_among(after), wanted)
+
+  if before.size > 0 {
+    spec last = before.size - 1
+    prove rows_among(before) == rows_among(before[..last]) + rows_among([before[last]])
+    prove rows_among(after) == rows_among(after[..last]) + rows_among([after[last]])
+    rewritten_lines_are_pins(before[..last], after[..last], wanted)
+    one_more_line(
+      rows_among(before[..last]),
+      rows_among(after[..last]),
+      before[last],
+      after[last],
+      wanted,
+    )
+  }
+}
