@@ -58,6 +58,10 @@ fn Naming.identity(self, device: Device) -> Target {
 
 // The pin that names the device, or none if its name is generated.
 pub fn Naming.own_pin(self, device: Device) -> Target? {
+  claim result == @pins.owners.get(@name_of(device))
+  claim if result is some(own) { own.serial() == device.serial }
+
+  proof only_a_pin_gives_its_name(self, device)
   target = @identity(device)
   if @pins.names.has(target) { target } else { none }
 }
@@ -260,6 +264,35 @@ pub proof fn pinning_twins_leaves_others_alone(
   prove generated_name(later.identity(other)) == generated
   prove every taken, _ in before.owners { after.owners.has(taken) }
   underscore_is_free(after, generated)
+}
+
+// Two attached boards are never named by one pin.
+pub proof fn own_pins_differ(naming: Naming, a: Device, b: Device) {
+  require a.port != b.port
+  require if a.serial is some(serial) and b.serial == serial { naming.duplicated.has(serial) }
+
+  claim naming.own_pin(a) is none or naming.own_pin(a) != naming.own_pin(b)
+}
+
+// A pin goes on naming its board when other pins change, unless the board's serial is unique and
+// gets a pin at another port.
+pub proof fn own_pin_stays(
+  history: Replay,
+  before: Pins,
+  after: Pins,
+  device: Device,
+  own: Target,
+) {
+  spec naming = Naming.new(history, before)
+
+  require history.plugs.has(device), naming.own_pin(device) == own, after.names.has(own)
+  require if device.serial is some(serial) and not naming.duplicated.has(serial) {
+    every other in history.plugs {
+      if is_pinned_with(after, other, serial) { before.names.has(:at_port(other)) }
+    }
+  }
+
+  claim Naming.new(history, after).own_pin(device) == own
 }
 
 proof fn only_a_pin_gives_its_name(naming: Naming, device: Device) {
