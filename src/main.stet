@@ -134,6 +134,9 @@ fn run(log_path: Path, pins_path: Path, only_now: Bool, may_edit: Bool) {
 
   claim if succeeds { print_names.calls.size == 1 }
 
+  // Asking only ever adds pins, so it takes a rename to change or remove one.
+  claim never uses files except [files.read, pinning.ask]
+
   history = load_log(log_path)
   attached: List<Device> = if only_now { history.attached_boards() } else { [] }
   shown = if only_now { attached[..] } else { history.plugs[..] }
@@ -152,6 +155,39 @@ fn run(log_path: Path, pins_path: Path, only_now: Bool, may_edit: Bool) {
 
 // The lines come from the editor if there's no `source`.
 fn run_rename(log_path: Path, pins_path: Path, source: Path?) {
+  claim before event_log.read(log) {
+    any io.read(from, _) returned file { from == log_path and file == log }
+  }
+
+  claim before pinning.rename_from(from, path, history) {
+    source == from
+      and path == pins_path
+      and last event_log.read returned log
+      and identical(history, log.history)
+  }
+
+  claim before pinning.rename_in_editor(from, path, history) {
+    source is none
+      and from == log_path
+      and path == pins_path
+      and last event_log.read returned log
+      and identical(history, log.history)
+  }
+
+  // The attached boards are printed once the rename is saved, with the names from its pins.
+  claim before print_names(naming, boards) {
+    last event_log.read returned log
+      and boards == log.history.attached_boards()
+      and identical(naming, Naming.new(log.history, naming.pins))
+      and if source is none {
+        last pinning.rename_in_editor returned saved and identical(naming.pins, saved)
+      } else {
+        last pinning.rename_from returned saved and identical(naming.pins, saved)
+      }
+  }
+
+  claim if succeeds { print_names.calls.size == 1 }
+
   history = load_log(log_path)
   saved = if source is some(path) {
     pinning.rename_from(path, pins_path, history)

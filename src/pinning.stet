@@ -260,6 +260,11 @@ type Found { snapshot: Snapshot, file: Text, pins: Pins }
   claim pin_file.are_pins(pin_file.rows(@file)) and pin_file.lists(pin_file.rows(@file), @pins)
 
 fn find_pins(path: Path) -> Found {
+  claim before file_changes.snapshot(from, _) { from == path }
+  claim if succeeds {
+    last file_changes.snapshot returned seen and seen.bytes == result.snapshot.bytes
+  }
+
   snapshot = file_changes.snapshot(path)
   if snapshot.bytes is none { say_no_pins(path) }
   file = (snapshot.bytes else []).utf8() else fail io.error(path, :not_utf8)
@@ -269,6 +274,24 @@ fn find_pins(path: Path) -> Found {
 
 // Returns the new pins. Fails with :changed, and saves nothing, if the file is no longer as found.
 fn save_rename(path: Path, found: Found, history: Replay, text: Str) -> Pins {
+  // The file is replaced at most once, with all of the rename, and only if that changes it.
+  claim before Snapshot.replace_if_unchanged(seen, replaced, contents, _) {
+    replaced == path
+      and seen.bytes == found.snapshot.bytes
+      and Snapshot.replace_if_unchanged never called
+      and contents != found.file.bytes
+      and rename.apply(found.file, found.pins, history, text) returns renamed
+      and contents == renamed.bytes
+  }
+
+  claim if succeeds {
+    rename.apply(found.file, found.pins, history, text) returns renamed
+      and identical(result, pin_file.read(renamed))
+      and (renamed == found.file or Snapshot.replace_if_unchanged returned _)
+  }
+
+  claim never uses files except [Snapshot.replace_if_unchanged, io.sync, io.sync_parent]
+
   renamed = rename.apply(found.file, found.pins, history, text)
   saved = pin_file.read(renamed) catch _ { panic("a rename leaves a valid pin file") }
   if renamed != found.file {
@@ -288,6 +311,20 @@ fn save_rename(path: Path, found: Found, history: Replay, text: Str) -> Pins {
 
 // Carries out the rename that's in the file `source`, and returns the new pins.
 pub fn rename_from(source: Path, pins_path: Path, history: Replay) -> Pins {
+  claim before find_pins(path) { path == pins_path }
+  claim before save_rename(path, found, replayed, saved) {
+    path == pins_path
+      and identical(replayed, history)
+      and last find_pins returned latest
+      and identical(found, latest)
+      and save_rename never returned _
+      and any io.read_text(from, _) returned file { from == source and file == saved }
+  }
+
+  claim if succeeds { last save_rename returned saved and identical(result, saved) }
+  claim never uses files except [files.read, save_rename]
+  claim never uses programs
+
   text = io.read_text(source)
   loop {
     found = find_pins(pins_path)
@@ -308,6 +345,28 @@ pub fn rename_from(source: Path, pins_path: Path, history: Replay) -> Pins {
 
 // Has the user rename the attached boards in their editor, and returns the new pins.
 pub fn rename_in_editor(log_path: Path, pins_path: Path, history: Replay) -> Pins {
+  // What the user wrote is kept first, and is only removed once the rename is saved.
+  claim after edit_text(_) returned some(edited) { keep_draft(text: edited) called }
+  claim before save_rename(_, _, _, saved) { keep_draft(text: saved) returned _ }
+  claim before discard_draft(_, discarded, _) { save_rename(text: discarded) returned _ }
+  claim before keep_draft(path, _, _, _) { path == rename_beside(pins_path) }
+  claim before discard_draft(path, _, _) { path == rename_beside(pins_path) }
+
+  // The pin file is read once, before the editor opens, and the rename is judged against that.
+  claim before find_pins(path) { path == pins_path and edit_text never called }
+  claim before save_rename(path, found, replayed, saved) {
+    path == pins_path
+      and identical(replayed, history)
+      and last find_pins returned opened
+      and identical(found, opened)
+      and last edit_text returned edited
+      and edited == saved
+      and save_rename never called
+  }
+
+  claim if succeeds { last save_rename returned saved and identical(result, saved) }
+  claim never uses files except [files.read, edit_text, keep_draft, save_rename, discard_draft]
+
   boards = history.attached_boards()
   found = find_pins(pins_path)
   naming = Naming.new(history, found.pins)

@@ -363,3 +363,90 @@ pub fn apply(file: Str, saved: Pins, history: Replay, text: Str) -> Text {
   wanted = grant(naming, boards, wishes)
   pin_file.rewrite(file, saved, wanted)
 }
+
+// After a rename, each board has the name that's written on its line.
+pub proof fn boards_get_their_names(
+  file: Str,
+  saved: Pins,
+  history: Replay,
+  text: Str,
+  board: Device,
+  name: Name,
+) {
+  require pin_file.are_pins(rows(file)), pin_file.lists(rows(file), saved)
+  require rows(text).has(row_for(:at_port(board), name))
+
+  claim if apply(file, saved, history, text) returns renamed {
+    Naming.new(history, pin_file.read(renamed)).name_of(board) == name
+  }
+
+  if apply(file, saved, history, text) returns renamed
+      and read(text, history.attached_boards()) returns wishes {
+    spec after = pin_file.read(renamed)
+    prove any wish in wishes { wish.board == board and wish.name == name }
+    prove after.names.get(named_pin(board, Naming.new(history, saved))) == name
+    named_pin_applies(history, saved, wishes, after, board)
+  }
+}
+
+// A board with no line keeps a pinned name.
+pub proof fn boards_with_no_line_keep_their_names(
+  file: Str,
+  saved: Pins,
+  history: Replay,
+  text: Str,
+  board: Device,
+) {
+  spec name = Naming.new(history, saved).name_of(board)
+
+  require pin_file.are_pins(rows(file)), pin_file.lists(rows(file), saved)
+  require history.attached_boards().has(board), saved.owners.has(name)
+  require not draft.mentions(rows(text), :at_port(board))
+
+  claim if apply(file, saved, history, text) returns renamed {
+    Naming.new(history, pin_file.read(renamed)).name_of(board) == name
+  }
+
+  if apply(file, saved, history, text) returns renamed
+      and read(text, history.attached_boards()) returns wishes {
+    spec after = pin_file.read(renamed)
+    unlisted_pin_stays(history, saved, wishes, after, board)
+    named_pin_applies(history, saved, wishes, after, board)
+  }
+}
+
+// A pin is changed or removed only if the board that had its name has a line with another name or
+// none, or if no attached board had its name and a line has it.
+pub proof fn other_pins_stay(
+  file: Str,
+  saved: Pins,
+  history: Replay,
+  text: Str,
+  target: Target,
+  name: Name,
+) {
+  spec naming = Naming.new(history, saved)
+  spec boards = history.attached_boards()
+
+  require pin_file.are_pins(rows(file)), pin_file.lists(rows(file), saved)
+  require saved.names.get(target) == name
+  require every board in boards {
+    every row in rows(text) {
+      if naming.name_of(board) == name and row == row_for(:at_port(board), row.name) {
+        row.name == name
+      }
+    }
+  }
+
+  require (any board in boards { naming.name_of(board) == name })
+    or every row in rows(text) { row.name != name }
+
+  claim if apply(file, saved, history, text) returns renamed {
+    pin_file.read(renamed).names.get(target) == name
+  }
+
+  if apply(file, saved, history, text) returns renamed and read(text, boards) returns wishes {
+    prove every wish in wishes { rows(text).has(row_of(wish)) }
+    unchanged_pin_stays(naming, boards, wishes, pin_file.read(renamed), target, name)
+  }
+}

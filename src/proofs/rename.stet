@@ -83,3 +83,86 @@ proof fn kept_names_are_found(history: Replay, saved: Pins, wishes: [Wish]) {
     if a != b { attached_boards_differ(history, saved, a, b) }
   }
 }
+
+// No other attached board has a unique serial, so no other wish can add a pin that would win.
+proof fn named_pin_applies(
+  history: Replay,
+  saved: Pins,
+  wishes: [Wish],
+  after: Pins,
+  board: Device,
+) {
+  spec naming = Naming.new(history, saved)
+  spec boards = history.attached_boards()
+  spec target = named_pin(board, naming)
+
+  require boards.has(board), every wish in wishes { boards.has(wish.board) }
+  require is_granted(after, naming, boards, wishes), after.names.has(target)
+
+  claim Naming.new(history, after).name_of(board) == after.names[target]
+
+  new_pin_is_new(history, saved, board)
+  if target == :at_port(board) {
+    names.port_pin_wins(history, after, board)
+  } else {
+    prove board.serial is some(serial) and not naming.duplicated.has(serial)
+    prove every wish in wishes {
+      wish.board == board or named_pin(wish.board, naming).serial() != board.serial
+    } by {
+      if wish.board != board { attached_boards_differ(history, saved, wish.board, board) }
+    }
+
+    prove every other, _ in after.names {
+      other.serial() != board.serial or other == target or saved.names.has(other)
+    }
+
+    if naming.own_pin(board) is some(own) {
+      names.own_pin_stays(history, saved, after, board, own)
+    } else if board.serial is some(serial) {
+      names.serial_pin_wins(history, after, board, serial)
+    }
+  }
+}
+
+proof fn unlisted_pin_stays(
+  history: Replay,
+  saved: Pins,
+  wishes: [Wish],
+  after: Pins,
+  board: Device,
+) {
+  spec naming = Naming.new(history, saved)
+  spec boards = history.attached_boards()
+
+  require boards.has(board), every wish in wishes { boards.has(wish.board) and wish.board != board }
+  require is_granted(after, naming, boards, wishes), naming.own_pin(board) is not none
+
+  claim after.names.get(named_pin(board, naming)) == saved.names.get(named_pin(board, naming))
+  claim after.names.get(named_pin(board, naming)) is some(name) and name == naming.name_of(board)
+
+  prove every wish in wishes { naming.own_pin(wish.board) != naming.own_pin(board) } by {
+    attached_boards_differ(history, saved, wish.board, board)
+  }
+
+  spec own = named_pin(board, naming)
+  prove is_in_use(own, naming, boards) and not is_touched(own, naming, boards, wishes)
+  prove after.names.get(own) == saved.names[own]
+}
+
+proof fn unchanged_pin_stays(
+  naming: Naming,
+  boards: [Device],
+  wishes: [Wish],
+  after: Pins,
+  target: Target,
+  name: Name,
+) {
+  require is_granted(after, naming, boards, wishes), naming.pins.names.get(target) == name
+  require every wish in wishes {
+    if naming.own_pin(wish.board) == target { wish.name == name }
+  }
+
+  require is_in_use(target, naming, boards) or every wish in wishes { wish.name != name }
+
+  claim after.names.get(target) == name
+}
