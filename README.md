@@ -33,7 +33,39 @@ There's one limit to that. If the log has both `1 A` and, at another time, `1 A 
 Their names still come from the whole log. Only a twin that's attached opens the editor.
 
 The exit code is 0 if the names were printed, and 1 for a mistake in the log, the pins or the draft,
-or an editor that failed. It's 2 for a wrong command line, or a file that can't be read or written.
+a rejected rename, an editor that failed, or `--rename` with no editor. It's 2 for a wrong command
+line, or a file that can't be read or written.
+
+## Renaming
+`--rename` opens your editor with a line for each attached board, and its pinned name if it has one.
+Comments list the pins that name no attached board. `--rename-from FILE` takes the same lines from a
+file. Both then print what `--now --no-edit` would. Here a hub with two twins has been moved:
+
+    $ printf 'plug 3-1 A\nplug 3-2 A\n' > log
+    $ printf '1-1 A = left\n1-2 A = right\n' > pins
+    $ printf '3-1 A = left\n3-2 A = right\n' > new
+    $ stable-names log pins --rename-from new
+    stable-names: removed the pin 1-1 A = left
+    stable-names: removed the pin 1-2 A = right
+    3-1 A = left
+    3-2 A = right
+
+A board's own pin is the one that names it before the rename. All lines take effect together, so
+names can be swapped.
+
+| If you | Then |
+|-|-|
+| write a different name | It replaces the name in the board's own pin. |
+| name a board with no own pin | A pin is added at the end. It's `* SERIAL` if the serial isn't duplicated and no pin had it, and otherwise it's at the board's port. |
+| leave a blank | The board's own pin is removed, and the usual rules name it. |
+| write the name of a pin that names no attached board | That pin is removed. |
+| give a board no line | It keeps its own pin. |
+
+The pin file's other lines stay as they are. Nothing is renamed if a line can't be read or isn't for
+an attached board, two lines have one board or one name, a line takes a name that a board with no
+line keeps, or the pin file changed while the editor was open. The editor's text is then kept, as
+`pins.rename` here, and the next `--rename` opens it again. `--rename` can't go with `--no-edit` or
+`--rename-from`.
 
 ## The files
 Both are UTF-8. Blank lines, and lines that begin with `#`, are skipped. A port is one word, and a
@@ -59,7 +91,7 @@ name that a pin has taken gets a `_` in front, as in `_serial-A17`. If a board g
 generated name, there's a warning for each pin for its serial whose name isn't printed.
 
 ## What's proved
-For any log, any pin file and any draft:
+For any log, any pin file, any draft and any rename:
 
 **Names**
 - A board whose serial isn't duplicated has the same name on every port. With no pin, it's named
@@ -78,8 +110,12 @@ For any log, any pin file and any draft:
 - A plug or an unplug with a garbled serial is replayed as that line with no serial.
 - A line is printed for each plug, in order, with its name under the pins that were last read.
   They're read again after a draft is accepted.
+- With `--now`, a line is printed for just the attached boards, in the order of their last plugs, and
+  each has the name that it has in the full listing.
 
-**The editor**
+**The editor for twins**
+
+With `--now`, the first two go for attached twins, and the rest are the same.
 - If a twin has no pin, no names are printed until the editor has run, unless you have none or pass
   `--no-edit`. It never starts with redirected input left in place of your keyboard.
 - A new draft has one blank line for each twin that has no pin, and no other boards. A kept draft is
@@ -89,30 +125,52 @@ For any log, any pin file and any draft:
   the port and serial of a board that the log plugs in.
 - A draft passes its checks exactly when the pin file is valid, every line can be read, each line
   with no name is for a board in the log, no device or name is used twice, and each name is either
-  saved for that device already, or is a free one for a listed board that has no pin.
+  saved for that device already, or is a free one for a twin in the log that has no pin.
 - What you wrote is saved as the draft before the pin file is touched, and that draft is removed
   only after the pins have been saved. A draft that another run has kept meanwhile isn't lost.
 - Saving pins only adds to the end of the file. The result reads back as the old pins and every name
   that you wrote, and nothing else, even if a port or a serial has `=` or `#`, or a serial has
   spaces.
 
+**Renames**
+- After a rename, each board has the name that you wrote on its line, and an attached board with no
+  line keeps a pinned name.
+- The new pin file is valid, and has just the pins that the table above gives. A pin is changed or
+  removed only if it named a board whose line has another name or none, or if it named no attached
+  board and you wrote its name. Where each pin stands in the file is only tested.
+- The lines pass their checks exactly when each can be read and is for a different attached board,
+  no name is on two of them, and none has a name that a board with no line keeps.
+- The pin file is replaced in one call, with the whole rename, and only if its text changes. That
+  call is told to refuse a file that isn't as it was read, which is before any editor opens.
+- The attached boards are then printed, with their names under the new pins.
+- After its heading, a new text has a line for each attached board, with its pinned name or a blank.
+  A kept one gets such a line for each board that it doesn't mention. Handing that text to the
+  editor, and the comments in the heading, are only tested.
+- What you wrote in the editor is kept before the pin file is touched, and is removed only after the
+  rename has been saved.
+
 The proofs are about runs that don't panic or run out of memory. They stop at the standard library's
-calls to read a file, update it, remove it, run the editor and print.
+calls to read a file, update or replace it, remove it, run the editor and print.
 
 ## What's only tested
 - Crashes, failing disks, two runs at once, and running the editor.
 - That a draft never overwrites another file. The proofs take different paths for different files,
-  so a PINS.draft that's a link, the log or the pin file is refused. That's checked just before each
-  write, and a link that's made in the instant between can be missed.
+  so a PINS.draft or PINS.rename that's a link, the log or the pin file is refused. That's checked
+  just before each write, and a link that's made in the instant between can be missed.
+- That a rename leaves the pin file's other lines byte for byte and in order, and reports each pin
+  that it removes.
+- That a rename which changes nothing is still rejected if the pin file changed during the edit.
 - Which characters a port, a serial or a name may have. The proofs use the program's own rules for
   those, and its own way to write a device in the printed lines.
-- The command line, exit codes, warnings, messages and their line numbers, and that the draft's file
-  is named PINS.draft.
+- The command line, exit codes, warnings, messages and their line numbers, and that the drafts' files
+  are named PINS.draft and PINS.rename.
 - That a log with garbled serials gets the same names as one without them. The proof stops at the
   events that are replayed.
-- That the checks above are the only reason, besides a file error, for a run to refuse a draft.
+- That the checks above are the only reason, besides a file error, for a run to refuse a draft or
+  a rename.
 
-The command is compared with a plain model on generated logs, pins and edits, with and without an
-editor. That covers the boards that are listed, the names, the warnings and both files afterward. A
-script runs a million events and a draft of 50,000 twins through the built program, and then the
-same with unused pins and with garbled serials.
+The command is compared with a plain model on generated logs, pins, edits and renames, with and
+without an editor. That covers the boards that are listed, the names, the warnings and both files
+afterward. A script runs a million events and a draft of 50,000 twins through the built program, and
+then the same with unused pins and with garbled serials. It also renames 100,000 boards, from a file
+and in the editor.
