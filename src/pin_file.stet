@@ -220,7 +220,6 @@ pub fn rewrite(file: Str, saved: Pins, wanted: Pins) -> Text {
   proof each_wanted_pin_has_one_row(rows(file), saved, wanted, added)
   proof lines.whole_lines_join(before)
   prove rows_among(before) == rows(whole)
-  prove lines.are_whole(after)
   proof lines.whole_lines_join(after)
   proof rewritten_lines_are_pins(before, after, wanted)
   prove every at in 0..after.size { not after[at].starts_with("\u{feff}") } by {

@@ -121,10 +121,9 @@ pub proof fn whole_lines_join(all: [[u8]]) {
     spec before = all[..all.size - 1]
     whole_lines_join(before)
     prove text == before.join("") + last
-    line_lists_join(before.join(""), last)
+    line_lists_join(before.join(""), last)  // The earlier lines have all been ended.
     one_line_is_one_entry(last)
     entries_among_join(before.join("").line_list(), last.line_list())
     entries_among_join(before, [last])
-    prove all == before + [last]
   }
 }

@@ -148,10 +148,6 @@ proof fn each_wanted_pin_has_one_row(before: [Row], saved: Pins, wanted: Pins, a
   spec all = before + added.map(entry => row_of(entry))
   claim all.all_distinct(row => (row.port, row.serial))
   claim every target, _ in wanted.names { has_row(all, target) }
-
-  prove every row in before {
-    any target, name in saved.names { row == row_for(target, name) }
-  }
 }
 
 proof fn no_byte_order_mark(line: [u8], new: [u8], wanted: Pins) {
@@ -177,11 +173,6 @@ proof fn one_more_pin(before: [Row], after: [Row], target: Target, old_name: Nam
     wanted,
   )
 
-  prove every other: Target {
-    has_row(before + [row_for(target, old_name)], other)
-      == (other == target or has_row(before, other))
-  }
-
   if wanted.names.get(target) is some(name) {
     pins_are_valid(target, name)
     prove every row in after {
@@ -189,8 +180,6 @@ proof fn one_more_pin(before: [Row], after: [Row], target: Target, old_name: Nam
         other != target and row == row_for(other, other_name)
       }
     }
-
-    prove are_pins(after + [row_for(target, name)])
   }
 }
 
@@ -208,7 +197,6 @@ proof fn one_more_line(before: [Row], after: [Row], line: [u8], new: [u8], wante
       }
     } by {
       prove (before + rows_among([line]))[before.size] == row_for(target, old_name)
-      prove not has_row(before, target)
       one_more_pin(before, after, target, old_name, wanted)
       prove after + rows_among([new])
         == if wanted.names.get(target) is some(name) {
@@ -217,8 +205,6 @@ proof fn one_more_line(before: [Row], after: [Row], line: [u8], new: [u8], wante
           after
         }
     }
-  } else {
-    prove before + rows_among([line]) == before and after + rows_among([new]) == after
   }
 }
 

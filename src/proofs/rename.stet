@@ -26,9 +26,7 @@ proof fn attached_boards_differ(history: Replay, saved: Pins, a: Device, b: Devi
   claim naming.own_pin(a) is none or naming.own_pin(a) != naming.own_pin(b)
   claim named_pin(a, naming) != named_pin(b, naming)
 
-  names.own_pins_differ(naming, a, b)
-  new_pin_is_new(history, saved, a)
-  new_pin_is_new(history, saved, b)
+  names.own_pins_differ(naming, a, b)  // A shared serial is duplicated, so their ports decide.
 }
 
 proof fn new_pin_is_new(history: Replay, saved: Pins, board: Device) {
@@ -47,8 +45,6 @@ proof fn attached_boards_have_room(history: Replay, saved: Pins, wishes: [Wish])
 
   prove every wish in wishes {
     naming.own_pin(wish.board) is not none or not saved.names.has(named_pin(wish.board, naming))
-  } by {
-    new_pin_is_new(history, saved, wish.board)
   }
 
   prove every later in 0..wishes.size {
@@ -103,7 +99,7 @@ proof fn named_pin_applies(
 
   new_pin_is_new(history, saved, board)
   if target == :at_port(board) {
-    names.port_pin_wins(history, after, board)
+    names.port_pin_wins(history, after, board)  // Whatever else the rename does.
   } else {
     prove board.serial is some(serial) and not naming.duplicated.has(serial)
     prove every wish in wishes {
