@@ -20,8 +20,6 @@ data Options {
   rename: Bool,            // rename the attached boards in the editor
   rename_from: cli.File?,  // rename the attached boards as the lines in FILE say
 }
-  where not (rename and no_edit), "--rename needs the editor, so it can't go with --no-edit",
-    not rename or rename_from is none, "--rename can't go with --rename-from"
 
 Options is cli.Cli {
   log as "LOG", pins as "PINS", rename_from as "--rename-from FILE"
@@ -203,6 +201,14 @@ fn run_rename(log_path: Path, pins_path: Path, source: Path?) {
 
 fn main() -> u8 {
   options = cli.read<Options>("stable-names") catch e { return cli.report(e) }
+
+  // As a `where` on Options, this would keep `stet needs` from telling which argument is written.
+  if options.rename and (options.no_edit or options.rename_from is not none) {
+    return cli.report(
+      cli.invalid("stable-names", "--rename can't go with --no-edit or --rename-from")
+    )
+  }
+
   log_path = options.log.path()
   pins_path = options.pins.path()
   {
