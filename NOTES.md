@@ -106,5 +106,6 @@ The rest are the program's own choices.
 - A rename changes just the name in a pin's line, and keeps its spacing and its line ending. A byte
   order mark stays at the file's start, even if the first pin is removed.
 - The pin file has changed if its bytes have, even in a comment. That rejects a `--rename` that would
-  itself change nothing. `--rename-from` is judged again against the new file, so two can run at once.
+  itself change nothing. `--rename-from` is judged again against the new file, so two can run at
+  once.
 - A FILE for `--rename-from` that isn't UTF-8 is unreadable, like such a pin file, and gives 2.
