@@ -1,15 +1,13 @@
 # Notes
 
 ## Open questions about the spec
-The owner has settled the first twelve, whose answers are the numbered rules in the last section.
+The owner has settled the first fourteen, whose answers are the numbered rules in the last section.
 
-13. **Should a kept rename be brought up to date?** It's reopened as it was written. If the pin file
-    has changed since, saving it unread puts the old names back, and a line that was blank removes a
-    pin that's been made meanwhile. The rejection says to check the lines, and each removed pin is
-    reported. The alternative is to add a comment for each line that differs from today's pin.
-14. **May a rename hand one twin the other's name?** Say `1 A = left` and `2 A = right` only take
-    turns, and `2 A` is attached. A blank on its line removes `right`, so A no longer counts as
-    duplicated, and "the usual rules" name the board `left`. The alternative is to reject that.
+15. **What should `--short` do when two attached boards' serials end alike?** With `--short 2`, `A17`
+    and `B17` would both be `serial-17`, against rule 3. So both keep the whole serial in their names,
+    for the whole log because of rule 1, and each gets a warning. A short name can therefore differ
+    between a log that has the other board and one that doesn't. The alternatives are to use just
+    enough more characters, or to refuse the run.
 
 ## Rules that must always hold
 1. A board whose serial is unique keeps its name, whatever port I plug it into.
@@ -20,12 +18,14 @@ The owner has settled the first twelve, whose answers are the numbered rules in 
 6. Saving new pins never loses or damages the ones that I already had. Only a rename may change or
    remove a pin.
 7. A name that I type on a board's line, on either side of the `=`, is never silently thrown away,
-   except as in 12 below.
+   except as in answer 12 below.
 8. A log with garbled serials gets the same names as it would with those serials left out.
 9. After a rename, each board has the name that I wrote on its line.
 10. A rename is saved whole or not at all, and touches only the own pins of boards whose names I
     changed, and pins whose names I gave away.
 11. `--now` gives each board the name that it has in the full listing.
+12. `--short` changes no pinned name and no name that comes from a port.
+13. The pin file ends up the same with `--short` as without it.
 
 ## Other rules that a user would notice
 The owner has settled these, which keep the numbers that they had as questions.
@@ -56,6 +56,8 @@ The owner has settled these, which keep the numbers that they had as questions.
 11. **Two runs can edit at once,** and no name is lost. But their joined draft may stay after both
     are accepted, with some lines twice, for the next edit to clean up.
 12. **A misplaced name that spells another board passes** in a draft, as that board's blank line.
+13. **A kept rename is reopened as it was written,** even if the pin file has changed since.
+14. **A rename may hand one twin the other's name,** if they only take turns and its line is blank.
 
 These are the owner's rules for `--now` and for renames.
 
@@ -76,8 +78,17 @@ These are the owner's rules for `--now` and for renames.
   it with a line for each attached board that it doesn't mention. No other run touches that file,
   and no rename touches PINS.draft.
 
+These are the owner's rules for `--short N`, where N is from 1 to 99.
+
+- A name that's generated from a serial uses its last N Unicode characters, spaces included, which
+  are cut before they're percent-encoded. Question 15 has the one exception.
+- The name gets a `_` if a pin has taken it. A pin that has only the long name makes no difference.
+- The printed lines, the editor, the pin file and the messages still have the whole serial.
+
 The rest are the program's own choices.
 
+- `--short` counts code points, so a combining accent is a character of its own.
+- The warning for a serial that `--short` leaves whole goes by the whole log, even with `--now`.
 - A log that contradicts itself is refused: a plug on a taken port, an unplug of an empty one, or an
   unplug with another serial. So a log has to begin with a plug for each board that's already there.
 - Ports and serials are compared exactly, case included. A port can't be `*`, or begin with `#` or a
