@@ -13,6 +13,11 @@ test "cables may be shuffled during a reboot" {
   expect duplicated("plug 1 A\nplug 2 B\nreboot\nplug 1 B\nplug 2 A") == ""
 }
 
+test "a board stays until its unplug, a reboot or the end of the log" {
+  history = read("plug 1 A\nplug 2\nunplug 2\nplug 2 B\nreboot\nplug 1 A\nplug 3").history
+  expect List.filled_by(5, plug => history.end_of_stay(plug)) == [3, 2, 3, 5, 5]
+}
+
 test "a line that isn't an event is refused" {
   line = each("add 1", "plug", "unplug", "plug * A", "reboot 1", "plug 1\u{7} A")
   expect read("# bench\n{line}") fails Mistake { line_number: 2, .. }

@@ -210,9 +210,11 @@ pub proof fn attached_devices_differ(
   require history.moments[at].has(first), history.moments[at].has(second)
 
   spec naming = Naming.new(history, pins)
-  claim naming.name_of(history.moments[at][first]) != naming.name_of(history.moments[at][second])
+  spec a = history.plugs[history.moments[at][first]]
+  spec b = history.plugs[history.moments[at][second]]
+  claim naming.name_of(a) != naming.name_of(b)
 
-  names_differ(naming, history.moments[at][first], history.moments[at][second])
+  names_differ(naming, a, b)
 }
 
 // A board that's pinned at its port always gets that name.

@@ -7,34 +7,45 @@ pub type Event = plug(Device) | unplug(Device) | reboot
 // could make one board look like two.
 pub type Contradiction = port_taken(Device) | port_empty(Port) | other_device(Device)
 
+// A plug is known by its position in `plugs`.
 pub type Replay {
   pub readonly plugs: List<Device> = [],
-  pub readonly attached: Map<Port, Device> = Map(),
+  // For each plug, how many plugs there had been when its board left, or none if it's still there.
+  departures: List<Int?> = [],
+  // The plug whose board is at each port.
+  pub readonly attached: Map<Port, Int> = Map(),
   // The serials that have been attached at two ports at once.
   pub readonly duplicated: Set<Serial> = Set(),
   // Where each serial was last plugged in, so that finding a twin takes no search.
   last_port: Map<Serial, Port> = Map(),
   // What was attached after each plug. No other event brings two devices together.
-  pub readonly moments: ProofOnly<List<Map<Port, Device>>> = proof_only([]),
+  pub readonly moments: ProofOnly<List<Map<Port, Int>>> = proof_only([]),
   // The events that have been applied, in order.
   pub readonly events: ProofOnly<List<Event>> = proof_only([]),
 }
-  claim every port, device in @attached { device.port == port }
-  claim every _, device in @attached { @plugs.has(device) }
-  claim every port, device in @attached {
-    if device.serial is some(serial) { @duplicated.has(serial) or @last_port.get(serial) == port }
-  }
-  claim every moment in @moments { are_told_apart(moment, @duplicated) }
-
-// Any two of these devices differ in their ports, and in their serials unless those are duplicated.
-pub spec fn are_told_apart(attached: Map<Port, Device>, duplicated: Set<Serial>) -> Bool {
-  every port, a in attached {
-    a.port == port and every other_port, b in attached {
-      if port != other_port and a.serial is some(serial) and b.serial == serial {
-        duplicated.has(serial)
-      }
+  claim @departures.size == @plugs.size and @moments.size == @plugs.size
+  claim are_told_apart(@attached, @plugs, @duplicated)
+  claim every port, plug in @attached {
+    if @plugs[plug].serial is some(serial) {
+      @duplicated.has(serial) or @last_port.get(serial) == port
     }
   }
+  claim every moment in @moments { are_told_apart(moment, @plugs, @duplicated) }
+
+// Any two of these devices differ in their ports, and in their serials unless those are duplicated.
+pub spec fn are_told_apart(
+  attached: Map<Port, Int>,
+  plugs: [Device],
+  duplicated: Set<Serial>,
+) -> Bool {
+  (every port, plug in attached { 0 <= plug < plugs.size and plugs[plug].port == port })
+    and every port, a in attached {
+      every other_port, b in attached {
+        if port != other_port and plugs[a].serial is some(serial) and plugs[b].serial == serial {
+          duplicated.has(serial)
+        }
+      }
+    }
 }
 
 pub fn Replay.new() -> Replay {
@@ -44,11 +55,16 @@ pub fn Replay.new() -> Replay {
   Replay {}
 }
 
+fn Replay.board_at(self, port: Port) -> read Device? { @plugs[try @attached.get(port)] }
+
+// The first plug after this one's board has left, or the number of plugs if there's no such plug.
+pub fn Replay.end_of_stay(self, plug: Int) -> Int { @departures[plug] else @plugs.size }
+
 pub fn Replay.apply(edit self, event: Event) {
   // An event is refused only if it contradicts what's attached.
   claim succeeds == match event {
     :plug(device) => not (old @attached).has(device.port)
-    :unplug(device) => (old @attached).get(device.port) is some(present)
+    :unplug(device) => (old self).board_at(device.port) is some(present)
       and (device.serial is none or device == present)
     :reboot => true
   }
@@ -56,11 +72,11 @@ pub fn Replay.apply(edit self, event: Event) {
   claim @events == if succeeds { old @events + [event] } else { old @events }
   claim if succeeds {
     every port: Port {
-      @attached.get(port) == match event {
+      @board_at(port) == match event {
         :plug(device) if device.port == port => some(device)
         :unplug(device) if device.port == port => none
         :reboot => none
-        else => (old @attached).get(port)
+        else => (old self).board_at(port)
       }
     }
   }
@@ -78,47 +94,55 @@ pub fn Replay.apply(edit self, event: Event) {
         == ((old @duplicated).has(serial)
           or (event is :plug(device)
             and device.serial == serial
-            and any _, other in old @attached { other.serial == serial }))
+            and any _, other in old @attached { @plugs[other].serial == serial }))
     }
   }
 
   match event {
     :plug(device) => @plug(device)
     :unplug(device) => @unplug(device)
-    :reboot => @attached = Map()
+    :reboot => @reboot()
   }
 
   @events = proof_only(@events + [event])
 }
 
 fn Replay.plug(edit self, device: Device) {
-  if @attached.get(device.port) is some(present) { fail Contradiction.port_taken(present) }
+  if @board_at(device.port) is some(present) { fail Contradiction.port_taken(present) }
 
   if device.serial is some(serial) {
-    if @last_port.get(serial) is some(port) and @attached.get(port)?.serial == serial {
+    if @last_port.get(serial) is some(port) and @board_at(port)?.serial == serial {
       @duplicated.add(serial)
     }
 
     @last_port[serial] = device.port
   }
 
-  @attached[device.port] = device
+  @attached[device.port] = @plugs.size
   @plugs.push(device)
+  @departures.push(none)
   @moments = proof_only(@moments + [@attached])
 }
 
 // An unplug may leave out the serial, since a board that's gone can't be asked for it.
 fn Replay.unplug(edit self, device: Device) {
-  present = @attached.get(device.port) else fail Contradiction.port_empty(device.port)
+  plug = @attached.get(device.port) else fail Contradiction.port_empty(device.port)
+  present = @plugs[plug]
   if device.serial is not none and device != present { fail Contradiction.other_device(present) }
+  @departures[plug] = @plugs.size
   _ = @attached.swap_remove(device.port)
+}
+
+fn Replay.reboot(edit self) {
+  for _, plug in @attached { @departures[plug] = @plugs.size }
+  @attached = Map()
 }
 
 spec fn last_plug(plugs: [Device], device: Device) -> Int { plugs.find_last(device) else -1 }
 
 // The boards that are attached, in the order of their last plugs.
 pub fn Replay.attached_boards(self) -> List<Device> {
-  claim every device: Device { result.has(device) == (@attached.get(device.port) == device) }
+  claim every device: Device { result.has(device) == (@board_at(device.port) == device) }
   claim every later in 0..result.size {
     every earlier in 0..later {
       last_plug(@plugs, result[earlier]) < last_plug(@plugs, result[later])
@@ -128,12 +152,11 @@ pub fn Replay.attached_boards(self) -> List<Device> {
   var seen = Set<Port>(), newest_first = List<Device>()
   for at, device in reverse @plugs {
     invariant every board: Device {
-      newest_first.has(board)
-        == (@attached.get(board.port) == board and last_plug(@plugs, board) >= at)
+      newest_first.has(board) == (@board_at(board.port) == board and last_plug(@plugs, board) >= at)
     }
 
     invariant every port: Port {
-      seen.has(port) == (@attached.get(port) is some(board) and last_plug(@plugs, board) >= at)
+      seen.has(port) == (@board_at(port) is some(board) and last_plug(@plugs, board) >= at)
     }
 
     invariant every older in 0..newest_first.size {
@@ -142,7 +165,7 @@ pub fn Replay.attached_boards(self) -> List<Device> {
       }
     }
 
-    if @attached.get(device.port) == device and seen.add(device.port) { newest_first.push(device) }
+    if @board_at(device.port) == device and seen.add(device.port) { newest_first.push(device) }
   }
 
   newest_first.reversed()
