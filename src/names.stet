@@ -3,6 +3,9 @@ import ./devices { Device, Port, Serial }
 import ./pins { Name, Pins, Target, underscore_is_free }
 import ./replay { Replay }
 
+// How many of a serial's last characters go into its name.
+pub type Length = Int where 1 <= it <= 99
+
 // Decided once from the whole log, so that a name doesn't depend on how far the replay has got.
 pub type Naming {
   pub readonly pins: Pins,
@@ -10,6 +13,9 @@ pub type Naming {
   pub readonly duplicated: Set<Serial>,
   // For each serial, a device in the log that's pinned by that serial and its port.
   pinned_at_port: Map<Serial, Device>,
+  short: Length?,
+  // The serials that aren't shortened, since two attached boards would then have one name.
+  pub readonly kept_whole: Set<Serial> = Set(),
 }
   claim every serial, device in @pinned_at_port {
     device.serial == serial and @pins.names.has(:at_port(device))
@@ -19,7 +25,7 @@ spec fn is_pinned_with(pins: Pins, device: Device, serial: Serial) -> Bool {
   device.serial == serial and pins.names.has(:at_port(device))
 }
 
-pub fn Naming.new(history: Replay, pins: Pins) -> Naming {
+pub fn Naming.new(history: Replay, pins: Pins, short: Length? = none) -> Naming {
   claim identical(result.pins, pins)
   claim every serial: Serial {
     result.duplicated.has(serial)
@@ -45,7 +51,9 @@ pub fn Naming.new(history: Replay, pins: Pins) -> Naming {
     }
   }
 
-  Naming { pins, duplicated, pinned_at_port }
+  var naming = Naming { pins, duplicated, pinned_at_port, short }
+  if short is some(length) { naming.kept_whole = naming.clashing_serials(history, length) }
+  naming
 }
 
 // What the device is known by. A board with a unique serial takes its port's pin along when it
@@ -66,11 +74,50 @@ pub fn Naming.own_pin(self, device: Device) -> Target? {
   if @pins.names.has(target) { target } else { none }
 }
 
+// The serial that the device's name is generated from, or none if it's named by a pin or its port.
+fn Naming.naming_serial(self, device: Device) -> read Serial? {
+  target = @identity(device)
+  if target is :any_port(_) and not @pins.names.has(target) { device.serial } else { none }
+}
+
+// The last `length` characters, or all of them if there are fewer.
+fn ending(serial: Str, length: Length) -> Str {
+  serial[serial.first_chars(serial.char_count() - length).size..]
+}
+
+// The serials whose boards would share a short name with another that's attached at the same time.
+fn Naming.clashing_serials(self, history: Replay, length: Length) -> Set<Serial> {
+  // For each ending, the plug so far whose board stays the longest. Any other that's still attached
+  // has already met that one.
+  var longest = Map<Str, Int>(), found = Set<Serial>()
+  for plug, device in history.plugs {
+    serial = @naming_serial(device) else continue
+    edit other = longest.get_or_insert(ending(serial, length), plug)
+    if other < plug < history.end_of_stay(other) {
+      found.add(history.plugs[other].serial else panic("only plugs with a serial are kept"))
+      found.add(serial)
+    }
+
+    if history.end_of_stay(plug) > history.end_of_stay(other) { other = plug }
+  }
+
+  found
+}
+
+// The part of the serial that goes into its name.
+fn Naming.used_part(self, serial: Serial) -> Str {
+  if @short is some(length) and not @kept_whole.has(serial) {
+    ending(serial, length)
+  } else {
+    serial
+  }
+}
+
 // Percent-encoding makes a name safe to use as a file's, and keeps different serials apart, which
 // replacing odd characters wouldn't.
-fn generated_name(target: Target) -> Text {
+fn Naming.generated_name(self, target: Target) -> Text {
   match target {
-    :any_port(serial) => "serial-{serial.percent_encode()}"
+    :any_port(serial) => "serial-{@used_part(serial).percent_encode()}"
     :at_port(device) => "port-{device.port.percent_encode()}"
   }
 }
@@ -79,7 +126,7 @@ pub fn Naming.name_of(self, device: Device) -> Text {
   target = @identity(device)
   if @pins.names.get(target) is some(pinned) { return pinned }
 
-  name = generated_name(target)
+  name = @generated_name(target)
   if @pins.owners.has(name) { "_{name}" } else { name }
 }
 
@@ -262,8 +309,8 @@ pub proof fn pinning_twins_leaves_others_alone(
   prove later.identity(other) == naming.identity(other)
   spec target = naming.identity(other)
   prove after.names.get(target) == before.names.get(target)
-  spec generated = generated_name(target)
-  prove generated_name(later.identity(other)) == generated
+  spec generated = naming.generated_name(target)
+  prove later.generated_name(later.identity(other)) == generated
   prove every taken, _ in before.owners { after.owners.has(taken) }
   underscore_is_free(after, generated)
 }
@@ -302,7 +349,7 @@ proof fn only_a_pin_gives_its_name(naming: Naming, device: Device) {
   claim naming.pins.owners.get(naming.name_of(device))
     == if naming.pins.names.has(target) { some(target) } else { none }
 
-  underscore_is_free(naming.pins, generated_name(target))
+  underscore_is_free(naming.pins, naming.generated_name(target))
 }
 
 proof fn names_differ(naming: Naming, a: Device, b: Device) {
@@ -313,8 +360,8 @@ proof fn names_differ(naming: Naming, a: Device, b: Device) {
 
   prove naming.identity(a) != naming.identity(b)
 
-  spec first = generated_name(naming.identity(a))
-  spec second = generated_name(naming.identity(b))
+  spec first = naming.generated_name(naming.identity(a))
+  spec second = naming.generated_name(naming.identity(b))
   if not naming.pins.names.has(naming.identity(a))
       and not naming.pins.names.has(naming.identity(b)) {
     prove first != second

@@ -2,9 +2,9 @@ import ./event_log
 import ./pin_file
 
 // The name at each plug of the log.
-fn names(log: Str, pinned: Str = "") -> Text {
+fn names(log: Str, pinned: Str = "", short: Length? = none) -> Text {
   history = event_log.read(log).history
-  naming = Naming.new(history, pin_file.read(pinned))
+  naming = Naming.new(history, pin_file.read(pinned), short)
   history.plugs.map(device => naming.name_of(device)).join(" ")
 }
 
@@ -60,4 +60,39 @@ test "the conflicts are the unpinned twins, each once, in order of serial and po
   ).history
   conflicts = Naming.new(history, pin_file.read("5 A = x")).conflicts(history.plugs)
   expect conflicts.map(device => "{device}") == ["1 A", "2 A", "3 B", "4 B"]
+}
+
+test "a short name has the serial's last characters, and not its last bytes" {
+  expect names("plug 1 ABCD\nplug 2 XYZ\nplug 3 Q", short: 3) == "serial-BCD serial-XYZ serial-Q"
+  expect names("plug 1 a\u{1f50c}/\u{e9}\nplug 2 Rev 07", short: 3)
+    == "serial-%F0%9F%94%8C%2F%C3%A9 serial-%2007"
+  expect names("plug 1 e\u{301}", short: 1) == "serial-%CC%81"
+}
+
+test "boards that would share a short name keep their whole serials, for the whole log" {
+  log = "plug 1 A17\nunplug 1\nplug 2 A17\nplug 3 B17\nplug 4 C18\nreboot\nplug 1 B17"
+  expect names(log, short: 2) == "serial-A17 serial-A17 serial-B17 serial-18 serial-B17"
+  expect names("plug 1 A17\nplug 2 17", short: 2) == "serial-A17 serial-17"
+}
+
+test "boards that only take turns may have the same short name" {
+  gone = each("unplug 1", "reboot")
+  expect names("plug 1 A17\n{gone}\nplug 2 B17", short: 2) == "serial-17 serial-17"
+  expect names("plug 1 A17\nplug 2 B17\nreboot\nplug 3 C17", short: 2)
+    == "serial-A17 serial-B17 serial-17"
+}
+
+test "a clash is found with a board that has outstayed others" {
+  expect names("plug 1 A17\nplug 2 B17\nunplug {each(1, 2)}\nplug 3 C17", short: 2)
+    == "serial-A17 serial-B17 serial-C17"
+}
+
+test "a board that's named by a pin or from its port clashes with no short name" {
+  expect names("plug 1 A17\nplug 2 B17", each("* A17 = dut", "1 A17 = dut"), 2) == "dut serial-17"
+  expect names("plug 1 A17\nplug 2 A17\nplug 3 B17", short: 2) == "port-1 port-2 serial-17"
+}
+
+test "a serial that's kept whole gives way only to a pin that has its whole name" {
+  log = "plug 1 A17\nplug 2 B17"
+  expect names(log, "8 = serial-17\n9 = serial-B17", 2) == "serial-A17 _serial-B17"
 }
