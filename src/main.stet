@@ -1,11 +1,11 @@
-// stable-names LOG PINS [--now] [--no-edit] [--rename | --rename-from FILE]
+// stable-names LOG PINS [--now] [--no-edit] [--short N] [--rename | --rename-from FILE]
 import cli
 import io
 import ./devices { Device }
 import ./event_log { EventLog }
 import ./lines { Mistake }
 import ./messages { Stopped, say, say_at, say_no_pins, stop_at }
-import ./names { Naming }
+import ./names { Length, Naming }
 import ./pin_file
 import ./pinning
 import ./pins { Pins }
@@ -17,12 +17,13 @@ data Options {
   pins: cli.File,          // the pinned names
   now: Bool,               // print only the boards that are attached when the log ends
   no_edit: Bool,           // never open the editor
+  short: Length?,          // generate a name from only the last N characters of a serial
   rename: Bool,            // rename the attached boards in the editor
   rename_from: cli.File?,  // rename the attached boards as the lines in FILE say
 }
 
 Options is cli.Cli {
-  log as "LOG", pins as "PINS", rename_from as "--rename-from FILE"
+  log as "LOG", pins as "PINS", short as "--short N", rename_from as "--rename-from FILE"
 }
 
 fn load_log(log_path: Path) -> Replay {
@@ -67,6 +68,10 @@ fn warn(naming: Naming, plugs: [Device], shown: [Device]) {
       "the pin {target} = {name} isn't used, though a board with that serial has a generated name"
     )
   }
+
+  for serial in naming.kept_whole {
+    say("the serial {serial} is used whole, since it ends like another that's attached with it")
+  }
 }
 
 spec fn listing(naming: Naming, plugs: [Device]) -> [u8] {
@@ -83,8 +88,9 @@ spec fn shown_boards(history: Replay, only_now: Bool) -> [Device] {
   if only_now { history.attached_boards() } else { history.plugs }
 }
 
-fn run(log_path: Path, pins_path: Path, only_now: Bool, may_edit: Bool) {
+fn run(log_path: Path, pins_path: Path, only_now: Bool, may_edit: Bool, short: Length?) {
   // The editor lists just the twins that are shown and have no pin. A draft may pin any in the log.
+  // None of that depends on `short`.
   claim before pinning.ask(from, path, plugs, conflicts, listed) {
     may_edit
       and from == log_path
@@ -127,7 +133,7 @@ fn run(log_path: Path, pins_path: Path, only_now: Bool, may_edit: Bool) {
     last event_log.read returned log
       and last load_pins returned pins
       and plugs == shown_boards(log.history, only_now)
-      and identical(naming, Naming.new(log.history, pins))
+      and identical(naming, Naming.new(log.history, pins, short))
   }
 
   claim if succeeds { print_names.calls.size == 1 }
@@ -138,12 +144,12 @@ fn run(log_path: Path, pins_path: Path, only_now: Bool, may_edit: Bool) {
   history = load_log(log_path)
   attached: List<Device> = if only_now { history.attached_boards() } else { [] }
   shown = if only_now { attached[..] } else { history.plugs[..] }
-  var naming = Naming.new(history, load_pins(pins_path))
+  var naming = Naming.new(history, load_pins(pins_path), short)
   listed = naming.conflicts(shown)
   if may_edit and not listed.is_empty() {
     conflicts = if only_now { naming.conflicts(history.plugs) } else { copy listed }
     if pinning.ask(log_path, pins_path, history.plugs, conflicts, listed) {
-      naming = Naming.new(history, load_pins(pins_path))
+      naming = Naming.new(history, load_pins(pins_path), short)
     }
   }
 
@@ -152,7 +158,7 @@ fn run(log_path: Path, pins_path: Path, only_now: Bool, may_edit: Bool) {
 }
 
 // The lines come from the editor if there's no `source`.
-fn run_rename(log_path: Path, pins_path: Path, source: Path?) {
+fn run_rename(log_path: Path, pins_path: Path, source: Path?, short: Length?) {
   claim before event_log.read(log) {
     any io.read(from, _) returned file { from == log_path and file == log }
   }
@@ -176,7 +182,7 @@ fn run_rename(log_path: Path, pins_path: Path, source: Path?) {
   claim before print_names(naming, boards) {
     last event_log.read returned log
       and boards == log.history.attached_boards()
-      and identical(naming, Naming.new(log.history, naming.pins))
+      and identical(naming, Naming.new(log.history, naming.pins, short))
       and if source is none {
         last pinning.rename_in_editor returned saved and identical(naming.pins, saved)
       } else {
@@ -193,7 +199,7 @@ fn run_rename(log_path: Path, pins_path: Path, source: Path?) {
     pinning.rename_in_editor(log_path, pins_path, history)
   }
 
-  naming = Naming.new(history, saved)
+  naming = Naming.new(history, saved, short)
   attached = history.attached_boards()
   warn(naming, history.plugs, attached)
   print_names(naming, attached)
@@ -213,9 +219,9 @@ fn main() -> u8 {
   pins_path = options.pins.path()
   {
     if options.rename or options.rename_from is not none {
-      run_rename(log_path, pins_path, options.rename_from?.path())
+      run_rename(log_path, pins_path, options.rename_from?.path(), options.short)
     } else {
-      run(log_path, pins_path, options.now, not options.no_edit)
+      run(log_path, pins_path, options.now, not options.no_edit, options.short)
     }
   } catch failure {
     return match failure {
