@@ -69,7 +69,7 @@ fn warn(naming: Naming, plugs: [Device], shown: [Device]) {
     )
   }
 
-  for serial in naming.kept_whole {
+  for serial in naming.kept_whole.keys().sorted() {
     say("the serial {serial} is used whole, since it ends like another that's attached with it")
   }
 }

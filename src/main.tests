@@ -982,10 +982,18 @@ data ModelPin { port: Int, serial: Int, name: Text }
 // `moments` has what was attached after each event.
 data ModelLog { text: Text, plugs: List<Board>, moments: List<List<Board>> }
 
+// All of these have the same last character, and the first two have the same last two.
+const serials: List<Text> = ["", "S1", "SS1", "T1"]
+
+// The N of --short, where 0 leaves the option out.
+fn short_option(short: Small) -> Text {
+  if short == 0 { "" } else { "--short {short}" }
+}
+
 const pinned_names: List<Text> = ["left", "right", "port-1", "serial-S1"]
 
 fn spelled(port: Int, serial: Int) -> Text {
-  (if port == 0 { "*" } else { "{port}" }) + (if serial == 0 { "" } else { " S{serial}" })
+  (if port == 0 { "*" } else { "{port}" }) + (if serial == 0 { "" } else { " {serials[serial]}" })
 }
 
 fn pin_text(pinned: [ModelPin]) -> Text {
@@ -1061,8 +1069,39 @@ fn model_name(board: Board, log: ModelLog, pinned: [ModelPin]) -> Text {
   if is_alone and pins_seen(board.serial, log, pinned).first() is some(name) { return name }
   if is_alone and model_pin(pinned, 0, board.serial) is some(name) { return name }
 
-  name = if is_alone { "serial-S{board.serial}" } else { "port-{board.port}" }
+  name = if is_alone { "serial-{serials[board.serial]}" } else { "port-{board.port}" }
+  giving_way(name, pinned)
+}
+
+fn giving_way(name: Str, pinned: [ModelPin]) -> Text {
   if pinned.any(pin => pin.name == name) { "_{name}" } else { name }
+}
+
+// The name that the ticket gives the board, or none if --short doesn't apply to it.
+fn cut_name(board: Board, log: ModelLog, pinned: [ModelPin], short: Small) -> Text? {
+  if short == 0 or not is_unique(board.serial, log, pinned) or own_name(board, log, pinned) != "" {
+    return none
+  }
+
+  giving_way("serial-{serials[board.serial].last_bytes(short)}", pinned)
+}
+
+// At some moment, the serial's board and another would have the same short name.
+fn model_clashes(serial: Int, log: ModelLog, pinned: [ModelPin], short: Small) -> Bool {
+  log.moments.any(moment => {
+    moment.first_where(board => board.serial == serial) is some(board)
+      and cut_name(board, log, pinned, short) is some(name)
+      and moment.count(other => cut_name(other, log, pinned, short) == name) > 1
+  })
+}
+
+fn printed_name(board: Board, log: ModelLog, pinned: [ModelPin], short: Small) -> Text {
+  if cut_name(board, log, pinned, short) is some(name)
+      and not model_clashes(board.serial, log, pinned, short) {
+    return name
+  }
+
+  model_name(board, log, pinned)
 }
 
 // The boards that need a name, in order of serial and port.
@@ -1096,18 +1135,27 @@ fn model_unused(log: ModelLog, pinned: [ModelPin]) -> List<ModelPin> {
 fn ModelLog.attached(self) -> List<Board> { @moments.last() else [] }
 
 // What a run prints if it ends with these pins.
-fn model_result(log: ModelLog, pinned: [ModelPin], only_now: Bool = false) -> CommandResult {
+fn model_result(
+  log: ModelLog,
+  pinned: [ModelPin],
+  only_now: Bool = false,
+  short: Small = 0,
+) -> CommandResult {
   for moment in log.moments {
-    expect Set.of(moment.map(board => model_name(board, log, pinned))).size == moment.size
+    expect Set.of(moment.map(board => printed_name(board, log, pinned, short))).size == moment.size
   }
 
   shown = if only_now { log.attached() } else { log.plugs }
-  named =
-    shown.map(board => "{spelled(board.port, board.serial)} = {model_name(board, log, pinned)}\n")
+  named = shown.map(
+    board => "{spelled(board.port, board.serial)} = {printed_name(board, log, pinned, short)}\n"
+  )
   warnings = model_twins(log, pinned)
       .filter(board => shown.has(board))
       .map(board => unpinned(spelled(board.port, board.serial)))
     + model_unused(log, pinned).map(pin => unused(pin_text([pin]).trim()))
+    + [1, 2, 3][..]
+      .filter(serial => model_clashes(serial, log, pinned, short))
+      .map(serial => used_whole(serials[serial]))
   CommandResult { stdout: named.join(""), stderr: warnings.join("") }
 }
 
@@ -1118,6 +1166,19 @@ test "the output matches a plain model" (steps: List<Step>, wishes: List<Wish>) 
   with_files(log.text, pin_text(pinned), () => {
     expect run_command("log pins --no-edit") == expected
     expect run_command("log pins --now --no-edit") == model_result(log, pinned, only_now: true)
+  })
+}
+
+test "short names match a plain model" (steps: List<Step>, wishes: List<Wish>) {
+  log = model_log(steps)
+  pinned = model_pins(wishes)
+  with_files(log.text, pin_text(pinned), () => {
+    for short in 1..=3 {
+      expect run_command("log pins --no-edit --short {short}")
+        == model_result(log, pinned, short: short)
+      expect run_command("log pins --now --no-edit --short {short}")
+        == model_result(log, pinned, only_now: true, short: short)
+    }
   })
 }
 
@@ -1230,12 +1291,13 @@ test "a run with an editor matches a plain model" (
   wishes: List<Wish>,
   edits: Edits,
   only_now: Bool,
+  short: Small,
 ) {
   // Each log ends with twins. No wish can pin the one at port 4, so the editor always opens.
   log = model_log(steps + [:reboot, :toggle(2, 2), :toggle(3, 2)])
   pinned = model_pins(wishes)
   listed = model_twins(log, pinned).filter(board => not only_now or log.attached().has(board))
-  options = if only_now { "--now" } else { "" }
+  options = short_option(short) + if only_now { " --now" } else { "" }
   text = pin_text(edited(listed, edits))
   merged = model_merge(log, pinned, edited(listed, edits))
 
@@ -1248,7 +1310,7 @@ test "a run with an editor matches a plain model" (
     write_file(path, text)
     result = finish(process)
     if merged is some(after) {
-      expect result == model_result(log, after, only_now)
+      expect result == model_result(log, after, only_now, short)
       expect read_file("pins") == pin_text(after) and read_file("pins.draft") is none
       expect run_command("log pins --no-edit {options}") == result
     } else {
@@ -1334,6 +1396,7 @@ test "a rename matches a plain model" (
   wishes: List<Wish>,
   edits: RenameEdits,
   in_editor: Bool,
+  short: Small,
 ) {
   // The last steps make it likely that several boards are attached.
   log = model_log(steps + last_steps[..].map(((port, serial)) => Step.toggle(port, serial)))
@@ -1349,7 +1412,7 @@ test "a rename matches a plain model" (
 
   with_files(log.text, pin_text(pinned), () => {
     result = if in_editor {
-      (process, path) = start_renaming()
+      (process, path) = start_editing(options: "--rename {short_option(short)}")
       opened =
         (read_file(path) else panic("the editor's file is gone")).lines().map(line => copy line)
       expect opened.filter(line => not line.starts_with("#")).map(line => line + "\n").join("")
@@ -1361,17 +1424,17 @@ test "a rename matches a plain model" (
       write_file(path, text)
       finish(process)
     } else {
-      rename_from(text)
+      rename_from(text, short_option(short))
     }
 
     if model_rename(log, pinned, draft) is some(after) {
-      listing = model_result(log, after.pins, only_now: true)
+      listing = model_result(log, after.pins, only_now: true, short: short)
       reports = after.removed.map(pin => removed(pin_text([pin]).trim())).join("")
       expect result == CommandResult { ..listing, stderr: reports + listing.stderr }
       expect read_file("pins") == pin_text(after.pins) and read_file("pins.rename") is none
-      expect run_command("log pins --now --no-edit") == listing
+      expect run_command("log pins --now --no-edit {short_option(short)}") == listing
       for line in draft.filter(line => line.name != "") {
-        expect model_name(line.board(), log, after.pins) == line.name
+        expect printed_name(line.board(), log, after.pins, short) == line.name
       }
     } else {
       expect result.exit_code == 1 and result.stdout == ""
