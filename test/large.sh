@@ -1,6 +1,6 @@
 #!/bin/sh
 # Replays a million events on 100,000 ports, and pins 50,000 twins from one draft. Then it
-# renames a board on every port.
+# renames a board on every port, and shortens the names.
 set -e
 unset VISUAL
 
@@ -50,3 +50,12 @@ EDITOR="sed -i 's/ = / = new-/'" "$PROGRAM" attached moved --rename > out
 sed 's/ = / = new-/' new | cmp - out
 test "$(grep -c ' = new-' moved)" -eq 100000
 test ! -e moved.rename
+
+# The 50,000 serials S50000 to S99999 are attached together. Their last five characters tell them
+# apart, but with just the last one they all clash, and keep their long names.
+"$PROGRAM" log pins > long
+"$PROGRAM" log pins --short 5 > out
+sed 's/serial-S/serial-/' long | cmp - out
+"$PROGRAM" log pins --short 1 > out 2> err
+cmp long out
+test "$(grep -c 'is used whole' err)" -eq 50000
