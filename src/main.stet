@@ -90,7 +90,6 @@ spec fn shown_boards(history: Replay, only_now: Bool) -> [Device] {
 
 fn run(log_path: Path, pins_path: Path, only_now: Bool, may_edit: Bool, short: Length?) {
   // The editor lists just the twins that are shown and have no pin. A draft may pin any in the log.
-  // None of that depends on `short`.
   claim before pinning.ask(from, path, plugs, conflicts, listed) {
     may_edit
       and from == log_path
@@ -101,7 +100,8 @@ fn run(log_path: Path, pins_path: Path, only_now: Bool, may_edit: Bool, short: L
       and plugs == log.history.plugs
       and every device: Device {
         conflicts.has(device)
-            == (plugs.has(device) and names.is_unpinned_twin(Naming.new(log.history, pins), device))
+            == (plugs.has(device)
+              and names.is_unpinned_twin(Naming.new(log.history, pins, short), device))
           and listed.has(device)
             == (conflicts.has(device) and shown_boards(log.history, only_now).has(device))
       }

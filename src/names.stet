@@ -41,6 +41,15 @@ pub fn Naming.new(history: Replay, pins: Pins, short: Length? = none) -> Naming 
   }
 
   claim every _, device in result.pinned_at_port { history.plugs.has(device) }
+  claim result.short == short
+  claim if short is some(length) {
+    every serial: Serial {
+      result.kept_whole.has(serial)
+        == has_clash(result, history, length, serial, history.plugs.size)
+    }
+  } else {
+    result.kept_whole.size == 0
+  }
 
   var duplicated = history.duplicated, pinned_at_port = Map<Serial, Device>()
   for device in history.plugs {
@@ -82,15 +91,75 @@ fn Naming.naming_serial(self, device: Device) -> read Serial? {
 
 // The last `length` characters, or all of them if there are fewer.
 fn ending(serial: Str, length: Length) -> Str {
-  serial[serial.first_chars(serial.char_count() - length).size..]
+  claim serial.ends_with(result) and result.char_count() == min(length, serial.char_count())
+  claim if serial.char_count() <= length { result == serial }
+
+  cut = serial.first_chars(serial.char_count() - length).size
+  proof utf8_chars_cut(serial, cut)
+  proof utf8_chars_size(serial)
+  proof utf8_chars_size(serial[..cut])
+  proof utf8_chars_size(serial[cut..])
+  serial[cut..]
+}
+
+// The boards of these two plugs are attached together, and would have the same short name.
+spec fn clash(naming: Naming, history: Replay, length: Length, a: Int, b: Int) -> Bool {
+  0 <= a < history.plugs.size
+    and 0 <= b < history.plugs.size
+    and (a < b < history.end_of_stay(a) or b < a < history.end_of_stay(b))
+    and naming.naming_serial(history.plugs[a]) is some(first)
+    and naming.naming_serial(history.plugs[b]) is some(second)
+    and ending(first, length) == ending(second, length)
+}
+
+// The serial is in a clash among the first `count` plugs.
+spec fn has_clash(
+  naming: Naming,
+  history: Replay,
+  length: Length,
+  serial: Serial,
+  count: Int,
+) -> Bool {
+  any a in 0..count {
+    any b in 0..count {
+      clash(naming, history, length, a, b) and history.plugs[a].serial == serial
+    }
+  }
 }
 
 // The serials whose boards would share a short name with another that's attached at the same time.
 fn Naming.clashing_serials(self, history: Replay, length: Length) -> Set<Serial> {
+  claim every serial: Serial {
+    result.has(serial) == has_clash(self, history, length, serial, history.plugs.size)
+  }
+
   // For each ending, the plug so far whose board stays the longest. Any other that's still attached
   // has already met that one.
   var longest = Map<Str, Int>(), found = Set<Serial>()
   for plug, device in history.plugs {
+    invariant every end, at in longest {
+      0 <= at < plug
+        and @naming_serial(history.plugs[at]) is some(held)
+        and ending(held, length) == end
+    }
+
+    invariant every done in 0..plug {
+      if @naming_serial(history.plugs[done]) is some(held) {
+        longest.get(ending(held, length)) is some(at)
+          and history.end_of_stay(done) <= history.end_of_stay(at)
+      }
+    }
+
+    invariant every a in 0..plug {
+      every b in 0..plug {
+        if clash(self, history, length, a, b) {
+          history.plugs[a].serial is some(held) and found.has(held)
+        }
+      }
+    }
+
+    invariant every held in found { has_clash(self, history, length, held, plug) }
+
     serial = @naming_serial(device) else continue
     edit other = longest.get_or_insert(ending(serial, length), plug)
     if other < plug < history.end_of_stay(other) {
@@ -249,6 +318,7 @@ pub proof fn others_are_named_from_their_port(naming: Naming, device: Device) {
 pub proof fn attached_devices_differ(
   history: Replay,
   pins: Pins,
+  short: Length?,
   at: Int,
   first: Port,
   second: Port,
@@ -256,10 +326,32 @@ pub proof fn attached_devices_differ(
   require 0 <= at < history.moments.size, first != second
   require history.moments[at].has(first), history.moments[at].has(second)
 
-  spec naming = Naming.new(history, pins)
+  spec naming = Naming.new(history, pins, short)
   spec a = history.plugs[history.moments[at][first]]
   spec b = history.plugs[history.moments[at][second]]
   claim naming.name_of(a) != naming.name_of(b)
+
+  if naming.naming_serial(a) is some(one) and naming.naming_serial(b) is some(other) {
+    prove one != other
+    if short is some(length) {
+      prove if ending(one, length) == ending(other, length) {
+        clash(naming, history, length, history.moments[at][first], history.moments[at][second])
+          and clash(
+            naming,
+            history,
+            length,
+            history.moments[at][second],
+            history.moments[at][first],
+          )
+      }
+
+      prove if ending(one, length) == ending(other, length) {
+        naming.kept_whole.has(one) and naming.kept_whole.has(other)
+      }
+    }
+
+    prove naming.used_part(one) != naming.used_part(other)
+  }
 
   names_differ(naming, a, b)
 }
@@ -355,6 +447,10 @@ proof fn only_a_pin_gives_its_name(naming: Naming, device: Device) {
 proof fn names_differ(naming: Naming, a: Device, b: Device) {
   require a.port != b.port
   require if a.serial is some(serial) and b.serial == serial { naming.duplicated.has(serial) }
+
+  require if naming.naming_serial(a) is some(one) and naming.naming_serial(b) is some(other) {
+    naming.used_part(one) != naming.used_part(other)
+  }
 
   claim naming.name_of(a) != naming.name_of(b)
 

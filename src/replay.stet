@@ -31,6 +31,16 @@ pub type Replay {
     }
   }
   claim every moment in @moments { are_told_apart(moment, @plugs, @duplicated) }
+  claim every plug, departure in @departures {
+    (departure is none) == (@attached.get(@plugs[plug].port) == plug)
+      and if departure is some(end) { plug < end <= @plugs.size }
+  }
+  // A board is attached from its plug to the end of its stay, and at no other moment.
+  claim every at, moment in @moments {
+    every plug, device in @plugs {
+      (moment.get(device.port) == plug) == (plug <= at < (@departures[plug] else @plugs.size))
+    }
+  }
 
 // Any two of these devices differ in their ports, and in their serials unless those are duplicated.
 pub spec fn are_told_apart(
