@@ -289,7 +289,7 @@ pub proof fn unique_serial_keeps_its_name(naming: Naming, a: Device, b: Device) 
   claim naming.name_of(a) == naming.name_of(b)
 }
 
-// With no pin, that name depends only on the serial, so it's the same in any other log.
+// With no pin and no --short, that name depends only on the serial, so it's the same in any log.
 pub proof fn unique_serial_is_named_from_it(
   history: Replay,
   pins: Pins,
@@ -377,9 +377,10 @@ pub proof fn pinning_twins_leaves_others_alone(
   history: Replay,
   before: Pins,
   after: Pins,
+  short: Length?,
   other: Device,
 ) {
-  spec naming = Naming.new(history, before)
+  spec naming = Naming.new(history, before, short)
 
   require every target, name in before.names { after.names.get(target) == name }
   require every target, _ in after.names {
@@ -390,21 +391,141 @@ pub proof fn pinning_twins_leaves_others_alone(
   require history.plugs.has(other)
 
   spec name = naming.name_of(other)
-  claim Naming.new(history, after).name_of(other)
+  claim Naming.new(history, after, short).name_of(other)
     == if after.owners.has(name) and not before.owners.has(name) { "_{name}" } else { name }
 
-  spec later = Naming.new(history, after)
-  prove if other.serial is some(serial) {
-    later.duplicated.has(serial) == naming.duplicated.has(serial)
+  spec later = Naming.new(history, after, short)
+  prove every device in history.plugs {
+    later.naming_serial(device) == naming.naming_serial(device)
+  } by {
+    pinning_twins_keeps_identity(history, before, after, short, device)
   }
 
-  prove later.identity(other) == naming.identity(other)
+  prove every serial: Serial {
+    later.kept_whole.has(serial) == naming.kept_whole.has(serial)
+  }
+
+  pinning_twins_keeps_identity(history, before, after, short, other)
   spec target = naming.identity(other)
   prove after.names.get(target) == before.names.get(target)
   spec generated = naming.generated_name(target)
   prove later.generated_name(later.identity(other)) == generated
   prove every taken, _ in before.owners { after.owners.has(taken) }
   underscore_is_free(after, generated)
+}
+
+proof fn pinning_twins_keeps_identity(
+  history: Replay,
+  before: Pins,
+  after: Pins,
+  short: Length?,
+  device: Device,
+) {
+  spec naming = Naming.new(history, before, short)
+
+  require every target, name in before.names { after.names.get(target) == name }
+  require every target, _ in after.names {
+    before.names.has(target) or (target is :at_port(twin) and is_unpinned_twin(naming, twin))
+  }
+
+  spec later = Naming.new(history, after, short)
+  claim later.identity(device) == naming.identity(device)
+
+  prove if device.serial is some(serial) {
+    later.duplicated.has(serial) == naming.duplicated.has(serial)
+  }
+}
+
+// The device's serial is unique, and its name isn't a pin's.
+spec fn is_named_from_serial(naming: Naming, device: Device) -> Bool {
+  device.serial is some(serial)
+    and not naming.duplicated.has(serial)
+    and naming.own_pin(device) is none
+}
+
+// --short changes no pinned name and no name that comes from a port, and has the same twins.
+pub proof fn short_leaves_others_alone(
+  history: Replay,
+  pins: Pins,
+  length: Length,
+  device: Device,
+) {
+  spec long = Naming.new(history, pins)
+  spec short = Naming.new(history, pins, length)
+  claim if not is_named_from_serial(long, device) { short.name_of(device) == long.name_of(device) }
+  claim short.own_pin(device) == long.own_pin(device)
+  claim is_unpinned_twin(short, device) == is_unpinned_twin(long, device)
+
+  identities_agree(history, pins, length, device)
+}
+
+// At some moment, the serial's board is attached with another that's named from a serial with the
+// same ending.
+spec fn meets_its_like(naming: Naming, history: Replay, length: Length, serial: Serial) -> Bool {
+  any moment in history.moments {
+    any _, a in moment {
+      any _, b in moment {
+        history.plugs[a].serial == serial
+          and history.plugs[b].serial is some(other)
+          and other != serial
+          and is_named_from_serial(naming, history.plugs[b])
+          and ending(other, length) == ending(serial, length)
+      }
+    }
+  }
+}
+
+// Any other board is named from its serial's ending, and only a clash makes it keep its long name.
+pub proof fn short_name_is_the_ending(
+  history: Replay,
+  pins: Pins,
+  length: Length,
+  device: Device,
+  serial: Serial,
+) {
+  spec long = Naming.new(history, pins)
+
+  require device.serial == serial, is_named_from_serial(long, device)
+
+  spec short = Naming.new(history, pins, length)
+  spec name = "serial-{ending(serial, length).percent_encode()}"
+  claim short.name_of(device)
+    == if meets_its_like(long, history, length, serial) {
+      long.name_of(device)
+    } else if pins.owners.has(name) {
+      "_{name}"
+    } else {
+      name
+    }
+
+  identities_agree(history, pins, length, device)
+  prove every other in history.plugs {
+    (short.naming_serial(other) is not none) == is_named_from_serial(long, other)
+  } by {
+    identities_agree(history, pins, length, other)
+  }
+
+  prove if meets_its_like(long, history, length, serial) { short.kept_whole.has(serial) }
+  prove every a in 0..history.plugs.size {
+    every b in 0..history.plugs.size {
+      if clash(short, history, length, a, b) and history.plugs[a].serial == serial {
+        meets_its_like(long, history, length, serial)
+      }
+    }
+  } by {
+    if clash(short, history, length, a, b) {
+      spec moment = history.moments[max(a, b)]
+      prove moment.get(history.plugs[a].port) == a and moment.get(history.plugs[b].port) == b
+      prove history.plugs[a].serial != history.plugs[b].serial
+    }
+  }
+
+  prove short.kept_whole.has(serial) == meets_its_like(long, history, length, serial)
+}
+
+proof fn identities_agree(history: Replay, pins: Pins, length: Length, device: Device) {
+  claim Naming.new(history, pins, length).identity(device)
+    == Naming.new(history, pins).identity(device)
 }
 
 // Two attached boards are never named by one pin.
