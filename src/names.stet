@@ -96,9 +96,6 @@ fn ending(serial: Str, length: Length) -> Str {
 
   cut = serial.first_chars(serial.char_count() - length).size
   proof utf8_chars_cut(serial, cut)
-  proof utf8_chars_size(serial)
-  proof utf8_chars_size(serial[..cut])
-  proof utf8_chars_size(serial[cut..])
   serial[cut..]
 }
 
@@ -332,25 +329,13 @@ pub proof fn attached_devices_differ(
   claim naming.name_of(a) != naming.name_of(b)
 
   if naming.naming_serial(a) is some(one) and naming.naming_serial(b) is some(other) {
+    // If their short names would be the same, both serials are used whole, and those differ.
     prove one != other
     if short is some(length) {
-      prove if ending(one, length) == ending(other, length) {
-        clash(naming, history, length, history.moments[at][first], history.moments[at][second])
-          and clash(
-            naming,
-            history,
-            length,
-            history.moments[at][second],
-            history.moments[at][first],
-          )
-      }
-
       prove if ending(one, length) == ending(other, length) {
         naming.kept_whole.has(one) and naming.kept_whole.has(other)
       }
     }
-
-    prove naming.used_part(one) != naming.used_part(other)
   }
 
   names_differ(naming, a, b)
@@ -407,7 +392,6 @@ pub proof fn pinning_twins_leaves_others_alone(
 
   pinning_twins_keeps_identity(history, before, after, short, other)
   spec target = naming.identity(other)
-  prove after.names.get(target) == before.names.get(target)
   spec generated = naming.generated_name(target)
   prove later.generated_name(later.identity(other)) == generated
   prove every taken, _ in before.owners { after.owners.has(taken) }
