@@ -3,9 +3,9 @@
 ## Open questions about the spec
 The owner has settled the first fourteen, whose answers are the numbered rules in the last section.
 
-15. **What should `--short` do when two attached boards' serials end alike?** With `--short 2`, `A17`
-    and `B17` would both be `serial-17`, against rule 3. So both keep the whole serial in their names,
-    for the whole log because of rule 1, and each gets a warning. A short name can therefore differ
+15. **What should `--short` do when two attached boards' serials end alike?** With `--short 2`,
+    `A17` and `B17` would both be `serial-17`, against rule 3. So both keep their long names, for
+    the whole log because of rule 1, and each gets a warning. A board's name can therefore differ
     between a log that has the other board and one that doesn't. The alternatives are to use just
     enough more characters, or to refuse the run.
 

@@ -36,6 +36,19 @@ The exit code is 0 if the names were printed, and 1 for a mistake in the log, th
 a rejected rename, an editor that failed, or `--rename` with no editor. It's 2 for a wrong command
 line, or a file that can't be read or written.
 
+## Short names
+With `--short N`, a name that's generated from a serial uses only its last N characters. N is from 1
+to 99. It goes with every other option, and changes no pinned name, no name from a port and no file.
+
+    $ printf 'plug 1-1 066DFF555654725187123456\nplug 1-2 A17\n' > log
+    $ stable-names log pins --short 6
+    1-1 066DFF555654725187123456 = serial-123456
+    1-2 A17 = serial-A17
+
+Two boards that are attached together never share a name. So if their short names would be the same,
+both keep their long names for the whole log, and you get a warning for each. Use a larger N, or pin
+one of them. Boards that are never attached together may have the same short name.
+
 ## Renaming
 `--rename` opens your editor with a line for each attached board, and its pinned name if it has one.
 Comments list the pins that name no attached board. `--rename-from FILE` takes the same lines from a
@@ -67,6 +80,14 @@ line keeps, or the pin file changed while the editor was open. The editor's text
 `pins.rename` here, and the next `--rename` opens it again. `--rename` can't go with `--no-edit` or
 `--rename-from`.
 
+Renames have two limits:
+- A kept text is reopened as you wrote it. If the pin file has changed since, saving it unread puts
+  the old names back, and a line that was blank removes a pin that's been made meanwhile. So check
+  its lines first.
+- A blank can give one twin the other's name. Say that `1 A = left` and `2 A = right` only take
+  turns, and `2 A` is attached. A blank on its line removes `right`, so A no longer counts as
+  duplicated, and that board is named `left`.
+
 ## The files
 Both are UTF-8. Blank lines, and lines that begin with `#`, are skipped. A port is one word, and a
 serial may have spaces in it. In the log, a comment may hold any bytes, and so may a serial. One with
@@ -91,11 +112,11 @@ name that a pin has taken gets a `_` in front, as in `_serial-A17`. If a board g
 generated name, there's a warning for each pin for its serial whose name isn't printed.
 
 ## What's proved
-For any log, any pin file, any draft and any rename:
+For any log, any pin file, any draft and any rename, with or without `--short`:
 
 **Names**
-- A board whose serial isn't duplicated has the same name on every port. With no pin, it's named
-  from that serial, whatever else the log has.
+- A board whose serial isn't duplicated has the same name on every port. With no pin and no
+  `--short`, it's named from that serial, whatever else the log has.
 - A board with no serial or a duplicated one, and no pin at its port, is named from its port.
 - Two boards that are attached at the same time never have the same name.
 - A board that's pinned at its port gets that name. A `*` pin applies whenever its serial isn't
@@ -103,6 +124,10 @@ For any log, any pin file, any draft and any rename:
 - Pinning twins renames no other board, unless you give one of them that board's generated name.
 - A pin is found to be passed over exactly when no board gets its name, and one with its serial gets
   a generated name. Printing the warning for it is only tested.
+- `--short` changes no pinned name and no name from a port, nor which boards are unpinned twins.
+- With `--short N`, any other board is named from its serial's last N characters, with a `_` if a
+  pin has that name. The one exception is a board that's ever attached together with another such
+  board whose serial has the same ending. It has the name that it has without `--short`.
 
 **Reading and printing**
 - Each event in the log is replayed once, in order. The pins are exactly the pin file's lines.
@@ -160,6 +185,7 @@ calls to read a file, update or replace it, remove it, run the editor and print.
 - That a rename leaves the pin file's other lines byte for byte and in order, and reports each pin
   that it removes.
 - That a rename which changes nothing is still rejected if the pin file changed during the edit.
+- That the pin file and the editor's text are the same with `--short` as without it.
 - Which characters a port, a serial or a name may have. The proofs use the program's own rules for
   those, and its own way to write a device in the printed lines.
 - The command line, exit codes, warnings, messages and their line numbers, and that the drafts' files
@@ -170,7 +196,7 @@ calls to read a file, update or replace it, remove it, run the editor and print.
   a rename.
 
 The command is compared with a plain model on generated logs, pins, edits and renames, with and
-without an editor. That covers the boards that are listed, the names, the warnings and both files
-afterward. A script runs a million events and a draft of 50,000 twins through the built program, and
-then the same with unused pins and with garbled serials. It also renames 100,000 boards, from a file
-and in the editor.
+without an editor and `--short`. That covers the boards that are listed, the names, the warnings and
+both files afterward. A script runs a million events and a draft of 50,000 twins through the built
+program, and then the same with unused pins, with garbled serials and with `--short`. It also renames
+100,000 boards, from a file and in the editor.
