@@ -82,11 +82,12 @@ line keeps, or the pin file changed while the editor was open. The editor's text
 
 Renames have two limits:
 - A kept text is reopened as you wrote it. If the pin file has changed since, saving it unread puts
-  the old names back, and a line that was blank removes a pin that's been made meanwhile. So check
-  its lines first.
+  the old names back, and a line that was blank removes a pin that's been made meanwhile. Quitting
+  the editor without saving does the same. So check its lines first, or delete `pins.rename`.
 - A blank can give one twin the other's name. Say that `1 A = left` and `2 A = right` only take
   turns, and `2 A` is attached. A blank on its line removes `right`, so A no longer counts as
-  duplicated, and that board is named `left`.
+  duplicated, and that board is named `left`. Giving one of those names to another board can do the
+  same to a twin that has no pin.
 
 ## The files
 Both are UTF-8. Blank lines, and lines that begin with `#`, are skipped. A port is one word, and a
@@ -112,78 +113,90 @@ name that a pin has taken gets a `_` in front, as in `_serial-A17`. If a board g
 generated name, there's a warning for each pin for its serial whose name isn't printed.
 
 ## What's proved
-For any log, any pin file, any draft and any rename, with or without `--short`:
+These hold for any log, pin file, draft and rename, with or without `--short`. A twin is a board whose
+serial is duplicated.
 
 **Names**
+
+These are about one log. Another log can give a board another name, as when it shows a twin or, with
+`--short`, a serial that ends alike.
 - A board whose serial isn't duplicated has the same name on every port. With no pin and no
-  `--short`, it's named from that serial, whatever else the log has.
-- A board with no serial or a duplicated one, and no pin at its port, is named from its port.
+  `--short`, it's named from that serial.
+- A twin or a board with no serial is named from its port, unless it's pinned there.
 - Two boards that are attached at the same time never have the same name.
-- A board that's pinned at its port gets that name. A `*` pin applies whenever its serial isn't
-  duplicated, and isn't pinned at a port where the log has it.
+- A board that's pinned at its port gets that name. A `*` pin applies unless its serial is
+  duplicated, or is pinned at a port where the log has it.
 - Pinning twins renames no other board, unless you give one of them that board's generated name.
-- A pin is found to be passed over exactly when no board gets its name, and one with its serial gets
-  a generated name. Printing the warning for it is only tested.
-- `--short` changes no pinned name and no name from a port, nor which boards are unpinned twins.
-- With `--short N`, any other board is named from its serial's last N characters, with a `_` if a
-  pin has that name. The one exception is a board that's ever attached together with another such
-  board whose serial has the same ending. It has the name that it has without `--short`.
+- A pin is picked for a warning exactly when no board gets its name, and a board with its serial gets
+  a generated name. Printing that warning is only tested.
+- `--short` changes no pinned name and no name from a port, nor which twins need a pin.
+- With `--short N`, a name that's generated from a serial uses its last N characters, and gets a `_`
+  if a pin has taken it. But two boards that would then share a name while they're attached together
+  both keep their long names.
 
 **Reading and printing**
-- Each event in the log is replayed once, in order. The pins are exactly the pin file's lines.
-  Either file is refused only for a line that's malformed, or that contradicts earlier ones.
-- A plug or an unplug with a garbled serial is replayed as that line with no serial.
-- A line is printed for each plug, in order, with its name under the pins that were last read.
-  They're read again after a draft is accepted.
+- Each event in the log is replayed once, in order, and the pins are exactly the pin file's lines.
+- A file passes its checks unless a line is malformed or contradicts earlier ones.
+- A plug or an unplug with a garbled serial is replayed as that line with no serial. That can still
+  stop the run: after a garbled plug, an unplug that gives the board's real serial is refused.
+- A line is printed for each plug, in order, with the board's name. If a draft was accepted, the
+  names come from the pin file as it is afterward.
 - With `--now`, a line is printed for just the attached boards, in the order of their last plugs, and
   each has the name that it has in the full listing.
 
 **The editor for twins**
 
-With `--now`, the first two go for attached twins, and the rest are the same.
-- If a twin has no pin, no names are printed until the editor has run, unless you have none or pass
-  `--no-edit`. It never starts with redirected input left in place of your keyboard.
-- A new draft has one blank line for each twin that has no pin, and no other boards. A kept draft is
-  shown with a blank line added for each such twin that it doesn't mention.
-- If two lines of the text that you saved pin the same device, nothing is pinned, no names are
-  printed, and the draft isn't removed. The same goes for a line with no name, unless it has just
-  the port and serial of a board that the log plugs in.
-- A draft passes its checks exactly when the pin file is valid, every line can be read, each line
-  with no name is for a board in the log, no device or name is used twice, and each name is either
-  saved for that device already, or is a free one for a twin in the log that has no pin.
-- What you wrote is saved as the draft before the pin file is touched, and that draft is removed
-  only after the pins have been saved. A draft that another run has kept meanwhile isn't lost.
+With `--now`, only attached twins open the editor and are given lines. A rename never opens it.
+- If a twin has no pin, no names are printed until the editor has run, unless you have no editor or
+  pass `--no-edit`.
+- The editor never takes the command's redirected input for your keys.
+- A new draft has a line with a blank name for each twin that has no pin, and no other boards. A kept
+  draft is reopened with such a line added for each of those twins that it doesn't mention.
+- If two of your lines pin the same device, nothing is pinned, no names are printed, and the draft is
+  kept. The same goes for a line with no name that isn't for a board in the log.
+- A draft passes its checks exactly when all of these hold:
+  - The pin file is valid, and every line of the draft can be read.
+  - Each line with no name has just the port and serial of a board in the log.
+  - No two lines pin the same device or give the same name.
+  - Each other line is a pin that's saved already, or gives a twin in the log that has no pin a name
+    that no pin has.
+- What you wrote is kept as the draft before the pin file is touched, and is removed only after the
+  pins have been saved. A draft that another run has kept meanwhile isn't lost.
 - Saving pins only adds to the end of the file. The result reads back as the old pins and every name
   that you wrote, and nothing else, even if a port or a serial has `=` or `#`, or a serial has
   spaces.
 
 **Renames**
 - After a rename, each board has the name that you wrote on its line, and an attached board with no
-  line keeps a pinned name.
-- The new pin file is valid, and has just the pins that the table above gives. A pin is changed or
-  removed only if it named a board whose line has another name or none, or if it named no attached
-  board and you wrote its name. Where each pin stands in the file is only tested.
+  line keeps its name if that came from a pin. This leaves out a board whose line is blank, and one
+  with no line and a generated name. Either can end up with another pin's name, even its twin's.
+- The new pin file is valid, and has just the pins that the table under Renaming gives. A pin is
+  changed or removed only if you gave its board another name or a blank, or if it named no attached
+  board and you gave its name away.
 - The lines pass their checks exactly when each can be read and is for a different attached board,
   no name is on two of them, and none has a name that a board with no line keeps.
-- The pin file is replaced in one call, with the whole rename, and only if its text changes. That
-  call is told to refuse a file that isn't as it was read, which is before any editor opens.
+- The whole rename is saved in one write, and only if it changes the pin file. That write is made on
+  condition that the file hasn't changed since it was read. `--rename` reads it before the editor
+  opens.
 - The attached boards are then printed, with their names under the new pins.
-- After its heading, a new text has a line for each attached board, with its pinned name or a blank.
-  A kept one gets such a line for each board that it doesn't mention. Handing that text to the
-  editor, and the comments in the heading, are only tested.
-- What you wrote in the editor is kept before the pin file is touched, and is removed only after the
-  rename has been saved.
+- The text for the editor has a line for each attached board, with its pinned name or a blank. A kept
+  text gets such a line for each board that it doesn't mention.
+- What you wrote in the editor is kept before the pin file is touched, and that run removes it only
+  after the rename has been saved.
 
-The proofs are about runs that don't panic or run out of memory. They stop at the standard library's
-calls to read a file, update or replace it, remove it, run the editor and print.
+The proofs are about runs that don't panic or run out of memory. They trust the standard library to
+read, write and remove files, run the editor and print. "What you wrote" is the text that the editor
+leaves when it exits with code 0, whether or not you saved it.
 
 ## What's only tested
 - Crashes, failing disks, two runs at once, and running the editor.
-- That a draft never overwrites another file. The proofs take different paths for different files,
-  so a PINS.draft or PINS.rename that's a link, the log or the pin file is refused. That's checked
-  just before each write, and a link that's made in the instant between can be missed.
-- That a rename leaves the pin file's other lines byte for byte and in order, and reports each pin
-  that it removes.
+- That a draft never overwrites another file. A PINS.draft or PINS.rename that's a link, the log or
+  the pin file is refused. That's checked just before each write, and a link that's made in the
+  instant between can be missed.
+- That `--rename` opens the editor with the text described above, and so reopens a kept text before
+  replacing it. The same goes for the comments at its top.
+- That a rename leaves the pin file's other lines byte for byte and in order, puts new pins at the
+  end, and reports each pin that it removes.
 - That a rename which changes nothing is still rejected if the pin file changed during the edit.
 - That the pin file and the editor's text are the same with `--short` as without it.
 - Which characters a port, a serial or a name may have. The proofs use the program's own rules for
@@ -192,8 +205,8 @@ calls to read a file, update or replace it, remove it, run the editor and print.
   are named PINS.draft and PINS.rename.
 - That a log with garbled serials gets the same names as one without them. The proof stops at the
   events that are replayed.
-- That the checks above are the only reason, besides a file error, for a run to refuse a draft or
-  a rename.
+- That the checks above are the only reason, besides a file error, for a run to refuse a log, a pin
+  file, a draft or a rename.
 
 The command is compared with a plain model on generated logs, pins, edits and renames, with and
 without an editor and `--short`. That covers the boards that are listed, the names, the warnings and
