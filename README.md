@@ -113,8 +113,8 @@ name that a pin has taken gets a `_` in front, as in `_serial-A17`. If a board g
 generated name, there's a warning for each pin for its serial whose name isn't printed.
 
 ## What's proved
-These hold for any log, pin file, draft and rename, with or without `--short`. A twin is a board whose
-serial is duplicated.
+These hold for any log, pin file, draft and rename, with or without `--short`. A twin is a board
+whose serial is duplicated.
 
 **Names**
 
@@ -146,7 +146,8 @@ These are about one log. Another log can give a board another name, as when it s
 
 **The editor for twins**
 
-With `--now`, only attached twins open the editor and are given lines. A rename never opens it.
+These are for a run that isn't a rename. With `--now`, only attached twins open the editor and are
+given lines.
 - If a twin has no pin, no names are printed until the editor has run, unless you have no editor or
   pass `--no-edit`.
 - The editor never takes the command's redirected input for your keys.
