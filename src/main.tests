@@ -97,6 +97,28 @@ test "a garbled serial takes its port's pin, and in an unplug it matches any boa
   })
 }
 
+test "an unplug with any serial removes a board whose serial was garbled" {
+  with_files("plug 1-1 B\nplug 1-2 A1\u{1}\nunplug 1-2 A17\nplug 1-2 A17\n", "", () => {
+    stdout = "1-1 B = serial-B\n1-2 = port-1-2\n1-2 A17 = serial-A17\n"
+    expect run_command("log pins") == CommandResult { stdout, stderr: garbled(2, "1-2") }
+  })
+}
+
+test "an unplug's serial affects no name, if the board that it removes had none" {
+  log = "plug 1-1 A17\nplug 1-2\nunplug 1-2 A17\nplug 1-3\n"
+  with_files(log, "* A17 = dut\n1-2 = probe\n", () => {
+    expect run_command("log pins --now")
+      == CommandResult { stdout: "1-1 A17 = dut\n1-3 = port-1-3\n" }
+  })
+}
+
+test "an unplug is still refused if its serial and the board's are readable, and differ" {
+  with_files("plug 1-2 A1\u{1}\nunplug 1-2 A17\nplug 1-2 A17\nunplug 1-2 A18\n", "", () => {
+    stderr = "stable-names: log:4: the serial doesn't match the attached device, 1-2 A17\n"
+    expect run_command("log pins") == CommandResult { exit_code: 1, stderr }
+  })
+}
+
 test "boards with garbled serials are never twins" {
   with_files("plug 1-1 A17\nplug 1-2 A17\u{7f}\nplug 1-3 A17\u{7f}\n", "* A17 = dut\n", () => {
     stdout = "1-1 A17 = dut\n1-2 = port-1-2\n1-3 = port-1-3\n"
