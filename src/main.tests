@@ -1256,6 +1256,45 @@ test "garbled serials give the same names as no serials, and a comment may hold 
   })
 }
 
+// What becomes of a board's serial on one line of the log.
+type Reading = as_it_is | left_out | misread(Noise)
+
+fn logged(verb: Str, board: Board, reading: Reading) -> List<u8> {
+  match reading {
+    :as_it_is => concat(["{verb} {spelled(board.port, board.serial)}\n"])
+    :left_out => concat(["{verb} {board.port}\n"])
+    :misread(noise) => concat(["{verb} {board.port} ", noise.bytes(), "\n"])
+  }
+}
+
+test "whichever plugs and unplugs lose their serials, the boards are named by what's left" (
+  events: List<(Small, Small, Reading)>,
+  wishes: List<Wish>,
+) {
+  var text = List<u8>(), steps = List<Step>(), attached = Map<Int, Board>()
+  var warnings = "", warned = Set<Int>()
+  for at, (index, serial, reading) in events {
+    port = index + 1
+    steps.push(:toggle(index, if reading is :as_it_is { serial } else { 0 }))
+    if attached.swap_remove(port) is some(board) {
+      text.append(logged("unplug", board, reading))
+    } else {
+      attached[port] = Board { port, serial }
+      text.append(logged("plug", attached[port], reading))
+      if reading is :misread(_) and warned.add(port) { warnings.add(garbled(at + 1, "{port}")) }
+    }
+  }
+
+  pinned = model_pins(wishes)
+  with_files(text, pin_text(pinned), () => {
+    for only_now in [false, true] {
+      expected = model_result(model_log(steps), pinned, only_now)
+      expect run_command("log pins --no-edit {if only_now { "--now" } else { "" }}")
+        == CommandResult { ..expected, stderr: warnings + expected.stderr }
+    }
+  })
+}
+
 // What the user does in the editor. `line` counts round the draft's lines.
 type Edit =
   | give_fresh_name(line: Small)

@@ -71,11 +71,11 @@ fn Replay.board_at(self, port: Port) -> read Device? { @plugs[try @attached.get(
 pub fn Replay.end_of_stay(self, plug: Int) -> Int { @departures[plug] else @plugs.size }
 
 pub fn Replay.apply(edit self, event: Event) {
-  // An event is refused only if it contradicts what's attached.
+  // An event is refused only if it contradicts what's attached. A missing serial contradicts none.
   claim succeeds == match event {
     :plug(device) => not (old @attached).has(device.port)
     :unplug(device) => (old self).board_at(device.port) is some(present)
-      and (device.serial is none or device == present)
+      and (device.serial is none or present.serial is none or device == present)
     :reboot => true
   }
 
