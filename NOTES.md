@@ -50,7 +50,8 @@ The owner has settled these, which keep the numbers that they had as questions.
 9. **A garbled serial doesn't stop the run.** That's one in the log that, once trimmed, has a control
    character or bytes that aren't UTF-8. Its plug or unplug counts as that line with no serial. Each
    port that has such a plug gets one warning, with the first one's line and none of its bytes. A
-   comment in the log may hold any bytes, but bad ones elsewhere are a mistake on their line.
+   comment in the log may hold any bytes, but bad ones elsewhere are a mistake on their line. An
+   unplug with any serial removes a board that has none, and that serial affects no name.
 10. **The editor opens even with no terminal,** for editors with windows and for scripts. What it
     prints then comes before the names on standard output, so use `--no-edit` in a cron job.
 11. **Two runs can edit at once,** and no name is lost. But their joined draft may stay after both
@@ -90,7 +91,8 @@ The rest are the program's own choices.
 - `--short` counts code points, so a combining accent is a character of its own.
 - The warning for a serial that `--short` leaves whole goes by the whole log, even with `--now`.
 - A log that contradicts itself is refused: a plug on a taken port, an unplug of an empty one, or an
-  unplug with another serial. So a log has to begin with a plug for each board that's already there.
+  unplug whose serial differs from the board's, if both have one. So a log has to begin with a plug
+  for each board that's already there.
 - Ports and serials are compared exactly, case included. A port can't be `*`, or begin with `#` or a
   byte order mark.
 - A port can't have control characters, and nor can a serial in the pin file or a draft. They include

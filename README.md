@@ -98,7 +98,7 @@ warning for each port where one is plugged in.
 | In the log | Means |
 |-|-|
 | `plug PORT [SERIAL]` | A board is attached. |
-| `unplug PORT [SERIAL]` | It's removed. The serial may be left out. |
+| `unplug PORT [SERIAL]` | It's removed. The serial may be left out, and is ignored if the board has none. |
 | `reboot` | Every board is removed. |
 
 | In the pin file | Names |
@@ -137,8 +137,8 @@ These are about one log. Another log can give a board another name, as when it s
 **Reading and printing**
 - Each event in the log is replayed once, in order, and the pins are exactly the pin file's lines.
 - A file passes its checks unless a line is malformed or contradicts earlier ones.
-- A plug or an unplug with a garbled serial is replayed as that line with no serial. That can still
-  stop the run: after a garbled plug, an unplug that gives the board's real serial is refused.
+- A plug or an unplug with a garbled serial is replayed as that line with no serial. An unplug is
+  refused for its serial only if it and the board both have one, and they differ.
 - A line is printed for each plug, in order, with the board's name. If a draft was accepted, the
   names come from the pin file as it is afterward.
 - With `--now`, a line is printed for just the attached boards, in the order of their last plugs, and

@@ -134,11 +134,15 @@ fn Replay.plug(edit self, device: Device) {
   @moments = proof_only(@moments + [@attached])
 }
 
-// An unplug may leave out the serial, since a board that's gone can't be asked for it.
+// An unplug may leave out the serial, since a board that's gone can't be asked for it. And it may
+// have one that couldn't be read at the plug.
 fn Replay.unplug(edit self, device: Device) {
   plug = @attached.get(device.port) else fail Contradiction.port_empty(device.port)
   present = @plugs[plug]
-  if device.serial is not none and device != present { fail Contradiction.other_device(present) }
+  if device.serial is not none and present.serial is not none and device != present {
+    fail Contradiction.other_device(present)
+  }
+
   @departures[plug] = @plugs.size
   _ = @attached.swap_remove(device.port)
 }
