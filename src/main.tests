@@ -901,6 +901,48 @@ test "a name that's typed anywhere on a rename's line is given, or else the text
   })
 }
 
+fn bad_ending(file: Str, line_number: Int) -> Text {
+  "stable-names: {file}:{line_number}: there's a carriage return inside this line, "
+    + "but lines must end with LF or CR LF\n"
+}
+
+test "text that the editor saves with CR line endings is rejected and kept" {
+  (options, kept, message) =
+    each(("", "pins.draft", kept_message), ("--rename", "pins.rename", rename_kept))
+  with_files(twins, "", () => {
+    (process, path) = start_editing(options: options)
+    shown = read_file(path) else panic("the editor's file is gone")
+    text = shown.replace("\n1 A = ", "\n1 A = left").replace("\n", "\r")
+    write_file(path, text)
+    expect finish(process) == CommandResult { exit_code: 1, stderr: bad_ending(kept, 1) + message }
+    expect read_file("pins") == "" and read_file(kept) == text
+  })
+}
+
+test "a pin that follows a comment and a CR is a mistake" {
+  with_files("plug 1 A\n", "* B = scope\n# bench\r* A = dut\r", () => {
+    expect run_command("log pins") == CommandResult { exit_code: 1, stderr: bad_ending("pins", 2) }
+  })
+}
+
+test "a rename's file may have CR LF line endings, but not CR alone" {
+  with_files("plug 1 A\nplug 2 B\n", "# bench\r\n* A = old\r\n* B = scope\r\n", () => {
+    expect rename_from("# bench\r1 A = lost\r")
+      == CommandResult { exit_code: 1, stderr: bad_ending("new", 1) + not_renamed }
+    expect rename_from("# bench\r\n1 A = dut\r\n2 B = scope\r\n")
+      == CommandResult { stdout: "1 A = dut\n2 B = scope\n" }
+    expect read_file("pins") == "# bench\r\n* A = dut\r\n* B = scope\r\n"
+  })
+}
+
+test "a CR is no mistake inside a log's line, or at the end of a pin's" {
+  log = "# noise\rmore noise\nplug 1 A\rB\nunplug 1 AB\nplug 2 C\r\n"
+  with_files(log, "1 = probe\r", () => {
+    expect run_command("log pins")
+      == CommandResult { stdout: "1 = probe\n2 C = serial-C\n", stderr: garbled(2, "1") }
+  })
+}
+
 const probe = "066DFF555654725187123456"
 const other_probe = "0670FF484957847167071621"
 
