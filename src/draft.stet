@@ -97,6 +97,7 @@ fn stray_mistake(line: Line) -> Mistake {
 
 pub fn read(text: Str, plugs: [Device]) -> List<Choice> {
   claim succeeds == every row in rows(text) { pin_file.is_valid(row) and not is_stray(row, plugs) }
+  claim if lines.has_hidden_line(text) { fails }
 
   // Every line that has a name is returned, in order, and nothing else is.
   claim if succeeds { rows_for(result) == named_rows(text) }

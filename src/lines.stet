@@ -19,6 +19,11 @@ pub spec fn entry_texts(file: [u8]) -> [[u8]] {
   entries_among(without_byte_order_mark(file).line_list())
 }
 
+// Some line has a carriage return with text on both sides, so an editor may show it as two.
+pub spec fn has_hidden_line(file: [u8]) -> Bool {
+  any line in without_byte_order_mark(file).line_list() { line.trim().has('\r') }
+}
+
 // Returns the lines that aren't blank or comments, trimmed.
 pub fn entries(file: [u8]) -> List<Line> {
   claim result.map(line => line.text) == entry_texts(file)

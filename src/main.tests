@@ -943,6 +943,46 @@ test "a CR is no mistake inside a log's line, or at the end of a pin's" {
   })
 }
 
+const endings: List<Text> = ["\n", "\r\n", "\r", "\r\r\n", "\n\r", " \r\t", "\r \n", "\r\r"]
+
+type NamesIn = pin_file | draft | rename | rename_file
+
+test "however the lines end, each name is given, or the lines that ran together are reported" (
+  drawn: [u8; 5],
+  has_comments: [Bool; 3],
+) {
+  source = each(NamesIn.all)
+  comments = has_comments[..].map(has_one => if has_one { "# note" } else { "" })
+  var text = "", run_together = Set<Int>(), last_line_number = 0
+  for at, words in [comments[0], "1 A = left", comments[1], "2 A = right", comments[2]] {
+    line_number = text.count("\n") + 1
+    if words != "" and replace(edit last_line_number, line_number) == line_number {
+      run_together.add(line_number)
+    }
+
+    text.add(words + endings[drawn[at] % endings.size])
+  }
+
+  with_files(twins, if source is :pin_file { text[..] } else { "" }, () => {
+    (result, file, last_message) = match source {
+      :pin_file => (run_command("log pins"), "pins", "")
+      :draft => (run_editing(text), "pins.draft", kept_message)
+      :rename => (run_renaming(text), "pins.rename", rename_kept)
+      :rename_file => (rename_from(text), "new", not_renamed)
+    }
+
+    if run_together.is_empty() {
+      expect result == CommandResult { stdout: "1 A = left\n2 A = right\n" }
+    } else {
+      // A pin file is read only as far as its first mistake.
+      reported = run_together.keys()[..if source is :pin_file { 1 } else { run_together.size }]
+      stderr = reported.map(line_number => bad_ending(file, line_number)).join("") + last_message
+      expect result == CommandResult { exit_code: 1, stderr }
+      expect read_file(file) == text and (source is :pin_file or read_file("pins") == "")
+    }
+  })
+}
+
 const probe = "066DFF555654725187123456"
 const other_probe = "0670FF484957847167071621"
 

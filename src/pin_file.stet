@@ -100,6 +100,7 @@ pub spec fn lists(all: [Row], found: Pins) -> Bool {
 pub fn read(file: Str) -> Pins {
   claim succeeds == are_pins(rows(file))
   claim if succeeds { lists(rows(file), result) }
+  claim if lines.has_hidden_line(file) { fails }
 
   var found = Pins.new()
   for at, line in lines.entries(file) {

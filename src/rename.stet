@@ -134,6 +134,7 @@ fn parse_wish(line: Line, attached: Set<Device>) -> Wish {
 
 fn read(text: Str, boards: [Device]) -> List<Wish> {
   claim succeeds == is_well_formed(rows(text), boards)
+  claim if lines.has_hidden_line(text) { fails }
   claim if succeeds {
     result.map(wish => row_of(wish)) == rows(text)
       and are_distinct(result)
