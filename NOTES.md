@@ -60,6 +60,9 @@ The owner has settled these, which keep the numbers that they had as questions.
 13. **A kept rename is reopened as it was written,** even if the pin file has changed since.
 14. **A rename may hand one twin the other's name,** if they only take turns and its line is blank.
 
+In a pin file, a draft or a rename, a carriage return with text on both sides of it is a mistake on
+its line, even in a comment. That's the owner's rule too, and isn't for logs.
+
 These are the owner's rules for `--now` and for renames.
 
 - `--now` prints the boards that are attached when the log ends, in the order of their last plugs.
@@ -97,6 +100,7 @@ The rest are the program's own choices.
   byte order mark.
 - A port can't have control characters, and nor can a serial in the pin file or a draft. They include
   a tab, Unicode's line and paragraph separators, and marks that change the direction of text.
+- Spaces and tabs don't count as text beside a carriage return.
 - A log that's refused gets just that message, and no warnings about garbled serials.
 - A generated name is percent-encoded, so the serial `a/b` gives `serial-a%2Fb`.
 - A board with a unique serial that's pinned at one of the ports it uses in the log has that name on

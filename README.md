@@ -95,6 +95,9 @@ serial may have spaces in it. In the log, a comment may hold any bytes, and so m
 a control character or bytes that aren't UTF-8 is garbled: it counts as left out, and you get a
 warning for each port where one is plugged in.
 
+Lines end with LF or CR LF. In a pin file, a draft or a rename, a carriage return with text on both
+sides of it is a mistake, even in a comment.
+
 | In the log | Means |
 |-|-|
 | `plug PORT [SERIAL]` | A board is attached. |
@@ -137,6 +140,7 @@ These are about one log. Another log can give a board another name, as when it s
 **Reading and printing**
 - Each event in the log is replayed once, in order, and the pins are exactly the pin file's lines.
 - A file passes its checks unless a line is malformed or contradicts earlier ones.
+- A pin file, a draft or a rename never passes if a line has a carriage return between its text.
 - A plug or an unplug with a garbled serial is replayed as that line with no serial. An unplug is
   refused for its serial only if it and the board both have one, and they differ.
 - A line is printed for each plug, in order, with the board's name. If a draft was accepted, the

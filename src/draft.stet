@@ -102,6 +102,7 @@ pub fn read(text: Str, plugs: [Device]) -> List<Choice> {
   // Every line that has a name is returned, in order, and nothing else is.
   claim if succeeds { rows_for(result) == named_rows(text) }
 
+  proof pin_file.hidden_line_is_invalid(text)
   boards = Set.of(plugs)
   var choices = List<Choice>(), mistakes = List<Mistake>()
   for at, line in lines.entries(text) {
@@ -115,7 +116,8 @@ pub fn read(text: Str, plugs: [Device]) -> List<Choice> {
     prove rows(text)[at] == pin_file.row_in(line.text)
     entry = pin_file.parse_entry(line) catch mistake {
       // A misplaced name can also spoil the serial, if there's a tab before it.
-      mistakes.push(if line.text.ends_with("=") { stray_mistake(line) } else { mistake })
+      may_be_misplaced = line.text.ends_with("=") and not line.text.has('\r')
+      mistakes.push(if may_be_misplaced { stray_mistake(line) } else { mistake })
       continue
     }
 

@@ -6,7 +6,7 @@ pub data Line { number: Int, text: [u8] }
 // Something that's wrong with a line, in words for the user.
 pub data Mistake { line_number: Int, message: Text }
 
-pub spec fn is_entry(text: [u8]) -> Bool { text.size > 0 and text[0] != '#' }
+pub spec fn is_entry(text: [u8]) -> Bool { text.size > 0 and (text[0] != '#' or text.has('\r')) }
 
 pub spec fn entries_among(all: [[u8]]) -> [[u8]] {
   all.map(line => line.trim()).filter(text => is_entry(text))
@@ -24,7 +24,13 @@ pub spec fn has_hidden_line(file: [u8]) -> Bool {
   any line in without_byte_order_mark(file).line_list() { line.trim().has('\r') }
 }
 
-// Returns the lines that aren't blank or comments, trimmed.
+// A trimmed line is blank or a comment. One with a carriage return in it is never passed over here,
+// since it may be a whole file that was saved with CR line endings.
+pub fn is_skipped(text: [u8]) -> Bool {
+  text.is_empty() or (text.starts_with("#") and not text.has('\r'))
+}
+
+// Returns the lines that aren't skipped, trimmed.
 pub fn entries(file: [u8]) -> List<Line> {
   claim result.map(line => line.text) == entry_texts(file)
   claim every line in result { line.text == line.text.trim() }
@@ -36,7 +42,7 @@ pub fn entries(file: [u8]) -> List<Line> {
       == entries_among(without_byte_order_mark(file).line_list()[..index])
 
     text = line.trim()
-    if text.is_empty() or text.starts_with("#") { continue }
+    if is_skipped(text) { continue }
     found.push(Line { number: index + 1, text })
   }
 

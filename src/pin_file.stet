@@ -12,8 +12,10 @@ pub data Entry { target: Target, name: Name? }
 // The three fields of a line, whether or not they're valid. One that's left out is empty.
 pub spec data Row { port: [u8], serial: [u8], name: [u8] }
 
-// A line with no = gives an empty row, which is never valid.
+// A line with a carriage return in it, or with no =, gives an empty row, which is never valid.
 pub spec fn row_in(text: [u8]) -> Row {
+  if text.has('\r') { return Row { port: [], serial: [], name: [] } }
+
   at = text.find_last('=') else return Row { port: [], serial: [], name: [] }
   left = text[..at].trim()
   Row {
@@ -43,6 +45,12 @@ pub spec fn is_valid(row: Row) -> Bool {
 
 // A serial can have an = in it, but a name can't.
 fn sides(line: Line) -> ([u8], [u8]) {
+  if line.text.has('\r') {
+    fail line.mistake(
+      "there's a carriage return inside this line, but lines must end with LF or CR LF"
+    )
+  }
+
   (left, some(right)) =
     line.text.cut_last('=') else fail line.mistake("expected PORT [SERIAL] = NAME")
   (left.trim(), right.trim())
@@ -102,6 +110,7 @@ pub fn read(file: Str) -> Pins {
   claim if succeeds { lists(rows(file), result) }
   claim if lines.has_hidden_line(file) { fails }
 
+  proof hidden_line_is_invalid(file)
   var found = Pins.new()
   for at, line in lines.entries(file) {
     invariant are_pins(rows(file)[..at])
@@ -184,7 +193,7 @@ fn rewrite_line(line: Str, wanted: Pins) -> Text {
   claim if line.size == 0 { result.size == 0 }
 
   text = line.trim()
-  if text.is_empty() or text.starts_with("#") { return line }
+  if lines.is_skipped(text) { return line }
 
   entry = parse_entry(Line { number: 0, text: text.bytes }) catch _ { panic("the line is a pin") }
   old_name = entry.name else panic("a pin has a name")

@@ -14,6 +14,11 @@ test "a line that isn't a pin is refused" {
   expect read("\n{line}") fails Mistake { line_number: 2, .. }
 }
 
+test "a CR with text on both sides is a mistake, even where a space would do" {
+  line = each("1\rA = x", "1 A \r = x", "1 A =\rx", "#\r#", " # note \r 1 A = x")
+  expect read("\r2 = y\r \r\n# note\r\r\n{line}\n") fails Mistake { line_number: 3, .. }
+}
+
 test "a device can't have two pins, and nor can a name" {
   (line, message) = each(
     ("1  A = y", "1 A is already pinned as x"),

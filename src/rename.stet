@@ -141,6 +141,7 @@ fn read(text: Str, boards: [Device]) -> List<Wish> {
       and every wish in result { boards.has(wish.board) }
   }
 
+  proof pin_file.hidden_line_is_invalid(text)
   attached = Set.of(boards)
   var wishes = List<Wish>(), mistakes = List<Mistake>()
   var board_lines = Map<Device, Int>(), name_lines = Map<Name, Int>()

@@ -9,6 +9,21 @@ pub proof fn rows_tell_targets_apart(a: Target, a_name: [u8], b: Target, b_name:
       and row_for(a, a_name).serial == row_for(b, b_name).serial)
 }
 
+pub proof fn hidden_line_is_invalid(file: [u8]) {
+  claim if lines.has_hidden_line(file) {
+    any row in rows(file) { not is_valid(row) }
+  }
+
+  spec all = lines.without_byte_order_mark(file).line_list()
+  if all.find_where(line => line.trim().has('\r')) is some(at) {
+    spec text = all[at].trim()
+    prove all.map(line => line.trim())[at] == text
+    prove lines.entry_texts(file).has(text)
+    prove rows(file).has(row_in(text))
+    prove not is_valid(row_in(text))
+  }
+}
+
 spec fn left_side(row: Row) -> [u8] {
   if row.serial.size > 0 { row.port + " " + row.serial } else { row.port }
 }
