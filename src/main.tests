@@ -1489,20 +1489,30 @@ fn model_merge(log: ModelLog, pinned: [ModelPin], draft: [ModelPin]) -> List<Mod
   merged
 }
 
+type Meanwhile = List<Step> where it.size <= 4
+
+// The log when the editor closes. It's the same, or it has grown, or it has been started afresh.
+fn each_later_log(steps: [Step], meanwhile: Meanwhile) -> ModelLog {
+  model_log(each(copy steps, steps + meanwhile, meanwhile))
+}
+
 test "a run with an editor matches a plain model" (
   steps: List<Step>,
   wishes: List<Wish>,
   edits: Edits,
+  meanwhile: Meanwhile,
   only_now: Bool,
   short: Small,
 ) {
   // Each log ends with twins. No wish can pin the one at port 4, so the editor always opens.
-  log = model_log(steps + [:reboot, :toggle(2, 2), :toggle(3, 2)])
+  all_steps = steps + [:reboot, :toggle(2, 2), :toggle(3, 2)]
+  log = model_log(all_steps)
+  later = each_later_log(all_steps, meanwhile)
   pinned = model_pins(wishes)
   listed = model_twins(log, pinned).filter(board => not only_now or log.attached().has(board))
   options = short_option(short) + if only_now { " --now" } else { "" }
   text = pin_text(edited(listed, edits))
-  merged = model_merge(log, pinned, edited(listed, edits))
+  merged = model_merge(later, pinned, edited(listed, edits))
 
   with_files(log.text, pin_text(pinned), () => {
     (process, path) = start_editing(options: options)
@@ -1511,9 +1521,10 @@ test "a run with an editor matches a plain model" (
       == pin_text(edited(listed, [])).lines()
 
     write_file(path, text)
+    write_file("log", later.text)
     result = finish(process)
     if merged is some(after) {
-      expect result == model_result(log, after, only_now, short)
+      expect result == model_result(later, after, only_now, short)
       expect read_file("pins") == pin_text(after) and read_file("pins.draft") is none
       expect run_command("log pins --no-edit {options}") == result
     } else {
@@ -1598,11 +1609,14 @@ test "a rename matches a plain model" (
   last_steps: [(Small, Small); 3],
   wishes: List<Wish>,
   edits: RenameEdits,
+  meanwhile: Meanwhile,
   in_editor: Bool,
   short: Small,
 ) {
   // The last steps make it likely that several boards are attached.
-  log = model_log(steps + last_steps[..].map(((port, serial)) => Step.toggle(port, serial)))
+  all_steps = steps + last_steps[..].map(((port, serial)) => Step.toggle(port, serial))
+  log = model_log(all_steps)
+  later = if in_editor { each_later_log(all_steps, meanwhile) } else { copy log }
   pinned = model_pins(wishes)
   shown = log.attached().map(board => ModelPin {
     port: board.port,
@@ -1625,19 +1639,20 @@ test "a rename matches a plain model" (
       }
 
       write_file(path, text)
+      write_file("log", later.text)
       finish(process)
     } else {
       rename_from(text, short_option(short))
     }
 
-    if model_rename(log, pinned, draft) is some(after) {
-      listing = model_result(log, after.pins, only_now: true, short: short)
+    if model_rename(later, pinned, draft) is some(after) {
+      listing = model_result(later, after.pins, only_now: true, short: short)
       reports = after.removed.map(pin => removed(pin_text([pin]).trim())).join("")
       expect result == CommandResult { ..listing, stderr: reports + listing.stderr }
       expect read_file("pins") == pin_text(after.pins) and read_file("pins.rename") is none
       expect run_command("log pins --now --no-edit {short_option(short)}") == listing
       for line in draft.filter(line => line.name != "") {
-        expect printed_name(line.board(), log, after.pins, short) == line.name
+        expect printed_name(line.board(), later, after.pins, short) == line.name
       }
     } else {
       expect result.exit_code == 1 and result.stdout == ""
