@@ -60,8 +60,15 @@ The owner has settled these, which keep the numbers that they had as questions.
 13. **A kept rename is reopened as it was written,** even if the pin file has changed since.
 14. **A rename may hand one twin the other's name,** if they only take turns and its line is blank.
 
-In a pin file, a draft or a rename, a carriage return with text on both sides of it is a mistake on
-its line, even in a comment. That's the owner's rule too, and isn't for logs.
+These are the owner's rules for line endings, and for a log that changes during an edit.
+
+- In a pin file, a draft or a rename, a carriage return with text on both sides of it is a mistake on
+  its line, even in a comment. That isn't so in a log.
+- A draft or a rename is judged, and the names are printed, by the log as it is when the editor
+  closes. The editor isn't reopened, and no warning is repeated.
+- If the log is by then refused or unreadable, the run stops with the usual exit code, saves no pins
+  and keeps the text.
+- A log from a pipe or standard input is read only once.
 
 These are the owner's rules for `--now` and for renames.
 
@@ -113,6 +120,7 @@ The rest are the program's own choices.
   rename or edit the pin file.
 - The editor reads its keys from the terminal, even if the command's input is redirected, as with
   `/dev/stdin` for a log. With no terminal, its input is empty.
+- A log that's named by its own path is read again after an edit, even if it's standard input too.
 - With no editor set, twins are named from their ports. Each twin without a pin gets a warning.
 - A run that stops for a rejected draft or a failed editor prints no names. If the editor failed
   after a save, the message says which temporary file has the text.

@@ -32,6 +32,11 @@ There's one limit to that. If the log has both `1 A` and, at another time, `1 A 
 `--now` prints only the boards that are attached when the log ends, in the order of their last plugs.
 Their names still come from the whole log. Only a twin that's attached opens the editor.
 
+You can pull cables while an editor is open, here or in a rename. The log is read again when it
+closes, and your lines are judged, and the names printed, by what it has then. If it's refused or
+can't be read, no pin is saved and your text is kept. A log from a pipe or standard input is read
+only once.
+
 The exit code is 0 if the names were printed, and 1 for a mistake in the log, the pins or the draft,
 a rejected rename, an editor that failed, or `--rename` with no editor. It's 2 for a wrong command
 line, or a file that can't be read or written.
@@ -145,6 +150,9 @@ These are about one log. Another log can give a board another name, as when it s
   refused for its serial only if it and the board both have one, and they differ.
 - A line is printed for each plug, in order, with the board's name. If a draft was accepted, the
   names come from the pin file as it is afterward.
+- Once an editor has closed, the log is read again, unless it was found to be a pipe or standard
+  input. Your lines are judged by that log, and the names come from it. If it's refused or can't be
+  read, no pin is saved. Telling a pipe or standard input from a file is only tested.
 - With `--now`, a line is printed for just the attached boards, in the order of their last plugs, and
   each has the name that it has in the full listing.
 

@@ -6,4 +6,4 @@ limits src/main.stet
   may edit anything  // PINS.draft is beside PINS, which may be in any folder.
   may run anything  // The editor is whatever VISUAL or EDITOR names.
   only src/pinning may use programs, user.any_editor, files except files.read
-  only src/main, src/pinning may use files.read
+  only src/main, src/log_file, src/pinning may use files.read

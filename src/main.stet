@@ -2,9 +2,9 @@
 import cli
 import io
 import ./devices { Device }
-import ./event_log { EventLog }
-import ./lines { Mistake }
-import ./messages { Stopped, say, say_at, say_no_pins, stop_at }
+import ./event_log
+import ./log_file
+import ./messages { Stopped, say, say_no_pins, stop_at }
 import ./names { Length, Naming }
 import ./pin_file
 import ./pinning
@@ -24,19 +24,6 @@ data Options {
 
 Options is cli.Cli {
   log as "LOG", pins as "PINS", short as "--short N", rename_from as "--rename-from FILE"
-}
-
-fn load_log(log_path: Path) -> Replay {
-  EventLog { history, garbled } = event_log.read(io.read(log_path)) catch Mistake(mistake) {
-    fail stop_at(log_path, mistake)
-  }
-
-  for port, line_number in garbled {
-    message = "the serial at {port} is garbled, so it counts as having none"
-    say_at(log_path, Mistake { line_number, message })
-  }
-
-  history
 }
 
 fn load_pins(path: Path) -> Pins {
@@ -89,21 +76,20 @@ spec fn shown_boards(history: Replay, only_now: Bool) -> [Device] {
 }
 
 fn run(log_path: Path, pins_path: Path, only_now: Bool, may_edit: Bool, short: Length?) {
-  // The editor lists just the twins that are shown and have no pin. A draft may pin any in the log.
-  claim before pinning.ask(from, path, plugs, conflicts, listed) {
+  // The editor lists just the twins that are shown and have no pin.
+  claim before pinning.ask(from, loaded, path, saved, listed) {
     may_edit
       and from == log_path
       and path == pins_path
       and listed.all_distinct(device => device)
       and last event_log.read returned log
       and last load_pins returned pins
-      and plugs == log.history.plugs
+      and identical(loaded.history, log.history)
+      and identical(saved, pins)
       and every device: Device {
-        conflicts.has(device)
-            == (plugs.has(device)
-              and names.is_unpinned_twin(Naming.new(log.history, pins, short), device))
-          and listed.has(device)
-            == (conflicts.has(device) and shown_boards(log.history, only_now).has(device))
+        listed.has(device)
+          == (shown_boards(log.history, only_now).has(device)
+            and names.is_unpinned_twin(Naming.new(log.history, pins, short), device))
       }
   }
 
@@ -122,7 +108,7 @@ fn run(log_path: Path, pins_path: Path, only_now: Bool, may_edit: Bool, short: L
   claim if succeeds { pinning.ask never failed _ }
   claim before print_names(_, _) { pinning.ask never failed _ }
 
-  // The names come from the whole log, and from the pin file as it was after any edit.
+  // The names come from the whole log and from the pin file, as they were after any edit.
   claim before event_log.read(log) {
     any io.read(from, _) returned file { from == log_path and file == log }
   }
@@ -141,19 +127,19 @@ fn run(log_path: Path, pins_path: Path, only_now: Bool, may_edit: Bool, short: L
   // Asking only ever adds pins, so it takes a rename to change or remove one.
   claim never uses files except [files.read, pinning.ask]
 
-  history = load_log(log_path)
-  attached: List<Device> = if only_now { history.attached_boards() } else { [] }
-  shown = if only_now { attached[..] } else { history.plugs[..] }
-  var naming = Naming.new(history, load_pins(pins_path), short)
-  listed = naming.conflicts(shown)
+  var log = log_file.load(log_path)
+  var attached: List<Device> = if only_now { log.history.attached_boards() } else { [] }
+  var naming = Naming.new(log.history, load_pins(pins_path), short)
+  listed = naming.conflicts(if only_now { attached[..] } else { log.history.plugs[..] })
   if may_edit and not listed.is_empty() {
-    conflicts = if only_now { naming.conflicts(history.plugs) } else { copy listed }
-    if pinning.ask(log_path, pins_path, history.plugs, conflicts, listed) {
-      naming = Naming.new(history, load_pins(pins_path), short)
+    if pinning.ask(log_path, edit log, pins_path, naming.pins, listed) {
+      if only_now { attached = log.history.attached_boards() }
+      naming = Naming.new(log.history, load_pins(pins_path), short)
     }
   }
 
-  warn(naming, history.plugs, shown)
+  shown = if only_now { attached[..] } else { log.history.plugs[..] }
+  warn(naming, log.history.plugs, shown)
   print_names(naming, shown)
 }
 
@@ -170,12 +156,12 @@ fn run_rename(log_path: Path, pins_path: Path, source: Path?, short: Length?) {
       and identical(history, log.history)
   }
 
-  claim before pinning.rename_in_editor(from, path, history) {
+  claim before pinning.rename_in_editor(from, loaded, path) {
     source is none
       and from == log_path
       and path == pins_path
       and last event_log.read returned log
-      and identical(history, log.history)
+      and identical(loaded.history, log.history)
   }
 
   // The attached boards are printed once the rename is saved, with the names from its pins.
@@ -192,16 +178,16 @@ fn run_rename(log_path: Path, pins_path: Path, source: Path?, short: Length?) {
 
   claim if succeeds { print_names.calls.size == 1 }
 
-  history = load_log(log_path)
+  var log = log_file.load(log_path)
   saved = if source is some(path) {
-    pinning.rename_from(path, pins_path, history)
+    pinning.rename_from(path, pins_path, log.history)
   } else {
-    pinning.rename_in_editor(log_path, pins_path, history)
+    pinning.rename_in_editor(log_path, edit log, pins_path)
   }
 
-  naming = Naming.new(history, saved, short)
-  attached = history.attached_boards()
-  warn(naming, history.plugs, attached)
+  naming = Naming.new(log.history, saved, short)
+  attached = log.history.attached_boards()
+  warn(naming, log.history.plugs, attached)
   print_names(naming, attached)
 }
 

@@ -10,6 +10,7 @@ import user
 import ./devices { Device }
 import ./draft { Rejected }
 import ./lines { Mistake }
+import ./log_file { LogFile }
 import ./messages { Stopped, say, say_at, say_no_pins, stop_at }
 import ./names { Naming }
 import ./pin_file
@@ -44,13 +45,21 @@ fn check_draft(path: Path, inputs: [Path]) {
   }
 }
 
-// The editor shows the `listed` twins, but the draft may pin any of the `conflicts`. Returns false
-// if the user has no editor.
+// The log has been reloaded since the editor closed, and this is what it had.
+spec fn is_up_to_date(history: Replay, log_path: Path) -> Bool {
+  (after edit_text(_) returned _ { LogFile.reload returned _ })
+    and every LogFile.reload(log, from) returned _ {
+      from == log_path and identical(log.history, history)
+    }
+}
+
+// The editor shows the `listed` twins, but the draft may pin any in the log that isn't `pinned`.
+// Returns false if the user has no editor.
 pub fn ask(
   log_path: Path,
+  edit log: LogFile,
   pins_path: Path,
-  plugs: [Device],
-  conflicts: [Device],
+  pinned: Pins,
   listed: [Device],
 ) -> Bool {
   // What the user wrote is saved as the draft first, and is only removed once its pins are saved.
@@ -64,20 +73,28 @@ pub fn ask(
   }
 
   // So does one with a line that may have a name on the wrong side of its =.
-  claim if any edit_text(_) returned some(edited) { draft.has_stray_line(edited, plugs) } {
+  claim if any edit_text(_) returned some(edited) {
+    draft.has_stray_line(edited, log.history.plugs)
+  } {
     fails and discard_draft never called
   }
 
   // The editor shows every listed twin, and only a draft for the conflicts goes into the pin file.
   claim before edit_text(shown) { draft.lists_all(shown, listed) }
-  claim before save_pins(path, saved, boards, allowed) {
-    path == pins_path
-      and boards == plugs
-      and allowed == conflicts
-      and last edit_text returned edited
-      and edited == saved
+  claim before save_pins(path, saved, _, _) {
+    path == pins_path and last edit_text returned edited and edited == saved
   }
 
+  // The draft is judged by the log as it is once the editor has closed.
+  claim before save_pins(_, _, boards, allowed) {
+    any LogFile.reload(later, _) returned _ {
+      is_up_to_date(later.history, log_path)
+        and boards == later.history.plugs
+        and allowed == Naming.new(later.history, pinned).conflicts(boards)
+    }
+  }
+
+  claim if succeeds and result { is_up_to_date(log.history, log_path) }
   claim if succeeds and result { save_pins returned _ }
   claim if succeeds and not result { last edit_text returned none }
 
@@ -122,7 +139,9 @@ pub fn ask(
 
   // The draft is saved before it's judged, so that no failure from here on can lose it.
   keep_draft(draft_path, earlier, text, inputs)
-  save_pins(pins_path, text, plugs, conflicts) catch failure {
+  reload_log(log_path, edit log, draft_path)
+  conflicts = Naming.new(log.history, pinned).conflicts(log.history.plugs)
+  save_pins(pins_path, text, log.history.plugs, conflicts) catch failure {
     match failure {
       Rejected(rejected) => for mistake in rejected.mistakes { say_at(draft_path, mistake) }
       Mistake(mistake) => say_at(pins_path, mistake)
@@ -218,6 +237,14 @@ fn keep_draft(path: Path, earlier: Snapshot, text: Str, inputs: [Path]) {
     say("your draft couldn't be saved, so here it is:")
     io.print_error(text.trim_end())
     fail error
+  }
+}
+
+// For after the user's text has been kept.
+fn reload_log(log_path: Path, edit log: LogFile, draft_path: Path) {
+  log.reload(log_path) catch failure {
+    say("your draft is kept in {draft_path}")
+    fail failure
   }
 }
 
@@ -344,7 +371,7 @@ pub fn rename_from(source: Path, pins_path: Path, history: Replay) -> Pins {
 }
 
 // Has the user rename the attached boards in their editor, and returns the new pins.
-pub fn rename_in_editor(log_path: Path, pins_path: Path, history: Replay) -> Pins {
+pub fn rename_in_editor(log_path: Path, edit log: LogFile, pins_path: Path) -> Pins {
   // What the user wrote is kept first, and is only removed once the rename is saved.
   claim after edit_text(_) returned some(edited) { keep_draft(text: edited) called }
   claim before save_rename(_, _, _, saved) { keep_draft(text: saved) returned _ }
@@ -352,11 +379,12 @@ pub fn rename_in_editor(log_path: Path, pins_path: Path, history: Replay) -> Pin
   claim before keep_draft(path, _, _, _) { path == rename_beside(pins_path) }
   claim before discard_draft(path, _, _) { path == rename_beside(pins_path) }
 
-  // The pin file is read once, before the editor opens, and the rename is judged against that.
+  // The pin file is read once, before the editor opens, and the rename is judged against that
+  // and against the log as it is once the editor has closed.
   claim before find_pins(path) { path == pins_path and edit_text never called }
   claim before save_rename(path, found, replayed, saved) {
     path == pins_path
-      and identical(replayed, history)
+      and is_up_to_date(replayed, log_path)
       and last find_pins returned opened
       and identical(found, opened)
       and last edit_text returned edited
@@ -365,11 +393,12 @@ pub fn rename_in_editor(log_path: Path, pins_path: Path, history: Replay) -> Pin
   }
 
   claim if succeeds { last save_rename returned saved and identical(result, saved) }
+  claim if succeeds { is_up_to_date(log.history, log_path) }
   claim never uses files except [files.read, edit_text, keep_draft, save_rename, discard_draft]
 
-  boards = history.attached_boards()
+  boards = log.history.attached_boards()
   found = find_pins(pins_path)
-  naming = Naming.new(history, found.pins)
+  naming = Naming.new(log.history, found.pins)
   draft_path = rename_beside(pins_path)
   inputs = [log_path, pins_path]
   check_draft(draft_path, inputs)
@@ -386,13 +415,14 @@ pub fn rename_in_editor(log_path: Path, pins_path: Path, history: Replay) -> Pin
   }
 
   keep_draft(draft_path, earlier, text, inputs)
+  reload_log(log_path, edit log, draft_path)
   saved = {
     // A save would notice this too, but a rename that changes nothing doesn't save.
     if file_changes.snapshot(pins_path).bytes != found.snapshot.bytes {
       fail io.error(pins_path, :changed)
     }
 
-    save_rename(pins_path, found, history, text)
+    save_rename(pins_path, found, log.history, text)
   } catch failure {
     match failure {
       Rejected(rejected) => for mistake in rejected.mistakes { say_at(draft_path, mistake) }
