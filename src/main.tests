@@ -621,6 +621,8 @@ fn rename_from(text: [u8], options: Str = "") -> CommandResult {
 
 fn removed(pin: Str) -> Text { "stable-names: removed the pin {pin}\n" }
 
+fn changed(pin: Str, name: Str) -> Text { "stable-names: changed the pin {pin} to {name}\n" }
+
 const not_renamed = "stable-names: nothing was renamed\n"
 
 test "twins get their names back after their hub is moved" {
@@ -811,13 +813,13 @@ const pins_changed =
 
 test "a rename is rejected if the pin file changed while the editor was open" {
   text = each("1 A = top\n", "1 A = left\n", "oops\n")
-  changed = each(none, some(copy "1 A = left\n#".bytes), some(blank_eeprom))
+  later = each(none, some(copy "1 A = left\n#".bytes), some(blank_eeprom))
   with_files(twins, "1 A = left\n", () => {
     (process, path) = start_renaming()
     write_file(path, text)
-    if changed is some(bytes) { write_file("pins", bytes) } else { remove_file("pins") }
+    if later is some(bytes) { write_file("pins", bytes) } else { remove_file("pins") }
     expect finish(process) == CommandResult { exit_code: 1, stderr: pins_changed + rename_kept }
-    expect read_file_bytes("pins") == changed and read_file("pins.rename") == text
+    expect read_file_bytes("pins") == later and read_file("pins.rename") == text
   })
 }
 
@@ -898,6 +900,40 @@ test "a name that's typed anywhere on a rename's line is given, or else the text
       expect result.exit_code == 1 and result.stdout == ""
       expect read_file("pins") == "{board} = old\n" and read_file("pins.rename") == text
     }
+  })
+}
+
+const left_unchanged = "stable-names: nothing was renamed, since you left the text as it opened; "
+  + "change it (a comment will do), or delete pins.rename\n"
+
+test "quitting the editor doesn't carry out a kept rename" {
+  kept = each("1 A = old\n2 B =\n", "1 A = old")
+  with_files("plug 1 A\nplug 2 B\n", "* A = new\n* B = b\n", () => {
+    write_file("pins.rename", kept)
+    expect finish(start_renaming().0) == CommandResult { exit_code: 1, stderr: left_unchanged }
+    expect read_file("pins") == "* A = new\n* B = b\n" and read_file("pins.rename") == kept
+  })
+}
+
+test "a comment is enough to carry out a kept rename, which reports the name that it replaces" {
+  with_files("plug 1 A\nplug 2 B\n", "* A = new\n* B = b\n", () => {
+    write_file("pins.rename", "1 A = old\n2 B =\n")
+    expect run_renaming("1 A = old\n2 B =\n# checked\n") == CommandResult {
+      stdout: "1 A = old\n2 B = serial-B\n",
+      stderr: changed("* A = new", "old") + removed("* B = b"),
+    }
+
+    expect read_file("pins") == "* A = old\n" and read_file("pins.rename") is none
+  })
+}
+
+test "a new rename that's left as it opened prints the names from the files as they are by then" {
+  with_files("plug 1 A\n", "* A = old\n", () => {
+    (process, _) = start_renaming()
+    write_file("log", "plug 1 A\nunplug 1\nplug 2 A\n")
+    write_file("pins", "* A = new\n")
+    expect finish(process) == CommandResult { stdout: "2 A = new\n" }
+    expect read_file("pins") == "* A = new\n" and read_file("pins.rename") is none
   })
 }
 
