@@ -1608,10 +1608,19 @@ fn own_name(board: Board, log: ModelLog, pinned: [ModelPin]) -> Text {
   if pinned.any(pin => pin.name == name) { name } else { "" }
 }
 
-data ModelRename { pins: List<ModelPin> = [], removed: List<ModelPin> = [] }
+// What a rename has to say about each pin that isn't as it was.
+fn model_reports(before: [ModelPin], after: [ModelPin]) -> Text {
+  before
+    .filter(pin => not after.has(pin))
+    .map(pin => match model_pin(after, pin.port, pin.serial) {
+      some(name) => changed(pin_text([pin]).trim(), name)
+      none => removed(pin_text([pin]).trim())
+    })
+    .join("")
+}
 
-// What a rename does, or none if it has to be rejected.
-fn model_rename(log: ModelLog, pinned: [ModelPin], draft: [ModelPin]) -> ModelRename? {
+// The pins after a rename, or none if it has to be rejected.
+fn model_rename(log: ModelLog, pinned: [ModelPin], draft: [ModelPin]) -> List<ModelPin>? {
   named = draft.filter(line => line.name != "")
   unlisted = log.attached().filter(board => draft.all(line => line.board() != board))
   if draft.any(line => not log.attached().has(line.board()))
@@ -1621,20 +1630,20 @@ fn model_rename(log: ModelLog, pinned: [ModelPin], draft: [ModelPin]) -> ModelRe
     return none
   }
 
-  var after = ModelRename {}
+  var after = List<ModelPin>()
   for pin in pinned {
     match draft.first_where(line => own_name(line.board(), log, pinned) == pin.name) {
-      some(line) if line.name == "" => after.removed.push(pin)
-      some(line) => after.pins.push(ModelPin { ..pin, name: line.name })
-      none if named.any(line => line.name == pin.name) => after.removed.push(pin)
-      none => after.pins.push(pin)
+      some(line) if line.name == "" => {}
+      some(line) => after.push(ModelPin { ..pin, name: line.name })
+      none if named.any(line => line.name == pin.name) => {}
+      none => after.push(pin)
     }
   }
 
   for line in named.filter(line => own_name(line.board(), log, pinned) == "") {
     is_anywhere =
       is_unique(line.serial, log, pinned) and pinned.all(pin => pin.serial != line.serial)
-    after.pins.push(ModelPin { ..line, port: if is_anywhere { 0 } else { line.port } })
+    after.push(ModelPin { ..line, port: if is_anywhere { 0 } else { line.port } })
   }
 
   after
@@ -1682,13 +1691,13 @@ test "a rename matches a plain model" (
     }
 
     if model_rename(later, pinned, draft) is some(after) {
-      listing = model_result(later, after.pins, only_now: true, short: short)
-      reports = after.removed.map(pin => removed(pin_text([pin]).trim())).join("")
+      listing = model_result(later, after, only_now: true, short: short)
+      reports = model_reports(pinned, after)
       expect result == CommandResult { ..listing, stderr: reports + listing.stderr }
-      expect read_file("pins") == pin_text(after.pins) and read_file("pins.rename") is none
+      expect read_file("pins") == pin_text(after) and read_file("pins.rename") is none
       expect run_command("log pins --now --no-edit {short_option(short)}") == listing
       for line in draft.filter(line => line.name != "") {
-        expect printed_name(line.board(), later, after.pins, short) == line.name
+        expect printed_name(line.board(), later, after, short) == line.name
       }
     } else {
       expect result.exit_code == 1 and result.stdout == ""
@@ -1696,5 +1705,32 @@ test "a rename matches a plain model" (
       expect read_file("pins") == pin_text(pinned)
       expect read_file("pins.rename") == if in_editor { some(text) } else { none }
     }
+  })
+}
+
+test "a rename that's left as it opened changes no file, whatever has happened meanwhile" (
+  steps: List<Step>,
+  wishes: List<Wish>,
+  kept: List<Wish>?,
+  meanwhile: Meanwhile,
+  later_wishes: List<Wish>,
+  short: Small,
+) {
+  later = each_later_log(steps, meanwhile)
+  later_pins = model_pins(each(wishes, later_wishes))
+  kept_text = kept.map(kept_wishes => pin_text(model_pins(kept_wishes)))
+  with_files(model_log(steps).text, pin_text(model_pins(wishes)), () => {
+    if kept_text is some(text) { write_file("pins.rename", text) }
+    (process, _) = start_editing(options: "--rename {short_option(short)}")
+    write_file("log", later.text)
+    write_file("pins", pin_text(later_pins))
+    expect finish(process)
+      == if kept is none {
+        model_result(later, later_pins, only_now: true, short: short)
+      } else {
+        CommandResult { exit_code: 1, stderr: left_unchanged }
+      }
+
+    expect read_file("pins") == pin_text(later_pins) and read_file("pins.rename") == kept_text
   })
 }

@@ -372,6 +372,11 @@ pub fn rename_from(source: Path, pins_path: Path, history: Replay) -> Pins {
 
 // Has the user rename the attached boards in their editor, and returns the new pins.
 pub fn rename_in_editor(log_path: Path, edit log: LogFile, pins_path: Path) -> Pins {
+  // A text that's left as it opened changes neither the pin file nor a kept text.
+  claim if any edit_text(shown) returned some(edited) { edited == shown } {
+    save_rename never called and keep_draft never called and discard_draft never called
+  }
+
   // What the user wrote is kept first, and is only removed once the rename is saved.
   claim after edit_text(_) returned some(edited) { keep_draft(text: edited) called }
   claim before save_rename(_, _, _, saved) { keep_draft(text: saved) returned _ }
