@@ -26,6 +26,7 @@ The owner has settled the first fourteen, whose answers are the numbered rules i
 11. `--now` gives each board the name that it has in the full listing.
 12. `--short` changes no pinned name and no name that comes from a port.
 13. The pin file ends up the same with `--short` as without it.
+14. A `--rename` whose text I leave as it opened never changes the pin file.
 
 ## Other rules that a user would notice
 The owner has settled these, which keep the numbers that they had as questions.
@@ -57,7 +58,8 @@ The owner has settled these, which keep the numbers that they had as questions.
 11. **Two runs can edit at once,** and no name is lost. But their joined draft may stay after both
     are accepted, with some lines twice, for the next edit to clean up.
 12. **A misplaced name that spells another board passes** in a draft, as that board's blank line.
-13. **A kept rename is reopened as it was written,** even if the pin file has changed since.
+13. **A kept rename is reopened as it was written,** even if the pin file has changed since. It's
+    carried out only if it's changed in the editor, where a comment will do.
 14. **A rename may hand one twin the other's name,** if they only take turns and its line is blank.
 
 These are the owner's rules for line endings, and for a log that changes during an edit.
@@ -80,8 +82,12 @@ These are the owner's rules for `--now` and for renames.
   no line keeps it. A pin that names no attached board is removed if its name is written.
 - A named board with no own pin gets one at the file's end. It's `* SERIAL` if the serial isn't
   duplicated and no pin had it, and otherwise it's at the board's port.
-- Each removed pin is reported. The pin file's other lines stay byte for byte, and it isn't written
-  if nothing changes. Then the run prints what `--now --no-edit` would.
+- Each pin that's removed or given another name is reported as it was. The pin file's other lines
+  stay byte for byte, and it isn't written if nothing changes. Then the run prints what
+  `--now --no-edit` would.
+- Text that's left exactly as it opened renames nothing. A kept text stays as it was, and the run
+  exits with 1 and says to change it or delete it. A new text isn't kept, and the run prints what
+  `--now --no-edit` would, even if a file has changed meanwhile.
 - A rename is rejected whole for a line that can't be read or isn't for an attached board, two lines
   for one board, one name on two lines, a name that a board with no line keeps, or a pin file that
   changed while the editor was open.
@@ -130,7 +136,9 @@ The rest are the program's own choices.
   Otherwise a run that needs the editor stops with exit code 2, and doesn't replace or remove it.
 - A rename changes just the name in a pin's line, and keeps its spacing and its line ending. A byte
   order mark stays at the file's start, even if the first pin is removed.
-- The pin file has changed if its bytes have, even in a comment. That rejects a `--rename` that would
-  itself change nothing. `--rename-from` is judged again against the new file, so two can run at
-  once.
+- The pin file has changed if its bytes have, even in a comment. That rejects a `--rename` whose
+  text was edited, even if it would change no pin. `--rename-from` is judged again against the new
+  file, so two can run at once.
+- A kept rename that's left as it opened gives exit code 1 whatever has become of the log, which
+  isn't read again. The lines that were added for the editor aren't kept.
 - A FILE for `--rename-from` that isn't UTF-8 is unreadable, like such a pin file, and gives 2.

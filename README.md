@@ -38,8 +38,8 @@ can't be read, no pin is saved and your text is kept. A log from a pipe or stand
 only once.
 
 The exit code is 0 if the names were printed, and 1 for a mistake in the log, the pins or the draft,
-a rejected rename, an editor that failed, or `--rename` with no editor. It's 2 for a wrong command
-line, or a file that can't be read or written.
+a rename that's rejected, a kept one that you left as it opened, an editor that failed, or `--rename`
+with no editor. It's 2 for a wrong command line, or a file that can't be read or written.
 
 ## Short names
 With `--short N`, a name that's generated from a serial uses only its last N characters. N is from 1
@@ -79,16 +79,22 @@ names can be swapped.
 | write the name of a pin that names no attached board | That pin is removed. |
 | give a board no line | It keeps its own pin. |
 
-The pin file's other lines stay as they are. Nothing is renamed if a line can't be read or isn't for
-an attached board, two lines have one board or one name, a line takes a name that a board with no
-line keeps, or the pin file changed while the editor was open. The editor's text is then kept, as
-`pins.rename` here, and the next `--rename` opens it again. `--rename` can't go with `--no-edit` or
-`--rename-from`.
+Each pin that's removed or changed is reported as it was, and the pin file's other lines stay as they
+are.
+
+Nothing is renamed if a line can't be read or isn't for an attached board, two lines have one board
+or one name, a line takes a name that a board with no line keeps, or the pin file changed while the
+editor was open. The editor's text is then kept, as `pins.rename` here, and the next `--rename` opens
+it again. `--rename` can't go with `--no-edit` or `--rename-from`.
+
+If you leave the text exactly as it opened, nothing is renamed. A new text is dropped, and the names
+are printed from the files as they are by then. A kept text stays, and the run exits with 1. To carry
+it out, change it (a comment will do). To be rid of it, delete `pins.rename`.
 
 Renames have two limits:
-- A kept text is reopened as you wrote it. If the pin file has changed since, saving it unread puts
-  the old names back, and a line that was blank removes a pin that's been made meanwhile. Quitting
-  the editor without saving does the same. So check its lines first, or delete `pins.rename`.
+- A kept text is reopened as you wrote it. If the pin file has changed since, carrying it out puts
+  the old names back, and a line that was blank removes a pin that's been made meanwhile. So check
+  its lines first.
 - A blank can give one twin the other's name. Say that `1 A = left` and `2 A = right` only take
   turns, and `2 A` is attached. A blank on its line removes `right`, so A no longer counts as
   duplicated, and that board is named `left`. Giving one of those names to another board can do the
@@ -194,8 +200,9 @@ given lines.
 - The attached boards are then printed, with their names under the new pins.
 - The text for the editor has a line for each attached board, with its pinned name or a blank. A kept
   text gets such a line for each board that it doesn't mention.
-- What you wrote in the editor is kept before the pin file is touched, and that run removes it only
-  after the rename has been saved.
+- If you leave the editor's text as it opened, neither the pin file nor a kept text is written or
+  removed. Any other text is kept before the pin file is touched, and that run removes it only after
+  the rename has been saved.
 
 The proofs are about runs that don't panic or run out of memory. They trust the standard library to
 read, write and remove files, run the editor and print. "What you wrote" is the text that the editor

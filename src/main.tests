@@ -172,10 +172,13 @@ fn start_editing(code: Int = 0, wait: Duration = 1m, options: Str = "") -> (Host
   Exec.register("sh", Script { steps: [:sleep(wait)], code })
   process = start_command("EDITOR=vi log pins {options}")
   _ = tasks.sleep(1s)
-  path = main_host().edit_disk(
+  (process, editor_file() else panic("the editor has no file"))
+}
+
+fn editor_file() -> Text? {
+  main_host().edit_disk(
     disk => disk.files.keys().last_where(name => name.ends_with(".pins")).map(name => copy name)
   )
-  (process, path else panic("the editor has no file"))
 }
 
 fn finish(process: HostProcess) -> CommandResult {
@@ -644,8 +647,12 @@ test "one rename swaps, removes, moves and changes names, and they last into ano
     text = "1-1 A = right\n1-2 A = left\n1-3 =\n1-5 NEW = dut\n1-6 C = dmm\n1-7 = probe\n"
     stdout = "1-1 A = right\n1-2 A = left\n1-3 = port-1-3\n1-4 B = scope\n1-5 NEW = dut\n"
       + "1-6 C = dmm\n1-7 = probe\n"
-    expect rename_from(text)
-      == CommandResult { stdout, stderr: removed("1-3 = probe") + removed("* OLD = dut") }
+    stderr = changed("1-1 A = left", "right")
+      + changed("1-2 A = right", "left")
+      + removed("1-3 = probe")
+      + removed("* OLD = dut")
+      + changed("* C = meter", "dmm")
+    expect rename_from(text) == CommandResult { stdout, stderr }
     expect read_file("pins")
       == "1-1 A = right\n1-2 A = left\n* B = scope\n* C = dmm\n* NEW = dut\n1-7 = probe\n"
 
@@ -766,7 +773,7 @@ test "--rename shows each attached board with its pinned name, and the spare pin
     write_file(path, "4 B = scope\n3 =\n1 A = left\n")
     expect finish(process) == CommandResult {
       stdout: "4 B = scope\n3 = port-3\n1 A = left\n",
-      stderr: removed("9 A = left"),
+      stderr: changed("* B = dut", "scope") + removed("9 A = left"),
     }
 
     expect read_file("pins") == "* C = spare\n* B = scope\n1 A = left\n"
@@ -803,7 +810,8 @@ test "a rejected rename is kept, and reopened with the names of the boards that 
     (process, path) = start_renaming()
     expect read_file(path) == text + "\n2 A = right\n3 = \n"
     write_file(path, "1 A = top\n2 A = right\n3 = \n")
-    expect finish(process) == CommandResult { stdout: "1 A = top\n2 A = right\n3 = port-3\n" }
+    stdout = "1 A = top\n2 A = right\n3 = port-3\n"
+    expect finish(process) == CommandResult { stdout, stderr: changed("1 A = left", "top") }
     expect read_file("pins.rename") is none
   })
 }
@@ -868,18 +876,33 @@ test "one rename doesn't lose the text that another has kept" {
   })
 }
 
+// The same as run_renaming, for a run that may be held up, or never get as far as its editor.
+fn try_renaming(text: Str) -> CommandResult {
+  Exec.register("sh", Script { steps: [:sleep(1m)] })
+  (result, _) = tasks.all(
+    () => run_command("EDITOR=vi log pins --rename"),
+    () => {
+      _ = tasks.sleep(30s)
+      if editor_file() is some(path) { write_file(path, text) }
+    },
+  )
+
+  result
+}
+
 test "after a crash or a disk failure, a rename is either saved whole or still kept" {
   before = "1 A = left\n9 A = right\n"
   text = "1 A = right\n2 A = left\n"
   with_files(twins, before, () => {
     write_file("pins.rename", text)
-    Exec.register("sh", Script {})  // This editor leaves the text as it is.
-    result = simulate(() => run_command("EDITOR=vi log pins --rename"))
+    checked = text + "# checked\n"
+    result = simulate(() => try_renaming(checked))
 
     is_saved = read_file("pins") == text
-    expect is_saved or (read_file("pins") == before and read_file("pins.rename") == text)
+    is_kept = read_file("pins.rename") == text or read_file("pins.rename") == checked
+    expect is_saved or (read_file("pins") == before and is_kept)
     expect is_saved or result.exit_code != 0
-    expect run_command("EDITOR=vi log pins --rename").stdout == text
+    expect run_renaming(checked + "# again\n").stdout == text
   })
 }
 
@@ -895,7 +918,8 @@ test "a name that's typed anywhere on a rename's line is given, or else the text
   with_files("plug {board} {name}\nunplug usb-1\nplug {board}\n", "{board} = old\n", () => {
     result = run_renaming(text)
     if at >= line.size - 1 {
-      expect result == CommandResult { stdout: "{line}{name}\n" }
+      stderr = if name == "old" { "" } else { changed("{board} = old", name) }
+      expect result == CommandResult { stdout: "{line}{name}\n", stderr }
     } else {
       expect result.exit_code == 1 and result.stdout == ""
       expect read_file("pins") == "{board} = old\n" and read_file("pins.rename") == text
@@ -934,6 +958,30 @@ test "a new rename that's left as it opened prints the names from the files as t
     write_file("pins", "* A = new\n")
     expect finish(process) == CommandResult { stdout: "2 A = new\n" }
     expect read_file("pins") == "* A = new\n" and read_file("pins.rename") is none
+  })
+}
+
+test "a new rename that's left as it opened isn't kept, even if a file has gone bad" {
+  (file, message) = each(
+    ("log", "expected plug PORT [SERIAL], unplug PORT [SERIAL] or reboot"),
+    ("pins", "expected PORT [SERIAL] = NAME"),
+  )
+  with_files(twins, "", () => {
+    (process, _) = start_renaming()
+    write_file(file, "oops\n")
+    expect finish(process)
+      == CommandResult { exit_code: 1, stderr: "stable-names: {file}:1: {message}\n" }
+    expect read_file("pins.rename") is none
+  })
+}
+
+test "a rename that's left as it opened says just once that the pin file is missing" {
+  with_files("plug 1 A\n", "", () => {
+    if each(true, false) { remove_file("pins") }
+    (process, _) = start_renaming()
+    if read_file("pins") is not none { remove_file("pins") }
+    expect finish(process) == run_command("log pins --now --no-edit")
+    expect read_file("pins") is none
   })
 }
 
@@ -1026,7 +1074,7 @@ test "a rename's file may have CR LF line endings, but not CR alone" {
     expect rename_from("# bench\r1 A = lost\r")
       == CommandResult { exit_code: 1, stderr: bad_ending("new", 1) + not_renamed }
     expect rename_from("# bench\r\n1 A = dut\r\n2 B = scope\r\n")
-      == CommandResult { stdout: "1 A = dut\n2 B = scope\n" }
+      == CommandResult { stdout: "1 A = dut\n2 B = scope\n", stderr: changed("* A = old", "dut") }
     expect read_file("pins") == "# bench\r\n* A = dut\r\n* B = scope\r\n"
   })
 }

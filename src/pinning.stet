@@ -286,14 +286,14 @@ type Found { snapshot: Snapshot, file: Text, pins: Pins }
   claim @file.bytes == (@snapshot.bytes else [])
   claim pin_file.are_pins(pin_file.rows(@file)) and pin_file.lists(pin_file.rows(@file), @pins)
 
-fn find_pins(path: Path) -> Found {
+fn find_pins(path: Path, was_missing: Bool = false) -> Found {
   claim before file_changes.snapshot(from, _) { from == path }
   claim if succeeds {
     last file_changes.snapshot returned seen and seen.bytes == result.snapshot.bytes
   }
 
   snapshot = file_changes.snapshot(path)
-  if snapshot.bytes is none { say_no_pins(path) }
+  if snapshot.bytes is none and not was_missing { say_no_pins(path) }
   file = (snapshot.bytes else []).utf8() else fail io.error(path, :not_utf8)
   saved = pin_file.read(file) catch mistake { fail stop_at(path, mistake) }
   Found { snapshot, file, pins: saved }
@@ -330,7 +330,10 @@ fn save_rename(path: Path, found: Found, history: Replay, text: Str) -> Pins {
   }
 
   for target, name in found.pins.names {
-    if not saved.names.has(target) { say("removed the pin {target} = {name}") }
+    match saved.names.get(target) {
+      none => say("removed the pin {target} = {name}")
+      some(new) => if new != name { say("changed the pin {target} = {name} to {new}") }
+    }
   }
 
   saved
@@ -338,7 +341,7 @@ fn save_rename(path: Path, found: Found, history: Replay, text: Str) -> Pins {
 
 // Carries out the rename that's in the file `source`, and returns the new pins.
 pub fn rename_from(source: Path, pins_path: Path, history: Replay) -> Pins {
-  claim before find_pins(path) { path == pins_path }
+  claim before find_pins(path, _) { path == pins_path }
   claim before save_rename(path, found, replayed, saved) {
     path == pins_path
       and identical(replayed, history)
@@ -370,23 +373,34 @@ pub fn rename_from(source: Path, pins_path: Path, history: Replay) -> Pins {
   }
 }
 
-// Has the user rename the attached boards in their editor, and returns the new pins.
+// The user left a rename's text as it opened.
+spec fn is_left_alone() -> Bool {
+  any edit_text(shown) returned some(edited) { edited == shown }
+}
+
+// Has the user rename the attached boards in their editor, and returns the pins afterward.
 pub fn rename_in_editor(log_path: Path, edit log: LogFile, pins_path: Path) -> Pins {
   // A text that's left as it opened changes neither the pin file nor a kept text.
-  claim if any edit_text(shown) returned some(edited) { edited == shown } {
+  claim if is_left_alone() {
     save_rename never called and keep_draft never called and discard_draft never called
   }
 
   // What the user wrote is kept first, and is only removed once the rename is saved.
-  claim after edit_text(_) returned some(edited) { keep_draft(text: edited) called }
+  claim after edit_text(shown) returned some(edited) {
+    edited == shown or keep_draft(text: edited) called
+  }
+
   claim before save_rename(_, _, _, saved) { keep_draft(text: saved) returned _ }
   claim before discard_draft(_, discarded, _) { save_rename(text: discarded) returned _ }
   claim before keep_draft(path, _, _, _) { path == rename_beside(pins_path) }
   claim before discard_draft(path, _, _) { path == rename_beside(pins_path) }
 
-  // The pin file is read once, before the editor opens, and the rename is judged against that
-  // and against the log as it is once the editor has closed.
-  claim before find_pins(path) { path == pins_path and edit_text never called }
+  // A rename is judged against the pin file as it was before the editor opened, and against the log
+  // as it is once the editor has closed.
+  claim before find_pins(path, _) {
+    path == pins_path and (edit_text never called or is_left_alone())
+  }
+
   claim before save_rename(path, found, replayed, saved) {
     path == pins_path
       and is_up_to_date(replayed, log_path)
@@ -397,7 +411,11 @@ pub fn rename_in_editor(log_path: Path, edit log: LogFile, pins_path: Path) -> P
       and save_rename never called
   }
 
-  claim if succeeds { last save_rename returned saved and identical(result, saved) }
+  claim if succeeds {
+    (last save_rename returned saved and identical(result, saved))
+      or (is_left_alone() and last find_pins returned latest and identical(result, latest.pins))
+  }
+
   claim if succeeds { is_up_to_date(log.history, log_path) }
   claim never uses files except [files.read, edit_text, keep_draft, save_rename, discard_draft]
 
@@ -417,6 +435,21 @@ pub fn rename_in_editor(log_path: Path, edit log: LogFile, pins_path: Path) -> P
   text = edit_text(opening) else {
     say("set VISUAL or EDITOR to rename boards, or use --rename-from")
     fail Stopped {}
+  }
+
+  // The user may have quit because the lines were stale.
+  if text == opening {
+    if earlier.bytes is not none {
+      say(
+        "nothing was renamed, since you left the text as it opened; "
+          + "change it (a comment will do), or delete {draft_path}"
+      )
+      fail Stopped {}
+    }
+
+    log.reload(log_path)
+    if log_file.is_stream(pins_path) { return found.pins }
+    return find_pins(pins_path, was_missing: found.snapshot.bytes is none).pins
   }
 
   keep_draft(draft_path, earlier, text, inputs)

@@ -46,7 +46,8 @@ test "$(grep -c 'removed the pin q' err)" -eq 50000
 test "$(wc -l < moved)" -eq 100000
 
 # In the editor, every one of those pins gets another name.
-EDITOR="sed -i 's/ = / = new-/'" "$PROGRAM" attached moved --rename > out
+EDITOR="sed -i 's/ = / = new-/'" "$PROGRAM" attached moved --rename > out 2> err
+test "$(grep -c 'changed the pin' err)" -eq 100000
 sed 's/ = / = new-/' new | cmp - out
 test "$(grep -c ' = new-' moved)" -eq 100000
 test ! -e moved.rename

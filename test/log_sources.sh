@@ -35,3 +35,8 @@ expect_names '' '{ cat log; rm fifo; } > fifo & "$PROGRAM" fifo'
 expect_names '3 = port-3\n' '"$PROGRAM" log'
 expect_names '3 = port-3\n' '"$PROGRAM" < log log'
 expect_names '3 = port-3\n' '"$PROGRAM" 3< log /dev/fd/3'
+
+# A rename that's left as it opened reads the pin file again too, unless that's a pipe.
+echo 'plug 1 A' > log
+echo '* A = dut' | EDITOR=true "$PROGRAM" log /dev/fd/3 --rename 3<&0 > out
+echo '1 A = dut' | diff - out
