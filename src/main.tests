@@ -743,6 +743,22 @@ test "two renames at once act as if they took turns" {
   })
 }
 
+test "a pin that's gone is reported, even if the folder's sync then fails" {
+  with_files("plug 1 A\nplug 2 B\n", "* OLD = dut\n* B = b\n* C = c\n", () => {
+    write_file("new", "1 A = dut\n2 B = scope\n")
+    set_disk_fault(:error_after(1))  // The new file is synced first.
+    result = run_command("log pins --rename-from new")
+    set_disk_fault(:ok)
+    expect read_file("pins") == "* B = scope\n* C = c\n* A = dut\n"
+    expect result == CommandResult {
+      exit_code: 2,
+      stderr: "stable-names: may have removed the pin * OLD = dut\n"
+        + "stable-names: may have changed the pin * B = b to scope\n"
+        + "stable-names: pins: the system reported an error\n",
+    }
+  })
+}
+
 // Starts --rename, and returns it with the file that its editor has open.
 fn start_renaming(wait: Duration = 1m) -> (HostProcess, Text) {
   start_editing(wait: wait, options: "--rename")
