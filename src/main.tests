@@ -922,6 +922,25 @@ test "after a crash or a disk failure, a rename is either saved whole or still k
   })
 }
 
+test "whatever fails, a rename that isn't killed reports each pin that it removed or changed" {
+  in_editor = each(true, false)
+  before = "1 A = left\n2 A = right\n* OLD = dut\n9 = probe\n"
+  text = "1 A = dut\n2 A =\n"
+  with_files(twins, before, () => {
+    write_file("new", text)
+    result = simulate(() => {
+      if in_editor { try_renaming(text) } else { run_command("log pins --rename-from new") }
+    })
+
+    after = read_file("pins") else panic("the pin file is gone")
+    for pin in before.lines() {
+      expect after.lines().has(pin) or result.stderr.contains(pin) or result.exit_code == 137
+    }
+
+    expect not result.stderr.contains("probe")
+  })
+}
+
 test "a name that's typed anywhere on a rename's line is given, or else the text is kept" (
   name: Name,
   place: u8,
