@@ -27,6 +27,7 @@ The owner has settled the first fourteen, whose answers are the numbered rules i
 12. `--short` changes no pinned name and no name that comes from a port.
 13. The pin file ends up the same with `--short` as without it.
 14. A `--rename` whose text I leave as it opened never changes the pin file.
+15. Unless it's killed, a rename reports every pin that it removed or changed.
 
 ## Other rules that a user would notice
 The owner has settled these, which keep the numbers that they had as questions.
@@ -85,6 +86,8 @@ These are the owner's rules for `--now` and for renames.
 - Each pin that's removed or given another name is reported as it was. The pin file's other lines
   stay byte for byte, and it isn't written if nothing changes. Then the run prints what
   `--now --no-edit` would.
+- If the pin file can't be saved, the run exits with 2, and reports each pin that it may have removed
+  or changed.
 - Text that's left exactly as it opened renames nothing. A kept text stays as it was, and the run
   exits with 1 and says to change it or delete it. A new text isn't kept, and the run prints what
   `--now --no-edit` would, even if a file has changed meanwhile.
@@ -141,4 +144,5 @@ The rest are the program's own choices.
   file, so two can run at once.
 - A kept rename that's left as it opened gives exit code 1 whatever has become of the log, which
   isn't read again. The lines that were added for the editor aren't kept.
+- Any error in saving a rename gets those "may have" reports, even if the pin file is still as it was.
 - A FILE for `--rename-from` that isn't UTF-8 is unreadable, like such a pin file, and gives 2.

@@ -80,7 +80,8 @@ names can be swapped.
 | give a board no line | It keeps its own pin. |
 
 Each pin that's removed or changed is reported as it was, and the pin file's other lines stay as they
-are.
+are. If the save fails, the file may be the old one or the new one, so you're told which pins may have
+been removed or changed.
 
 Nothing is renamed if a line can't be read or isn't for an attached board, two lines have one board
 or one name, a line takes a name that a board with no line keeps, or the pin file changed while the

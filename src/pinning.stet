@@ -14,7 +14,7 @@ import ./log_file { LogFile }
 import ./messages { Stopped, say, say_at, say_no_pins, stop_at }
 import ./names { Naming }
 import ./pin_file
-import ./pins { Pins }
+import ./pins { Name, Pins, Target }
 import ./rename
 import ./replay { Replay }
 
@@ -299,6 +299,26 @@ fn find_pins(path: Path, was_missing: Bool = false) -> Found {
   Found { snapshot, file, pins: saved }
 }
 
+fn report_pin(target: Target, name: Name, new_name: Name?, is_sure: Bool) {
+  doubt = if is_sure { "" } else { "may have " }
+  match new_name {
+    none => say("{doubt}removed the pin {target} = {name}")
+    some(new) => say("{doubt}changed the pin {target} = {name} to {new}")
+  }
+}
+
+// These messages are the user's only record of the pins that are lost.
+fn report_lost(before: Pins, after: Pins, is_sure: Bool) {
+  claim every target, name in before.names {
+    after.names.get(target) == name or report_pin(target, name) called
+  }
+
+  for target, name in before.names {
+    new_name = after.names.get(target)
+    if new_name != name { report_pin(target, name, new_name, is_sure) }
+  }
+}
+
 // Returns the new pins. Fails with :changed, and saves nothing, if the file is no longer as found.
 fn save_rename(path: Path, found: Found, history: Replay, text: Str) -> Pins {
   // The file is replaced at most once, with all of the rename, and only if that changes it.
@@ -317,23 +337,34 @@ fn save_rename(path: Path, found: Found, history: Replay, text: Str) -> Pins {
       and (renamed == found.file or Snapshot.replace_if_unchanged returned _)
   }
 
+  // Once a write has been tried, its lost pins are reported, unless it was refused as :changed.
+  claim after Snapshot.replace_if_unchanged(_, _, _, _) returned _ { report_lost called }
+  claim after Snapshot.replace_if_unchanged(_, _, _, _) failed error {
+    error.reason == :changed or report_lost called
+  }
+
+  claim before report_lost(from, to, _) {
+    identical(from, found.pins)
+      and rename.apply(found.file, found.pins, history, text) returns renamed
+      and identical(to, pin_file.read(renamed))
+  }
+
   claim never uses files except [Snapshot.replace_if_unchanged, io.sync, io.sync_parent]
 
   renamed = rename.apply(found.file, found.pins, history, text)
   saved = pin_file.read(renamed) catch _ { panic("a rename leaves a valid pin file") }
   if renamed != found.file {
-    found.snapshot.replace_if_unchanged(path, renamed)
+    found.snapshot.replace_if_unchanged(path, renamed) catch error {
+      // The error may have come after the file was replaced, as when its folder is synced.
+      if error.reason != :changed { report_lost(found.pins, saved, is_sure: false) }
+      fail error
+    }
+
+    report_lost(found.pins, saved, is_sure: true)
   } else if found.snapshot.bytes is not none {
     // This may be a second try, after a run that replaced the file but couldn't sync it.
     io.sync(path)
     io.sync_parent(path)
-  }
-
-  for target, name in found.pins.names {
-    match saved.names.get(target) {
-      none => say("removed the pin {target} = {name}")
-      some(new) => if new != name { say("changed the pin {target} = {name} to {new}") }
-    }
   }
 
   saved
