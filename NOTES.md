@@ -1,13 +1,12 @@
 # Notes
 
 ## Open questions about the spec
-The owner has settled the first fourteen, whose answers are the numbered rules in the last section.
+The owner has settled the first fifteen, whose answers are the numbered rules in the last section.
 
-15. **What should `--short` do when two attached boards' serials end alike?** With `--short 2`,
-    `A17` and `B17` would both be `serial-17`, against rule 3. So both keep their long names, for
-    the whole log because of rule 1, and each gets a warning. A board's name can therefore differ
-    between a log that has the other board and one that doesn't. The alternatives are to use just
-    enough more characters, or to refuse the run.
+16. **Should other line separators be mistakes too, as a carriage return is?** Today a comment may
+    hold U+0085, U+2028, U+2029, a form feed or a vertical tab. So if an editor ended every line with
+    one of those, a draft or a rename would be one long comment, and its names would be dropped.
+    Refusing them would also refuse pin files that are read today.
 
 ## Rules that must always hold
 1. A board whose serial is unique keeps its name, whatever port I plug it into.
@@ -62,6 +61,11 @@ The owner has settled these, which keep the numbers that they had as questions.
 13. **A kept rename is reopened as it was written,** even if the pin file has changed since. It's
     carried out only if it's changed in the editor, where a comment will do.
 14. **A rename may hand one twin the other's name,** if they only take turns and its line is blank.
+15. **With `--short`, attached boards whose serials end alike keep their long names,** for the whole
+    log, and each gets a warning. So a board's name can differ between a log that has the other board
+    and one that doesn't.
+
+The owner has also accepted the limits that README.md lists.
 
 These are the owner's rules for line endings, and for a log that changes during an edit.
 
@@ -101,7 +105,7 @@ These are the owner's rules for `--now` and for renames.
 These are the owner's rules for `--short N`, where N is from 1 to 99.
 
 - A name that's generated from a serial uses its last N Unicode characters, spaces included, which
-  are cut before they're percent-encoded. Question 15 has the one exception.
+  are cut before they're percent-encoded. Answer 15 has the one exception.
 - The name gets a `_` if a pin has taken it. A pin that has only the long name makes no difference.
 - The printed lines, the editor, the pin file and the messages still have the whole serial.
 
@@ -130,6 +134,8 @@ The rest are the program's own choices.
 - The editor reads its keys from the terminal, even if the command's input is redirected, as with
   `/dev/stdin` for a log. With no terminal, its input is empty.
 - A log that's named by its own path is read again after an edit, even if it's standard input too.
+- Since a draft goes by the whole log, it still pins a twin at a port that it left during the edit.
+  At its new port, that twin gets the usual warning.
 - With no editor set, twins are named from their ports. Each twin without a pin gets a warning.
 - A run that stops for a rejected draft or a failed editor prints no names. If the editor failed
   after a save, the message says which temporary file has the text.

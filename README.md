@@ -92,15 +92,6 @@ If you leave the text exactly as it opened, nothing is renamed. A new text is dr
 are printed from the files as they are by then. A kept text stays, and the run exits with 1. To carry
 it out, change it (a comment will do). To be rid of it, delete `pins.rename`.
 
-Renames have two limits:
-- A kept text is reopened as you wrote it. If the pin file has changed since, carrying it out puts
-  the old names back, and a line that was blank removes a pin that's been made meanwhile. So check
-  its lines first.
-- A blank can give one twin the other's name. Say that `1 A = left` and `2 A = right` only take
-  turns, and `2 A` is attached. A blank on its line removes `right`, so A no longer counts as
-  duplicated, and that board is named `left`. Giving one of those names to another board can do the
-  same to a twin that has no pin.
-
 ## The files
 Both are UTF-8. Blank lines, and lines that begin with `#`, are skipped. A port is one word, and a
 serial may have spaces in it. In the log, a comment may hold any bytes, and so may a serial. One with
@@ -127,6 +118,33 @@ duplicated if the log has it at two ports at once, or at two ports where it's pi
 name that a pin has taken gets a `_` in front, as in `_serial-A17`. If a board gets a
 generated name, there's a warning for each pin for its serial whose name isn't printed.
 
+## Limits
+**Names**
+- A twin that turns up alone can get the other's name, with no warning. With `1 A = left` and
+  `2 A = right`, the log `plug 1 A`, `reboot`, `plug 3 A` names `3 A` `left`.
+- With `--short`, two boards can have one name in turn, with no warning.
+
+**Renames**
+- A kept text is reopened as you wrote it, though the pin file or the log may have changed since. It
+  can then put old names back, and a blank can remove a pin that it didn't before. So check its lines.
+- A blank can give one twin the other's name. Say that `1 A = left` and `2 A = right` only take
+  turns, and `2 A` is attached. A blank on its line removes `right`, so A no longer counts as
+  duplicated, and that board is named `left`. Giving one of those names to another board can do the
+  same to a twin that has no pin, even if it has no line.
+- The same rename, run twice, can remove a second pin, since a blank removes whichever one names the
+  board by then. So a script shouldn't simply retry `--rename-from`.
+- Naming a board that has an old pin at another port adds a second port pin. A log that has it at
+  both ports then takes it for twins.
+- If `--rename-from` is given twice, the first file is ignored.
+
+**Files**
+- There's no warning for a pin that can never apply, such as `* A == dut`, or `1 = dut` for a board
+  that has a serial. Nor is there for a comment at the end of a log's line, which joins the serial.
+- A last line that's cut short is taken as whole, as when the log is read while it's being written.
+- If the terminal closes or the run gets SIGTERM during an edit, what you saved stays in the
+  temporary folder. Nothing says where, and the next run doesn't open it.
+- A save parts the pin file from its hard links, which keep the old pins.
+
 ## What's proved
 These hold for any log, pin file, draft and rename, with or without `--short`. A twin is a board
 whose serial is duplicated.
@@ -152,7 +170,8 @@ These are about one log. Another log can give a board another name, as when it s
 **Reading and printing**
 - Each event in the log is replayed once, in order, and the pins are exactly the pin file's lines.
 - A file passes its checks unless a line is malformed or contradicts earlier ones.
-- A pin file, a draft or a rename never passes if a line has a carriage return between its text.
+- A pin file, a draft or a rename never passes if a line has a carriage return with text on both
+  sides of it.
 - A plug or an unplug with a garbled serial is replayed as that line with no serial. An unplug is
   refused for its serial only if it and the board both have one, and they differ.
 - A line is printed for each plug, in order, with the board's name. If a draft was accepted, the
@@ -198,6 +217,8 @@ given lines.
 - The whole rename is saved in one write, and only if it changes the pin file. That write is made on
   condition that the file hasn't changed since it was read. `--rename` reads it before the editor
   opens.
+- Once that write has been tried, each pin that it removes or changes is picked for a report, even if
+  it fails, unless it was refused because the file had changed. Printing the reports is only tested.
 - The attached boards are then printed, with their names under the new pins.
 - The text for the editor has a line for each attached board, with its pinned name or a blank. A kept
   text gets such a line for each board that it doesn't mention.
@@ -216,9 +237,10 @@ leaves when it exits with code 0, whether or not you saved it.
   instant between can be missed.
 - That `--rename` opens the editor with the text described above, and so reopens a kept text before
   replacing it. The same goes for the comments at its top.
-- That a rename leaves the pin file's other lines byte for byte and in order, puts new pins at the
-  end, and reports each pin that it removes.
-- That a rename which changes nothing is still rejected if the pin file changed during the edit.
+- That a rename leaves the pin file's other lines byte for byte and in order, and puts new pins at the
+  end.
+- That a rename which is left as it opened reads the pin file again for the names that it prints.
+- That an edited rename which changes no pin is still rejected if the pin file changed during the edit.
 - That the pin file and the editor's text are the same with `--short` as without it.
 - Which characters a port, a serial or a name may have. The proofs use the program's own rules for
   those, and its own way to write a device in the printed lines.
@@ -230,7 +252,7 @@ leaves when it exits with code 0, whether or not you saved it.
   file, a draft or a rename.
 
 The command is compared with a plain model on generated logs, pins, edits and renames, with and
-without an editor and `--short`. That covers the boards that are listed, the names, the warnings and
-both files afterward. A script runs a million events and a draft of 50,000 twins through the built
-program, and then the same with unused pins, with garbled serials and with `--short`. It also renames
-100,000 boards, from a file and in the editor.
+without an editor and `--short`, and with a log that changes during the edit. That covers the boards
+that are listed, the names, the warnings and both files afterward. A script runs a million events and
+a draft of 50,000 twins through the built program, and then the same with unused pins, with garbled
+serials and with `--short`. It also renames 100,000 boards, from a file and in the editor.
