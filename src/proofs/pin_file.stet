@@ -189,7 +189,6 @@ proof fn one_more_pin(before: [Row], after: [Row], target: Target, old_name: Nam
   )
 
   if wanted.names.get(target) is some(name) {
-    pins_are_valid(target, name)
     prove every row in after {
       any other, other_name in wanted.names {
         other != target and row == row_for(other, other_name)
@@ -213,12 +212,6 @@ proof fn one_more_line(before: [Row], after: [Row], line: [u8], new: [u8], wante
     } by {
       prove (before + rows_among([line]))[before.size] == row_for(target, old_name)
       one_more_pin(before, after, target, old_name, wanted)
-      prove after + rows_among([new])
-        == if wanted.names.get(target) is some(name) {
-          after + [row_for(target, name)]
-        } else {
-          after
-        }
     }
   }
 }
