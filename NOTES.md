@@ -150,5 +150,6 @@ The rest are the program's own choices.
   file, so two can run at once.
 - A kept rename that's left as it opened gives exit code 1 whatever has become of the log, which
   isn't read again. The lines that were added for the editor aren't kept.
-- Any error in saving a rename gets those "may have" reports, even if the pin file is still as it was.
+- Any error in saving a rename gets those "may have" reports, even if the pin file is still as it
+  was.
 - A FILE for `--rename-from` that isn't UTF-8 is unreadable, like such a pin file, and gives 2.

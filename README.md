@@ -80,8 +80,8 @@ names can be swapped.
 | give a board no line | It keeps its own pin. |
 
 Each pin that's removed or changed is reported as it was, and the pin file's other lines stay as they
-are. If the save fails, the file may be the old one or the new one, so you're told which pins may have
-been removed or changed.
+are. If the save fails, the file may be the old one or the new one, so you're told which pins may
+have been removed or changed.
 
 Nothing is renamed if a line can't be read or isn't for an attached board, two lines have one board
 or one name, a line takes a name that a board with no line keeps, or the pin file changed while the
@@ -126,7 +126,8 @@ generated name, there's a warning for each pin for its serial whose name isn't p
 
 **Renames**
 - A kept text is reopened as you wrote it, though the pin file or the log may have changed since. It
-  can then put old names back, and a blank can remove a pin that it didn't before. So check its lines.
+  can then put old names back, and a blank can remove a pin that it didn't before. So check its
+  lines.
 - A blank can give one twin the other's name. Say that `1 A = left` and `2 A = right` only take
   turns, and `2 A` is attached. A blank on its line removes `right`, so A no longer counts as
   duplicated, and that board is named `left`. Giving one of those names to another board can do the
@@ -237,10 +238,11 @@ leaves when it exits with code 0, whether or not you saved it.
   instant between can be missed.
 - That `--rename` opens the editor with the text described above, and so reopens a kept text before
   replacing it. The same goes for the comments at its top.
-- That a rename leaves the pin file's other lines byte for byte and in order, and puts new pins at the
-  end.
+- That a rename leaves the pin file's other lines byte for byte and in order, and puts new pins at
+  the end.
 - That a rename which is left as it opened reads the pin file again for the names that it prints.
-- That an edited rename which changes no pin is still rejected if the pin file changed during the edit.
+- That an edited rename which changes no pin is still rejected if the pin file changed during the
+  edit.
 - That the pin file and the editor's text are the same with `--short` as without it.
 - Which characters a port, a serial or a name may have. The proofs use the program's own rules for
   those, and its own way to write a device in the printed lines.
