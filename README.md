@@ -137,10 +137,14 @@ generated name, there's a warning for each pin for its serial whose name isn't p
 - Naming a board that has an old pin at another port adds a second port pin. A log that has it at
   both ports then takes it for twins.
 - If `--rename-from` is given twice, the first file is ignored.
+- An edited `--rename` hangs if the pin file is a named pipe.
 
 **Files**
 - There's no warning for a pin that can never apply, such as `* A == dut`, or `1 = dut` for a board
   that has a serial. Nor is there for a comment at the end of a log's line, which joins the serial.
+- A form feed, a vertical tab, U+0085, U+2028 and U+2029 don't end a line. If your editor ended every
+  line with one of them, a draft or a rename would be one long comment, and its names would be
+  dropped.
 - A last line that's cut short is taken as whole, as when the log is read while it's being written.
 - If the terminal closes or the run gets SIGTERM during an edit, what you saved stays in the
   temporary folder. Nothing says where, and the next run doesn't open it.
