@@ -31,6 +31,13 @@ test "a mistake in the log is reported with its line" {
   })
 }
 
+test "comments and blank lines count toward a mistake's line number" {
+  with_files("# bench\nplug 1-1 A\n\nplug 1-1 B\n", "", () => {
+    stderr = "stable-names: log:4: 1-1 A is still attached: is an unplug or a reboot missing?\n"
+    expect run_command("log pins") == CommandResult { exit_code: 1, stderr }
+  })
+}
+
 test "a missing log is reported" {
   with_files("", "", () => {
     expect run_command("other pins")
@@ -50,6 +57,14 @@ test "a wrong command line is refused" {
   with_files("plug 1-1 A\n", "", () => {
     result = run_command(arguments)
     expect result.exit_code == 2 and result.stdout == ""
+  })
+}
+
+test "the message for --rename with --no-edit names both options" {
+  with_files("plug 1-1 A\n", "", () => {
+    result = run_command("log pins --rename --no-edit")
+    expect result.exit_code == 2 and result.stdout == ""
+    expect result.stderr.contains("--rename can't go with --no-edit")
   })
 }
 
@@ -248,6 +263,22 @@ test "a pin that's used, or that's for another serial or for none, isn't reporte
     stdout = "1-1 A = left\n1-3 A = port-1-3\n2-1 B = serial-B\n"
     stderr = unpinned("1-3 A") + unused("1-2 A = right")
     expect run_command("log pins --no-edit") == CommandResult { stdout, stderr }
+  })
+}
+
+test "pinned twins that take turns keep their names, and one at a third port gets the warning" {
+  pinned = "1-1 A = left\n1-2 A = right\n"
+  with_files("plug 1-1 A\nunplug 1-1\nplug 1-2 A\nreboot\nplug 1-3 A\n", pinned, () => {
+    expect run_command("log pins --no-edit")
+      == CommandResult { stdout: pinned + "1-3 A = port-1-3\n", stderr: unpinned("1-3 A") }
+  })
+}
+
+test "a port's pin wins over a * pin, and any pin wins over a generated name" {
+  log = "plug 1-3 A\nunplug 1-3 A\nplug 1-1 A\nplug 1-2\nplug 1-4 B\n"
+  with_files(log, "* A = dut\n1-1 A = left\n* B = port-1-2\n", () => {
+    stdout = "1-3 A = left\n1-1 A = left\n1-2 = _port-1-2\n1-4 B = port-1-2\n"
+    expect run_command("log pins") == CommandResult { stdout }
   })
 }
 
@@ -724,6 +755,27 @@ test "a missing pin file is created only by a rename that adds a pin" {
     expect read_file("pins") is none
     expect rename_from("1 A = dut") == CommandResult { stdout: "1 A = dut\n", stderr }
     expect read_file("pins") == "* A = dut\n"
+  })
+}
+
+test "serials with =, # or spaces are pinned by a rename, and found again in another log" {
+  with_files("plug 1-1 Rev B #7\nplug 1-2 QQ==\nplug 1-3\n", "", () => {
+    remove_file("pins")
+    text = "1-1 Rev B #7 = dut\n1-2 QQ== = scope\n1-3 = probe\n"
+    stderr = "stable-names: pins doesn't exist, so no names are pinned yet\n"
+    expect rename_from(text) == CommandResult { stdout: text, stderr }
+    pinned = "* Rev B #7 = dut\n* QQ== = scope\n1-3 = probe\n"
+    expect read_file("pins") == pinned
+
+    write_file("later", "plug 2-1 QQ==\nplug 2-2 Rev B #7\nplug 2-3\nplug 1-3 Rev B #8\n")
+    stdout = "2-1 QQ== = scope\n2-2 Rev B #7 = dut\n2-3 = port-2-3\n"
+      + "1-3 Rev B #8 = serial-Rev%20B%20%238\n"
+    expect run_command("later pins") == CommandResult { stdout }
+
+    repeated = "stable-names: new:3: this line and line 1 are both for 1-3\n"
+    expect rename_from("1-3 = meter\n1-2 QQ== = logic\n1-3 =\n")
+      == CommandResult { exit_code: 1, stderr: repeated + not_renamed }
+    expect read_file("pins") == pinned
   })
 }
 
@@ -1240,6 +1292,17 @@ test "attached boards whose serials end alike keep their long names, even with -
     expect run_command("log pins --short 2")
       == CommandResult { stdout: "1 A17 = serial-A17\n{stdout}", stderr }
     expect run_command("log pins --short 2 --now") == CommandResult { stdout, stderr }
+  })
+}
+
+test "a board that never meets its like has a short name, though others with that ending don't" {
+  log = "plug 1-1 FT0042\nplug 1-2 XJ0042\nplug 1-3 FT0043\nreboot\n"
+    + "plug 2-1 QQ0042\nunplug 2-1\nplug 2-2 XJ0042\n"
+  with_files(log, "", () => {
+    stdout = "1-1 FT0042 = serial-FT0042\n1-2 XJ0042 = serial-XJ0042\n1-3 FT0043 = serial-0043\n"
+      + "2-1 QQ0042 = serial-0042\n2-2 XJ0042 = serial-XJ0042\n"
+    expect run_command("log pins --short 4")
+      == CommandResult { stdout, stderr: used_whole("FT0042") + used_whole("XJ0042") }
   })
 }
 
