@@ -4,10 +4,18 @@ import file_details
 import sim
 import tasks
 import server/scenarios {
-  CommandResult, HostProcess, check_all_or_nothing, check_concurrent, main_host, read_file,
-  read_file_bytes, remove_file, run_command, set_disk_fault, start_command, write_file,
+  CommandResult, check_all_or_nothing, check_concurrent, main_host, read_file, read_file_bytes,
+  remove_file, run_command, set_disk_fault, start_command, write_file,
 }
 import ./pins { Name }
+import ./tests/expected {
+  bad_ending, changed, garbled, kept_message, left_unchanged, not_renamed, pins_changed, removed,
+  rename_kept, stray, unpinned, unused, used_whole,
+}
+import ./tests/harness {
+  blank_eeprom, editor_file, finish, left_and_right, rename_from, run_editing, run_renaming,
+  start_editing, start_renaming, twins,
+}
 
 with scenarios
 
@@ -87,12 +95,6 @@ test "a mistake in the pin file is reported with its line" {
     expect run_command("log pins") == CommandResult { exit_code: 1, stderr }
   })
 }
-
-fn garbled(line_number: Int, port: Str) -> Text {
-  "stable-names: log:{line_number}: the serial at {port} is garbled, so it counts as having none\n"
-}
-
-const blank_eeprom: List<u8> = [0xff, 0xff]
 
 test "a board with a garbled serial is named from its port, and the others keep their names" {
   serial = each(blank_eeprom, copy "B\u{1}C".bytes)
@@ -179,34 +181,6 @@ test "the pin file can't have a garbled serial, or any bytes that aren't UTF-8" 
   })
 }
 
-const twins = "plug 1 A\nplug 2 A\n"
-
-// Starts the command, and returns it with the file that its editor has open. The editor exits with
-// `code` after `wait`.
-fn start_editing(code: Int = 0, wait: Duration = 1m, options: Str = "") -> (HostProcess, Text) {
-  Exec.register("sh", Script { steps: [:sleep(wait)], code })
-  process = start_command("EDITOR=vi log pins {options}")
-  _ = tasks.sleep(1s)
-  (process, editor_file() else panic("the editor has no file"))
-}
-
-fn editor_file() -> Text? {
-  main_host().edit_disk(
-    disk => disk.files.keys().last_where(name => name.ends_with(".pins")).map(name => copy name)
-  )
-}
-
-fn finish(process: HostProcess) -> CommandResult {
-  exit_code = process.wait_for_exit(2m) else panic("the command didn't end")
-  CommandResult { exit_code, stdout: process.stdout(), stderr: process.stderr() }
-}
-
-fn run_editing(text: Str, code: Int = 0, options: Str = "") -> CommandResult {
-  (process, path) = start_editing(code, options: options)
-  write_file(path, text)
-  finish(process)
-}
-
 test "names from the editor are pinned, and used at once" {
   with_files(twins, "# bench\n", () => {
     named = CommandResult { stdout: "1 A = left\n2 A = right\n" }
@@ -231,14 +205,6 @@ test "ports and serials with =, # or spaces are pinned, and found again by the n
     expect read_file("pins") == "# no line ending\n{port} {serial} = left\n"
     expect run_command("log pins --no-edit") == result
   })
-}
-
-fn unpinned(device: Str) -> Text {
-  "stable-names: {device} shares its serial and has no pin, so it's named from its port\n"
-}
-
-fn unused(pin: Str) -> Text {
-  "stable-names: the pin {pin} isn't used, though a board with that serial has a generated name\n"
 }
 
 test "pins at other ports are reported when their serial gets a generated name" {
@@ -345,8 +311,6 @@ test "two runs whose editors close together both keep their pins" {
   })
 }
 
-const kept_message = "stable-names: nothing was pinned; your draft is kept in pins.draft, and the next run opens it again\n"
-
 test "two lines that pin one device are rejected, and the draft is kept for the next run" {
   with_files(twins, "3 = probe\n", () => {
     text = "1 A = left\n2 A = right\n1 A = other\n"
@@ -364,11 +328,6 @@ test "two lines that pin one device are rejected, and the draft is kept for the 
     expect finish(process) == CommandResult { stdout: "1 A = left\n2 A = right\n" }
     expect read_file("pins.draft") is none
   })
-}
-
-fn stray(line_number: Int) -> Text {
-  "stable-names: pins.draft:{line_number}: no board in the log has just this port and serial: "
-    + "the name goes after the =, or the line may be deleted\n"
 }
 
 test "names on the wrong side of the = are rejected, and the draft is kept until they're moved" {
@@ -648,17 +607,6 @@ test "with --now, the editor lists only attached twins, but a draft may pin one 
   })
 }
 
-fn rename_from(text: [u8], options: Str = "") -> CommandResult {
-  write_file("new", text)
-  run_command("log pins --rename-from new {options}")
-}
-
-fn removed(pin: Str) -> Text { "stable-names: removed the pin {pin}\n" }
-
-fn changed(pin: Str, name: Str) -> Text { "stable-names: changed the pin {pin} to {name}\n" }
-
-const not_renamed = "stable-names: nothing was renamed\n"
-
 test "twins get their names back after their hub is moved" {
   log = "plug 1-1 A\nplug 1-2 A\nunplug 1-1\nunplug 1-2\nplug 3-1 A\nplug 3-2 A\n"
   with_files(log, "# bench\n1-1 A = left\n1-2 A = right\n", () => {
@@ -811,15 +759,6 @@ test "a pin that's gone is reported, even if the folder's sync then fails" {
   })
 }
 
-// Starts --rename, and returns it with the file that its editor has open.
-fn start_renaming(wait: Duration = 1m) -> (HostProcess, Text) {
-  start_editing(wait: wait, options: "--rename")
-}
-
-fn run_renaming(text: Str) -> CommandResult { run_editing(text, options: "--rename") }
-
-const rename_kept = "stable-names: nothing was renamed; your draft is kept in pins.rename, and the next --rename opens it again\n"
-
 test "--rename shows each attached board with its pinned name, and the spare pins as comments" {
   log = "plug 4 B\nplug 5 C\nunplug 5\nplug 3\nplug 1 A\n"
   with_files(log, "* C = spare\n* B = dut\n9 A = left\n", () => {
@@ -883,9 +822,6 @@ test "a rejected rename is kept, and reopened with the names of the boards that 
     expect read_file("pins.rename") is none
   })
 }
-
-const pins_changed =
-  "stable-names: pins changed while the editor was open, so check your lines against it\n"
 
 test "a rename is rejected if the pin file changed while the editor was open" {
   text = each("1 A = top\n", "1 A = left\n", "oops\n")
@@ -1014,9 +950,6 @@ test "a name that's typed anywhere on a rename's line is given, or else the text
   })
 }
 
-const left_unchanged = "stable-names: nothing was renamed, since you left the text as it opened; "
-  + "change it (a comment will do), or delete pins.rename\n"
-
 test "quitting the editor doesn't carry out a kept rename" {
   kept = each("1 A = old\n2 B =\n", "1 A = old")
   with_files("plug 1 A\nplug 2 B\n", "* A = new\n* B = b\n", () => {
@@ -1080,8 +1013,6 @@ fn run_with_later_log(log: Str?, text: Str, options: Str) -> CommandResult {
   finish(process)
 }
 
-const left_and_right = "1 A = left\n2 A = right\n"
-
 test "a rename is rejected and kept if its board has left the port meanwhile" {
   with_files(twins, left_and_right, () => {
     text = "1 A = left\n2 A = dut\n"
@@ -1130,11 +1061,6 @@ test "a port whose serial is garbled gets one warning, before the edit or after 
       stderr: garbled(3, "3") + garbled(6, "4"),
     }
   })
-}
-
-fn bad_ending(file: Str, line_number: Int) -> Text {
-  "stable-names: {file}:{line_number}: there's a carriage return inside this line, "
-    + "but lines must end with LF or CR LF\n"
 }
 
 test "text that the editor saves with CR line endings is rejected and kept" {
@@ -1279,10 +1205,6 @@ test "--short takes only a whole number from 1 to 99" {
     result = run_command("log pins --short {number}")
     expect result.exit_code == 2 and result.stdout == ""
   })
-}
-
-fn used_whole(serial: Str) -> Text {
-  "stable-names: the serial {serial} is used whole, since it ends like another that's attached with it\n"
 }
 
 test "attached boards whose serials end alike keep their long names, even with --now" {
