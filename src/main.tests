@@ -13,8 +13,8 @@ import ./tests/expected {
   rename_kept, stray, unpinned, unused, used_whole,
 }
 import ./tests/harness {
-  blank_eeprom, editor_file, finish, left_and_right, rename_from, run_editing, run_renaming,
-  start_editing, start_renaming, twins,
+  blank_eeprom, editor_file, editor_rows, editor_text, finish, left_and_right, rename_from,
+  run_editing, run_renaming, start_editing, start_renaming, twins,
 }
 
 with scenarios
@@ -198,8 +198,7 @@ test "ports and serials with =, # or spaces are pinned, and found again by the n
   (port, serial) = each(("a=b", "QQ=="), ("=", "= x"), ("usb#1", "#7 # 8"), ("**", "* Rev  B"))
   with_files("plug {port} {serial}\nplug 2 {serial}\n", "# no line ending", () => {
     (process, path) = start_editing()
-    shown = read_file(path) else panic("the editor's file is gone")
-    write_file(path, shown.replace("\n{port} {serial} = ", "\n{port} {serial} = left"))
+    write_file(path, editor_text(path).replace("\n{port} {serial} = ", "\n{port} {serial} = left"))
     result = finish(process)
     expect result.stdout == "{port} {serial} = left\n2 {serial} = port-2\n"
     expect read_file("pins") == "# no line ending\n{port} {serial} = left\n"
@@ -271,7 +270,7 @@ test "a board that's left blank is named from its port, and asked about next tim
     expect run_editing("1 A = left\n2 A =\n")
       == CommandResult { stdout: "1 A = left\n2 A = port-2\n", stderr: unpinned("2 A") }
     (process, path) = start_editing()
-    expect read_file(path) is some(text) and text.ends_with("NAME\n2 A = \n")
+    expect editor_text(path).ends_with("NAME\n2 A = \n")
     expect finish(process).exit_code == 0
   })
 }
@@ -296,17 +295,22 @@ test "an editor that fails pins nothing, and what it saved is left" {
     write_file(path, "1 A = left\n")
     result = finish(process)
     expect result.exit_code == 1 and result.stderr.starts_with("{message}; what you saved is in ")
-    expect read_file(path) == "1 A = left\n" and read_file("pins") == ""
+    expect editor_text(path) == "1 A = left\n" and read_file("pins") == ""
   })
+}
+
+// Returns the exit codes of two runs whose editors save these texts, and close at the same moment.
+fn close_together(texts: [Text], options: Str = "") -> [Int; 2] {
+  (first, first_path) = start_editing(wait: 1m + 1s, options: options)
+  (second, second_path) = start_editing(options: options)
+  write_file(first_path, texts[0])
+  write_file(second_path, texts[1])
+  [finish(first).exit_code, finish(second).exit_code]
 }
 
 test "two runs whose editors close together both keep their pins" {
   with_files(twins, "", () => {
-    (first, first_path) = start_editing(wait: 1m + 1s)
-    (second, second_path) = start_editing()
-    write_file(first_path, "1 A = left\n")
-    write_file(second_path, "2 A = right\n")
-    expect finish(first).exit_code == 0 and finish(second).exit_code == 0
+    expect close_together(["1 A = left\n", "2 A = right\n"]) == [0, 0]
     expect run_command("log pins") == CommandResult { stdout: "1 A = left\n2 A = right\n" }
   })
 }
@@ -323,7 +327,7 @@ test "two lines that pin one device are rejected, and the draft is kept for the 
     expect finish(start_editing(1).0).exit_code == 1
 
     (process, path) = start_editing()
-    expect read_file(path) == text
+    expect editor_text(path) == text
     write_file(path, "1 A = left\n2 A = right\n")
     expect finish(process) == CommandResult { stdout: "1 A = left\n2 A = right\n" }
     expect read_file("pins.draft") is none
@@ -413,34 +417,38 @@ test "a pin file that's no longer UTF-8 is left alone, and the draft is kept" {
   })
 }
 
-test "of two runs that claim one board or one name together, one wins and one keeps its draft" {
-  texts: List<Text> = ["1 A = left\n", each("1 A = right\n", "2 A = left\n")]
+test "of two runs that can't both be saved, one wins and the other's text is kept" {
+  (options, kept_file, other) = each(
+    ("", "pins.draft", "1 A = right\n"),           // The drafts are for one board.
+    ("", "pins.draft", "2 A = left\n"),            // They have one name.
+    ("--rename", "pins.rename", "2 A = right\n"),  // Any change to the pin file rejects a rename.
+  )
+  texts: List<Text> = ["1 A = left\n", other]
   with_files(twins, "", () => {
     codes = simulate(only: [], () => {
       sim.set_max_delay(0s)  // So the editors open on time, and close at the same moment.
-      (first, first_path) = start_editing(wait: 1m + 1s)
-      (second, second_path) = start_editing()
-      write_file(first_path, texts[0])
-      write_file(second_path, texts[1])
-      [finish(first).exit_code, finish(second).exit_code]
+      close_together(texts, options)
     })
 
     expect codes.sorted() == [0, 1]
     (won, lost) = if codes[0] == 0 { (texts[0], texts[1]) } else { (texts[1], texts[0]) }
     expect read_file("pins") == won
-    expect read_file("pins.draft") is some(kept) and kept.contains(lost)
+    expect read_file(kept_file) is some(kept) and kept.contains(lost)
   })
 }
 
-test "one run doesn't lose a draft that another has kept" {
-  rejected = "2 A = x\n2 A = y\n"
-  (text, exit_code) = each(("1 A = left\n", 0), ("1 A = a\n1 A = b\n", 1))
+test "one run doesn't lose a text that another has kept" {
+  (options, kept_file, wrong, rejected) = each(
+    ("", "pins.draft", "1 A = a\n1 A = b\n", "2 A = x\n2 A = y\n"),
+    ("--rename", "pins.rename", "1 A left\n", "oops\n"),
+  )
+  (text, exit_code) = each(("1 A = left\n", 0), (wrong, 1))
   with_files(twins, "", () => {
-    (slow, path) = start_editing(wait: 2m)
+    (slow, path) = start_editing(wait: 2m, options: options)
     write_file(path, text)
-    expect run_editing(rejected).exit_code == 1
+    expect run_editing(rejected, options: options).exit_code == 1
     expect finish(slow).exit_code == exit_code
-    expect read_file("pins.draft") == text + rejected
+    expect read_file(kept_file) == text + rejected
   })
 }
 
@@ -598,8 +606,7 @@ test "with --now, the editor lists only attached twins, but a draft may pin one 
   with_files(twins + "plug 3 A\nunplug 1\nunplug 3\n", "", () => {
     if kept is some(text) { write_file("pins.draft", text) }
     (process, path) = start_editing(options: "--now")
-    expect read_file(path) is some(shown)
-      and shown.lines().filter(line => not line.starts_with("#")) == ["2 A = "]
+    expect editor_rows(path) == "2 A = \n"
 
     write_file(path, "1 A = left\n2 A = right\n3 A =\n")
     expect finish(process) == CommandResult { stdout: "2 A = right\n" }
@@ -763,7 +770,7 @@ test "--rename shows each attached board with its pinned name, and the spare pin
   log = "plug 4 B\nplug 5 C\nunplug 5\nplug 3\nplug 1 A\n"
   with_files(log, "* C = spare\n* B = dut\n9 A = left\n", () => {
     (process, path) = start_editing(options: each("--rename", "--rename --now"))
-    expect read_file(path)
+    expect editor_text(path)
       == """
         # These pins name no attached board. If you write one's name below, that pin is removed.
         # * C = spare
@@ -815,7 +822,7 @@ test "a rejected rename is kept, and reopened with the names of the boards that 
     expect read_file("pins") == "1 A = left\n2 A = right\n" and read_file("pins.rename") == text
 
     (process, path) = start_renaming()
-    expect read_file(path) == text + "\n2 A = right\n3 = \n"
+    expect editor_text(path) == text + "\n2 A = right\n3 = \n"
     write_file(path, "1 A = top\n2 A = right\n3 = \n")
     stdout = "1 A = top\n2 A = right\n3 = port-3\n"
     expect finish(process) == CommandResult { stdout, stderr: changed("1 A = left", "top") }
@@ -847,36 +854,6 @@ test "a rename leaves the twins' draft alone, and other runs leave the rename's 
     write_file("pins.rename", "oops\n")
     expect run_editing("2 A = right\n") == CommandResult { stdout: "1 A = top\n2 A = right\n" }
     expect read_file("pins.rename") == "oops\n"
-  })
-}
-
-test "of two renames whose editors close together, one is saved and the other is kept" {
-  texts: List<Text> = ["1 A = left\n", "2 A = right\n"]
-  with_files(twins, "", () => {
-    codes = simulate(only: [], () => {
-      sim.set_max_delay(0s)  // So the editors open on time, and close at the same moment.
-      (first, first_path) = start_renaming(1m + 1s)
-      (second, second_path) = start_renaming()
-      write_file(first_path, texts[0])
-      write_file(second_path, texts[1])
-      [finish(first).exit_code, finish(second).exit_code]
-    })
-
-    expect codes.sorted() == [0, 1]
-    (won, lost) = if codes[0] == 0 { (texts[0], texts[1]) } else { (texts[1], texts[0]) }
-    expect read_file("pins") == won
-    expect read_file("pins.rename") is some(kept) and kept.contains(lost)
-  })
-}
-
-test "one rename doesn't lose the text that another has kept" {
-  (text, exit_code) = each(("1 A = left\n", 0), ("1 A left\n", 1))
-  with_files(twins, "", () => {
-    (slow, path) = start_renaming(2m)
-    write_file(path, text)
-    expect run_renaming("oops\n").exit_code == 1
-    expect finish(slow).exit_code == exit_code
-    expect read_file("pins.rename") == text + "oops\n"
   })
 }
 
@@ -1068,8 +1045,7 @@ test "text that the editor saves with CR line endings is rejected and kept" {
     each(("", "pins.draft", kept_message), ("--rename", "pins.rename", rename_kept))
   with_files(twins, "", () => {
     (process, path) = start_editing(options: options)
-    shown = read_file(path) else panic("the editor's file is gone")
-    text = shown.replace("\n1 A = ", "\n1 A = left").replace("\n", "\r")
+    text = editor_text(path).replace("\n1 A = ", "\n1 A = left").replace("\n", "\r")
     write_file(path, text)
     expect finish(process) == CommandResult { exit_code: 1, stderr: bad_ending(kept, 1) + message }
     expect read_file("pins") == "" and read_file(kept) == text
@@ -1620,9 +1596,7 @@ test "a run with an editor matches a plain model" (
 
   with_files(log.text, pin_text(pinned), () => {
     (process, path) = start_editing(options: options)
-    shown = read_file(path) else panic("the editor's file is gone")
-    expect shown.lines().filter(line => not line.starts_with("#"))
-      == pin_text(edited(listed, [])).lines()
+    expect editor_rows(path) == pin_text(edited(listed, []))
 
     write_file(path, text)
     write_file("log", later.text)
@@ -1743,10 +1717,8 @@ test "a rename matches a plain model" (
   with_files(log.text, pin_text(pinned), () => {
     result = if in_editor {
       (process, path) = start_editing(options: "--rename {short_option(short)}")
-      opened =
-        (read_file(path) else panic("the editor's file is gone")).lines().map(line => copy line)
-      expect opened.filter(line => not line.starts_with("#")).map(line => line + "\n").join("")
-        == pin_text(shown)
+      expect editor_rows(path) == pin_text(shown)
+      opened = editor_text(path).lines().map(line => copy line)
       for pin in pinned {
         expect opened.has("# " + pin_text([pin]).trim()) == shown.all(line => line.name != pin.name)
       }

@@ -2,7 +2,7 @@
 import exec { Script }
 import tasks
 import server/scenarios {
-  CommandResult, HostProcess, main_host, run_command, start_command, write_file,
+  CommandResult, HostProcess, main_host, read_file, run_command, start_command, write_file,
 }
 
 with scenarios
@@ -23,14 +23,23 @@ pub fn start_editing(code: Int = 0, wait: Duration = 1m, options: Str = "") -> (
 }
 
 // Starts --rename, and returns it with the file that its editor has open.
-pub fn start_renaming(wait: Duration = 1m) -> (HostProcess, Text) {
-  start_editing(wait: wait, options: "--rename")
-}
+pub fn start_renaming() -> (HostProcess, Text) { start_editing(options: "--rename") }
 
 pub fn editor_file() -> Text? {
   main_host().edit_disk(
     disk => disk.files.keys().last_where(name => name.ends_with(".pins")).map(name => copy name)
   )
+}
+
+pub fn editor_text(path: Str) -> Text { read_file(path) else panic("the editor's file is gone") }
+
+// The editor's text without its comments.
+pub fn editor_rows(path: Str) -> Text {
+  editor_text(path)
+    .lines()
+    .filter(line => not line.starts_with("#"))
+    .map(line => line + "\n")
+    .join("")
 }
 
 pub fn finish(process: HostProcess) -> CommandResult {
