@@ -16,6 +16,11 @@ import ./tests/harness {
   blank_eeprom, editor_file, editor_rows, editor_text, finish, left_and_right, rename_from,
   run_editing, run_renaming, start_editing, start_renaming, twins,
 }
+import ./tests/model {
+  Board, DrawnPin, ModelLog, ModelPin, Small, Step, model_log, model_merge, model_pins,
+  model_rename, model_reports, model_result, model_twins, own_name, pin_text, pinned_names,
+  printed_name, spelled,
+}
 
 with scenarios
 
@@ -1215,197 +1220,14 @@ test "a rename can end a clash of short names, or start one" {
   })
 }
 
-// The model's world is small, so that ports, serials and names often meet. Serial 0 means none, and
-// port 0 in a pin means any port.
-type Small = Int where 0 <= it <= 3
-type Step = toggle(port: Small, serial: Small) | reboot
-data Wish { port: Small, serial: Small, name: Small }
-data Board { port: Int, serial: Int }
-data ModelPin { port: Int, serial: Int, name: Text }
-
-// `moments` has what was attached after each event.
-data ModelLog { text: Text, plugs: List<Board>, moments: List<List<Board>> }
-
-// All of these have the same last character, and the first two have the same last two.
-const serials: List<Text> = ["", "S1", "SS1", "T1"]
-
 // The N of --short, where 0 leaves the option out.
 fn short_option(short: Small) -> Text {
   if short == 0 { "" } else { "--short {short}" }
 }
 
-const pinned_names: List<Text> = ["left", "right", "port-1", "serial-S1"]
-
-fn spelled(port: Int, serial: Int) -> Text {
-  (if port == 0 { "*" } else { "{port}" }) + (if serial == 0 { "" } else { " {serials[serial]}" })
-}
-
-fn pin_text(pinned: [ModelPin]) -> Text {
-  pinned.map(pin => "{spelled(pin.port, pin.serial)} = {pin.name}\n").join("")
-}
-
-fn model_pin(pinned: [ModelPin], port: Int, serial: Int) -> Text? {
-  pin = try pinned.first_where(pin => pin.port == port and pin.serial == serial)
-  pin.name
-}
-
-fn is_taken(pinned: [ModelPin], pin: ModelPin) -> Bool {
-  model_pin(pinned, pin.port, pin.serial) is not none or pinned.any(other => other.name == pin.name)
-}
-
-// The wishes that fit together in one pin file.
-fn model_pins(wishes: [Wish]) -> List<ModelPin> {
-  var pinned = List<ModelPin>()
-  for wish in wishes {
-    pin = ModelPin { port: wish.port, serial: wish.serial, name: pinned_names[wish.name] }
-    if is_taken(pinned, pin) or (wish.port == 0 and wish.serial == 0) { continue }
-    pinned.push(pin)
-  }
-
-  pinned
-}
-
-fn model_log(steps: [Step]) -> ModelLog {
-  var text = "", attached = List<Board>(), plugs = List<Board>(), moments = List<List<Board>>()
-  for step in steps {
-    match step {
-      :reboot => {
-        text.add("reboot\n")
-        attached.clear()
-      }
-      :toggle(index, _) if attached.any(board => board.port == index + 1) => {
-        text.add("unplug {index + 1}\n")
-        attached.retain(board => board.port != index + 1)
-      }
-      :toggle(index, serial) => {
-        text.add("plug {spelled(index + 1, serial)}\n")
-        attached.push(Board { port: index + 1, serial })
-        plugs.push(Board { port: index + 1, serial })
-      }
-    }
-
-    moments.push(attached)
-  }
-
-  ModelLog { text, plugs, moments }
-}
-
-// The names that a serial is pinned as, at the ports where the log has it.
-fn pins_seen(serial: Int, log: ModelLog, pinned: [ModelPin]) -> List<Text> {
-  var seen = List<Text>()
-  for board in log.plugs.filter(board => board.serial == serial) {
-    if model_pin(pinned, board.port, serial) is some(name) { seen.push_unique(name) }
-  }
-
-  seen
-}
-
-fn is_unique(serial: Int, log: ModelLog, pinned: [ModelPin]) -> Bool {
-  serial != 0
-    and pins_seen(serial, log, pinned).size < 2
-    and log.moments.all(moment => moment.count(board => board.serial == serial) < 2)
-}
-
-fn model_name(board: Board, log: ModelLog, pinned: [ModelPin]) -> Text {
-  if model_pin(pinned, board.port, board.serial) is some(name) { return name }
-
-  is_alone = is_unique(board.serial, log, pinned)
-  if is_alone and pins_seen(board.serial, log, pinned).first() is some(name) { return name }
-  if is_alone and model_pin(pinned, 0, board.serial) is some(name) { return name }
-
-  name = if is_alone { "serial-{serials[board.serial]}" } else { "port-{board.port}" }
-  giving_way(name, pinned)
-}
-
-fn giving_way(name: Str, pinned: [ModelPin]) -> Text {
-  if pinned.any(pin => pin.name == name) { "_{name}" } else { name }
-}
-
-// The name that the ticket gives the board, or none if --short doesn't apply to it.
-fn cut_name(board: Board, log: ModelLog, pinned: [ModelPin], short: Small) -> Text? {
-  if short == 0 or not is_unique(board.serial, log, pinned) or own_name(board, log, pinned) != "" {
-    return none
-  }
-
-  giving_way("serial-{serials[board.serial].last_bytes(short)}", pinned)
-}
-
-// At some moment, the serial's board and another would have the same short name.
-fn model_clashes(serial: Int, log: ModelLog, pinned: [ModelPin], short: Small) -> Bool {
-  log.moments.any(moment => {
-    moment.first_where(board => board.serial == serial) is some(board)
-      and cut_name(board, log, pinned, short) is some(name)
-      and moment.count(other => cut_name(other, log, pinned, short) == name) > 1
-  })
-}
-
-fn printed_name(board: Board, log: ModelLog, pinned: [ModelPin], short: Small) -> Text {
-  if cut_name(board, log, pinned, short) is some(name)
-      and not model_clashes(board.serial, log, pinned, short) {
-    return name
-  }
-
-  model_name(board, log, pinned)
-}
-
-// The boards that need a name, in order of serial and port.
-fn model_twins(log: ModelLog, pinned: [ModelPin]) -> List<Board> {
-  var found = List<Board>()
-  for serial in 1..=3 {
-    for port in 1..=4 {
-      if log.plugs.has(Board { port, serial })
-          and not is_unique(serial, log, pinned)
-          and model_pin(pinned, port, serial) is none {
-        found.push(Board { port, serial })
-      }
-    }
-  }
-
-  found
-}
-
-// The pins whose names aren't printed, though their serial is printed with a generated name.
-fn model_unused(log: ModelLog, pinned: [ModelPin]) -> List<ModelPin> {
-  printed = log.plugs.map(board => model_name(board, log, pinned))
-  generated =
-    log.plugs.filter(board => pinned.all(pin => pin.name != model_name(board, log, pinned)))
-  pinned.filter(pin => {
-    pin.serial != 0
-      and generated.any(board => board.serial == pin.serial)
-      and not printed.has(pin.name)
-  })
-}
-
-fn ModelLog.attached(self) -> List<Board> { @moments.last() else [] }
-
-// What a run prints if it ends with these pins.
-fn model_result(
-  log: ModelLog,
-  pinned: [ModelPin],
-  only_now: Bool = false,
-  short: Small = 0,
-) -> CommandResult {
-  for moment in log.moments {
-    expect Set.of(moment.map(board => printed_name(board, log, pinned, short))).size == moment.size
-  }
-
-  shown = if only_now { log.attached() } else { log.plugs }
-  named = shown.map(
-    board => "{spelled(board.port, board.serial)} = {printed_name(board, log, pinned, short)}\n"
-  )
-  warnings = model_twins(log, pinned)
-      .filter(board => shown.has(board))
-      .map(board => unpinned(spelled(board.port, board.serial)))
-    + model_unused(log, pinned).map(pin => unused(pin_text([pin]).trim()))
-    + [1, 2, 3][..]
-      .filter(serial => model_clashes(serial, log, pinned, short))
-      .map(serial => used_whole(serials[serial]))
-  CommandResult { stdout: named.join(""), stderr: warnings.join("") }
-}
-
-test "the output matches a plain model" (steps: List<Step>, wishes: List<Wish>) {
+test "the output matches a plain model" (steps: List<Step>, drawn_pins: List<DrawnPin>) {
   log = model_log(steps)
-  pinned = model_pins(wishes)
+  pinned = model_pins(drawn_pins)
   expected = model_result(log, pinned)
   with_files(log.text, pin_text(pinned), () => {
     expect run_command("log pins --no-edit") == expected
@@ -1413,9 +1235,9 @@ test "the output matches a plain model" (steps: List<Step>, wishes: List<Wish>) 
   })
 }
 
-test "short names match a plain model" (steps: List<Step>, wishes: List<Wish>) {
+test "short names match a plain model" (steps: List<Step>, drawn_pins: List<DrawnPin>) {
   log = model_log(steps)
-  pinned = model_pins(wishes)
+  pinned = model_pins(drawn_pins)
   with_files(log.text, pin_text(pinned), () => {
     for short in 1..=3 {
       expect run_command("log pins --no-edit --short {short}")
@@ -1451,7 +1273,7 @@ fn Noise.bytes(self) -> List<u8> {
 
 test "garbled serials give the same names as no serials, and a comment may hold any bytes" (
   steps: List<Step>,
-  wishes: List<Wish>,
+  drawn_pins: List<DrawnPin>,
   noises: List<Noise?>,
   comment: Noise,
 ) {
@@ -1470,7 +1292,7 @@ test "garbled serials give the same names as no serials, and a comment may hold 
     text.push('\n')
   }
 
-  pinned = model_pins(wishes)
+  pinned = model_pins(drawn_pins)
   expected = model_result(log, pinned)
   with_files(text, pin_text(pinned), () => {
     expect run_command("log pins --no-edit")
@@ -1491,7 +1313,7 @@ fn logged(verb: Str, board: Board, reading: Reading) -> List<u8> {
 
 test "whichever plugs and unplugs lose their serials, the boards are named by what's left" (
   events: List<(Small, Small, Reading)>,
-  wishes: List<Wish>,
+  drawn_pins: List<DrawnPin>,
 ) {
   var text = List<u8>(), steps = List<Step>(), attached = Map<Int, Board>()
   var warnings = "", warned = Set<Int>()
@@ -1507,7 +1329,7 @@ test "whichever plugs and unplugs lose their serials, the boards are named by wh
     }
   }
 
-  pinned = model_pins(wishes)
+  pinned = model_pins(drawn_pins)
   with_files(text, pin_text(pinned), () => {
     for only_now in [false, true] {
       expected = model_result(model_log(steps), pinned, only_now)
@@ -1517,22 +1339,25 @@ test "whichever plugs and unplugs lose their serials, the boards are named by wh
   })
 }
 
-// What the user does in the editor. `line` counts round the draft's lines.
+// What the user does in the editor. `line` counts round the text's lines.
 type Edit =
   | give_fresh_name(line: Small)
   | give_common_name(line: Small, name: Small)
-  | add_line(Wish)
+  | add_line(DrawnPin)
   | add_blank_line(port: Small, serial: Small)
 
 type Edits = List<Edit> where it.size <= 4
 
-fn apply_edit(edit draft: List<ModelPin>, change: Edit, fresh_name: Str) {
+fn apply_edit(edit lines: List<ModelPin>, change: Edit, fresh_name: Str) {
   match change {
-    :give_fresh_name(line) => draft[line % draft.size].name = fresh_name
-    :give_common_name(line, name) => draft[line % draft.size].name = pinned_names[name]
-    :add_line(wish) =>
-      draft.push(ModelPin { port: wish.port, serial: wish.serial, name: pinned_names[wish.name] })
-    :add_blank_line(port, serial) => draft.push(ModelPin { port, serial, name: "" })
+    :give_fresh_name(line) => lines[line % lines.size].name = fresh_name
+    :give_common_name(line, name) => lines[line % lines.size].name = pinned_names[name]
+    :add_line(drawn) => lines.push(ModelPin {
+      port: drawn.port,
+      serial: drawn.serial,
+      name: pinned_names[drawn.name],
+    })
+    :add_blank_line(port, serial) => lines.push(ModelPin { port, serial, name: "" })
   }
 }
 
@@ -1544,31 +1369,6 @@ fn edited(listed: [Board], edits: [Edit]) -> List<ModelPin> {
   draft
 }
 
-// The pins after a draft, or none if it has to be rejected.
-fn model_merge(log: ModelLog, pinned: [ModelPin], draft: [ModelPin]) -> List<ModelPin>? {
-  for line in draft.filter(line => line.name == "") {
-    if not log.plugs.has(Board { port: line.port, serial: line.serial }) { return none }
-  }
-
-  listed = model_twins(log, pinned)
-  named = draft.filter(line => line.name != "")
-  var merged = copy pinned
-  for line in named {
-    if named.count(other => other.port == line.port and other.serial == line.serial) > 1 {
-      return none
-    }
-
-    if pinned.has(line) { continue }
-    if is_taken(merged, line) or not listed.has(Board { port: line.port, serial: line.serial }) {
-      return none
-    }
-
-    merged.push(line)
-  }
-
-  merged
-}
-
 type Meanwhile = List<Step> where it.size <= 4
 
 // The log when the editor closes. It's the same, or it has grown, or it has been started afresh.
@@ -1578,17 +1378,17 @@ fn each_later_log(steps: [Step], meanwhile: Meanwhile) -> ModelLog {
 
 test "a run with an editor matches a plain model" (
   steps: List<Step>,
-  wishes: List<Wish>,
+  drawn_pins: List<DrawnPin>,
   edits: Edits,
   meanwhile: Meanwhile,
   only_now: Bool,
   short: Small,
 ) {
-  // Each log ends with twins. No wish can pin the one at port 4, so the editor always opens.
+  // Each log ends with twins. No drawn pin is for port 4, so the editor always opens.
   all_steps = steps + [:reboot, :toggle(2, 2), :toggle(3, 2)]
   log = model_log(all_steps)
   later = each_later_log(all_steps, meanwhile)
-  pinned = model_pins(wishes)
+  pinned = model_pins(drawn_pins)
   listed = model_twins(log, pinned).filter(board => not only_now or log.attached().has(board))
   options = short_option(short) + if only_now { " --now" } else { "" }
   text = pin_text(edited(listed, edits))
@@ -1623,78 +1423,29 @@ type RenameEdit =
 type RenameEdits = List<RenameEdit> where it.size <= 5
 
 fn rename_edited(shown: [ModelPin], edits: [RenameEdit]) -> List<ModelPin> {
-  var draft = copy shown
+  var lines = copy shown
   for at, change in edits {
-    if draft.is_empty() { break }
-    size = draft.size
+    if lines.is_empty() { break }
+    size = lines.size
     match change {
-      :edit_line(inner) => apply_edit(edit draft, inner, "fresh-{at}")
-      :blank(line) => draft[line % size].name = ""
-      :delete(line) => _ = draft.remove(line % size)
+      :edit_line(inner) => apply_edit(edit lines, inner, "fresh-{at}")
+      :blank(line) => lines[line % size].name = ""
+      :delete(line) => _ = lines.remove(line % size)
       :swap_names(line, other) => {
-        name = draft[line % size].name
-        draft[line % size].name = replace(edit draft[other % size].name, name)
+        name = lines[line % size].name
+        lines[line % size].name = replace(edit lines[other % size].name, name)
       }
-      :swap_lines(line, other) => draft.swap(line % size, other % size)
+      :swap_lines(line, other) => lines.swap(line % size, other % size)
     }
   }
 
-  draft
-}
-
-fn ModelPin.board(self) -> Board { Board { port: @port, serial: @serial } }
-
-// The name in the pin that names the board, or "" if it has no such pin.
-fn own_name(board: Board, log: ModelLog, pinned: [ModelPin]) -> Text {
-  name = model_name(board, log, pinned)
-  if pinned.any(pin => pin.name == name) { name } else { "" }
-}
-
-// What a rename has to say about each pin that isn't as it was.
-fn model_reports(before: [ModelPin], after: [ModelPin]) -> Text {
-  before
-    .filter(pin => not after.has(pin))
-    .map(pin => match model_pin(after, pin.port, pin.serial) {
-      some(name) => changed(pin_text([pin]).trim(), name)
-      none => removed(pin_text([pin]).trim())
-    })
-    .join("")
-}
-
-// The pins after a rename, or none if it has to be rejected.
-fn model_rename(log: ModelLog, pinned: [ModelPin], draft: [ModelPin]) -> List<ModelPin>? {
-  named = draft.filter(line => line.name != "")
-  unlisted = log.attached().filter(board => draft.all(line => line.board() != board))
-  if draft.any(line => not log.attached().has(line.board()))
-      or draft.any(line => draft.count(other => other.board() == line.board()) > 1)
-      or named.any(line => named.count(other => other.name == line.name) > 1)
-      or named.any(line => unlisted.any(board => own_name(board, log, pinned) == line.name)) {
-    return none
-  }
-
-  var after = List<ModelPin>()
-  for pin in pinned {
-    match draft.first_where(line => own_name(line.board(), log, pinned) == pin.name) {
-      some(line) if line.name == "" => {}
-      some(line) => after.push(ModelPin { ..pin, name: line.name })
-      none if named.any(line => line.name == pin.name) => {}
-      none => after.push(pin)
-    }
-  }
-
-  for line in named.filter(line => own_name(line.board(), log, pinned) == "") {
-    is_anywhere =
-      is_unique(line.serial, log, pinned) and pinned.all(pin => pin.serial != line.serial)
-    after.push(ModelPin { ..line, port: if is_anywhere { 0 } else { line.port } })
-  }
-
-  after
+  lines
 }
 
 test "a rename matches a plain model" (
   steps: List<Step>,
   last_steps: [(Small, Small); 3],
-  wishes: List<Wish>,
+  drawn_pins: List<DrawnPin>,
   edits: RenameEdits,
   meanwhile: Meanwhile,
   in_editor: Bool,
@@ -1704,15 +1455,15 @@ test "a rename matches a plain model" (
   all_steps = steps + last_steps[..].map(((port, serial)) => Step.toggle(port, serial))
   log = model_log(all_steps)
   later = if in_editor { each_later_log(all_steps, meanwhile) } else { copy log }
-  pinned = model_pins(wishes)
+  pinned = model_pins(drawn_pins)
   shown = log.attached().map(board => ModelPin {
     port: board.port,
     serial: board.serial,
     name: own_name(board, log, pinned),
   })
 
-  draft = rename_edited(shown, edits)
-  text = pin_text(draft)
+  lines = rename_edited(shown, edits)
+  text = pin_text(lines)
 
   with_files(log.text, pin_text(pinned), () => {
     result = if in_editor {
@@ -1730,13 +1481,13 @@ test "a rename matches a plain model" (
       rename_from(text, short_option(short))
     }
 
-    if model_rename(later, pinned, draft) is some(after) {
+    if model_rename(later, pinned, lines) is some(after) {
       listing = model_result(later, after, only_now: true, short: short)
       reports = model_reports(pinned, after)
       expect result == CommandResult { ..listing, stderr: reports + listing.stderr }
       expect read_file("pins") == pin_text(after) and read_file("pins.rename") is none
       expect run_command("log pins --now --no-edit {short_option(short)}") == listing
-      for line in draft.filter(line => line.name != "") {
+      for line in lines.filter(line => line.name != "") {
         expect printed_name(line.board(), later, after, short) == line.name
       }
     } else {
@@ -1750,16 +1501,16 @@ test "a rename matches a plain model" (
 
 test "a rename that's left as it opened changes no file, whatever has happened meanwhile" (
   steps: List<Step>,
-  wishes: List<Wish>,
-  kept: List<Wish>?,
+  drawn_pins: List<DrawnPin>,
+  kept: List<DrawnPin>?,
   meanwhile: Meanwhile,
-  later_wishes: List<Wish>,
+  later_drawn_pins: List<DrawnPin>,
   short: Small,
 ) {
   later = each_later_log(steps, meanwhile)
-  later_pins = model_pins(each(wishes, later_wishes))
-  kept_text = kept.map(kept_wishes => pin_text(model_pins(kept_wishes)))
-  with_files(model_log(steps).text, pin_text(model_pins(wishes)), () => {
+  later_pins = model_pins(each(drawn_pins, later_drawn_pins))
+  kept_text = kept.map(drawn => pin_text(model_pins(drawn)))
+  with_files(model_log(steps).text, pin_text(model_pins(drawn_pins)), () => {
     if kept_text is some(text) { write_file("pins.rename", text) }
     (process, _) = start_editing(options: "--rename {short_option(short)}")
     write_file("log", later.text)
