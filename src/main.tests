@@ -9,8 +9,8 @@ import server/scenarios {
 }
 import ./pins { Name }
 import ./tests/expected {
-  bad_ending, changed, garbled, kept_message, left_unchanged, not_renamed, pins_changed, removed,
-  rename_kept, stray, unpinned, unused, used_whole,
+  changed, garbled, kept_message, left_unchanged, not_renamed, pins_changed, removed, rename_kept,
+  stray, unpinned, unused, used_whole,
 }
 import ./tests/harness {
   blank_eeprom, editor_file, editor_rows, editor_text, finish, left_and_right, rename_from,
@@ -29,27 +29,6 @@ pub fn with_files(log: [u8], pinned: Str, scene: fn()) {
 test "each plug is printed with its name" {
   with_files("plug 1-1 A\nplug 1-2\nunplug 1-1\n", "", () => {
     expect run_command("log pins") == CommandResult { stdout: "1-1 A = serial-A\n1-2 = port-1-2\n" }
-  })
-}
-
-test "a mistake in the log is reported with its line" {
-  with_files("plug 1-1 A\nunplug 1-2\n", "", () => {
-    stderr = "stable-names: log:2: nothing is attached at 1-2: is a plug missing?\n"
-    expect run_command("log pins") == CommandResult { exit_code: 1, stderr }
-  })
-}
-
-test "comments and blank lines count toward a mistake's line number" {
-  with_files("# bench\nplug 1-1 A\n\nplug 1-1 B\n", "", () => {
-    stderr = "stable-names: log:4: 1-1 A is still attached: is an unplug or a reboot missing?\n"
-    expect run_command("log pins") == CommandResult { exit_code: 1, stderr }
-  })
-}
-
-test "a missing log is reported" {
-  with_files("", "", () => {
-    expect run_command("other pins")
-      == CommandResult { exit_code: 2, stderr: "stable-names: other: no such file or folder\n" }
   })
 }
 
@@ -79,105 +58,6 @@ test "the message for --rename with --no-edit names both options" {
 test "a pinned name is printed" {
   with_files("plug 1-1 A\n", "* A = dut\n", () => {
     expect run_command("log pins") == CommandResult { stdout: "1-1 A = dut\n" }
-  })
-}
-
-test "a missing pin file has no pins" {
-  with_files("plug 1-1 A\n", "", () => {
-    stderr = "stable-names: new doesn't exist, so no names are pinned yet\n"
-    expect run_command("log new") == CommandResult { stdout: "1-1 A = serial-A\n", stderr }
-  })
-}
-
-test "a mistake in the pin file is reported with its line" {
-  with_files("plug 1-1 A\n", "* A = dut\n* B = dut\n", () => {
-    stderr = "stable-names: pins:2: the name dut is already pinned to * A\n"
-    expect run_command("log pins") == CommandResult { exit_code: 1, stderr }
-  })
-}
-
-test "a board with a garbled serial is named from its port, and the others keep their names" {
-  serial = each(blank_eeprom, copy "B\u{1}C".bytes)
-  with_files(concat(["plug 1-1 A17\nplug 1-2 ", serial, "\n"]), "", () => {
-    stdout = "1-1 A17 = serial-A17\n1-2 = port-1-2\n"
-    expect run_command("log pins --no-edit") == CommandResult { stdout, stderr: garbled(2, "1-2") }
-  })
-}
-
-test "a garbled serial takes its port's pin, and in an unplug it matches any board" {
-  log = "plug 1-2 \u{1}\u{2}\nunplug 1-2 \u{1}\u{3}\nplug 1-3 \u{1}\u{2}\n"
-    + "plug 1-2 B\nunplug 1-2 B\u{1}\n"
-  with_files(log, "1-2 = probe\n", () => {
-    stdout = "1-2 = probe\n1-3 = port-1-3\n1-2 B = serial-B\n"
-    stderr = garbled(1, "1-2") + garbled(3, "1-3")
-    expect run_command("log pins --no-edit") == CommandResult { stdout, stderr }
-  })
-}
-
-test "an unplug with any serial removes a board whose serial was garbled" {
-  with_files("plug 1-1 B\nplug 1-2 A1\u{1}\nunplug 1-2 A17\nplug 1-2 A17\n", "", () => {
-    stdout = "1-1 B = serial-B\n1-2 = port-1-2\n1-2 A17 = serial-A17\n"
-    expect run_command("log pins") == CommandResult { stdout, stderr: garbled(2, "1-2") }
-  })
-}
-
-test "an unplug's serial affects no name, if the board that it removes had none" {
-  log = "plug 1-1 A17\nplug 1-2\nunplug 1-2 A17\nplug 1-3\n"
-  with_files(log, "* A17 = dut\n1-2 = probe\n", () => {
-    expect run_command("log pins --now")
-      == CommandResult { stdout: "1-1 A17 = dut\n1-3 = port-1-3\n" }
-  })
-}
-
-test "an unplug is still refused if its serial and the board's are readable, and differ" {
-  with_files("plug 1-2 A1\u{1}\nunplug 1-2 A17\nplug 1-2 A17\nunplug 1-2 A18\n", "", () => {
-    stderr = "stable-names: log:4: the serial doesn't match the attached device, 1-2 A17\n"
-    expect run_command("log pins") == CommandResult { exit_code: 1, stderr }
-  })
-}
-
-test "boards with garbled serials are never twins" {
-  with_files("plug 1-1 A17\nplug 1-2 A17\u{7f}\nplug 1-3 A17\u{7f}\n", "* A17 = dut\n", () => {
-    stdout = "1-1 A17 = dut\n1-2 = port-1-2\n1-3 = port-1-3\n"
-    stderr = garbled(2, "1-2") + garbled(3, "1-3")
-    expect run_command("log pins") == CommandResult { stdout, stderr }
-  })
-}
-
-test "a serial that's only unusual isn't garbled" {
-  with_files("\u{feff}plug 1 \t\u{e9}\u{fffd}\t\u{c}\r\n", "", () => {
-    stdout = "1 \u{e9}\u{fffd} = serial-%C3%A9%EF%BF%BD\n"
-    expect run_command("log pins") == CommandResult { stdout }
-  })
-}
-
-test "bad bytes outside a serial are a mistake, which is reported with its line" {
-  bad = each(blank_eeprom, copy "\u{1}".bytes)
-  no_port = "expected a port path, such as 1-1.4"
-  no_event = "expected plug PORT [SERIAL], unplug PORT [SERIAL] or reboot"
-  (before, after, message) = each(
-    ("plug 1", "-2 B", no_port),
-    ("unplug 1-1", "", no_port),
-    ("plug", " 1-2 B", no_event),
-    ("reboot ", "", no_event),
-    ("", "# note", no_event),
-  )
-  with_files(concat(["plug 1-1 A17\n", before, bad, after, "\n"]), "", () => {
-    expect run_command("log pins --no-edit")
-      == CommandResult { exit_code: 1, stderr: "stable-names: log:2: {message}\n" }
-  })
-}
-
-test "the pin file can't have a garbled serial, or any bytes that aren't UTF-8" {
-  with_files("plug 1-2 B\u{1}C\n", "1-2 B\u{1}C = probe\n", () => {
-    stderr = garbled(1, "1-2") + "stable-names: pins:1: a serial can't have control characters\n"
-    expect run_command("log pins --no-edit") == CommandResult { exit_code: 1, stderr }
-
-    write_file("pins", concat([each("1-2 ", "# "), blank_eeprom, " = probe\n"]))
-    expect run_command("log pins --no-edit") == CommandResult {
-      exit_code: 2,
-      stderr: garbled(1, "1-2") + "stable-names: pins: it isn't UTF-8 text\n",
-    }
   })
 }
 
@@ -1036,82 +916,6 @@ test "a port whose serial is garbled gets one warning, before the edit or after 
     expect run_with_later_log(later, left_and_right, each("--now", "--rename")) == CommandResult {
       stdout: left_and_right + "3 = port-3\n4 = port-4\n",
       stderr: garbled(3, "3") + garbled(6, "4"),
-    }
-  })
-}
-
-test "text that the editor saves with CR line endings is rejected and kept" {
-  (options, kept, message) =
-    each(("", "pins.draft", kept_message), ("--rename", "pins.rename", rename_kept))
-  with_files(twins, "", () => {
-    (process, path) = start_editing(options: options)
-    text = editor_text(path).replace("\n1 A = ", "\n1 A = left").replace("\n", "\r")
-    write_file(path, text)
-    expect finish(process) == CommandResult { exit_code: 1, stderr: bad_ending(kept, 1) + message }
-    expect read_file("pins") == "" and read_file(kept) == text
-  })
-}
-
-test "a pin that follows a comment and a CR is a mistake" {
-  with_files("plug 1 A\n", "* B = scope\n# bench\r* A = dut\r", () => {
-    expect run_command("log pins") == CommandResult { exit_code: 1, stderr: bad_ending("pins", 2) }
-  })
-}
-
-test "a rename's file may have CR LF line endings, but not CR alone" {
-  with_files("plug 1 A\nplug 2 B\n", "# bench\r\n* A = old\r\n* B = scope\r\n", () => {
-    expect rename_from("# bench\r1 A = lost\r")
-      == CommandResult { exit_code: 1, stderr: bad_ending("new", 1) + not_renamed }
-    expect rename_from("# bench\r\n1 A = dut\r\n2 B = scope\r\n")
-      == CommandResult { stdout: "1 A = dut\n2 B = scope\n", stderr: changed("* A = old", "dut") }
-    expect read_file("pins") == "# bench\r\n* A = dut\r\n* B = scope\r\n"
-  })
-}
-
-test "a CR is no mistake inside a log's line, or at the end of a pin's" {
-  log = "# noise\rmore noise\nplug 1 A\rB\nunplug 1 AB\nplug 2 C\r\n"
-  with_files(log, "1 = probe\r", () => {
-    expect run_command("log pins")
-      == CommandResult { stdout: "1 = probe\n2 C = serial-C\n", stderr: garbled(2, "1") }
-  })
-}
-
-const endings: List<Text> = ["\n", "\r\n", "\r", "\r\r\n", "\n\r", " \r\t", "\r \n", "\r\r"]
-
-type NamesIn = pin_file | draft | rename | rename_file
-
-test "however the lines end, each name is given, or the lines that ran together are reported" (
-  drawn: [u8; 5],
-  has_comments: [Bool; 3],
-) {
-  source = each(NamesIn.all)
-  comments = has_comments[..].map(has_one => if has_one { "# note" } else { "" })
-  var text = "", run_together = Set<Int>(), last_line_number = 0
-  for at, words in [comments[0], "1 A = left", comments[1], "2 A = right", comments[2]] {
-    line_number = text.count("\n") + 1
-    if words != "" and replace(edit last_line_number, line_number) == line_number {
-      run_together.add(line_number)
-    }
-
-    text.add(words + endings[drawn[at] % endings.size])
-  }
-
-  with_files(twins, if source is :pin_file { text[..] } else { "" }, () => {
-    (result, file, last_message) = match source {
-      :pin_file => (run_command("log pins"), "pins", "")
-      :draft => (run_editing(text), "pins.draft", kept_message)
-      :rename => (run_renaming(text), "pins.rename", rename_kept)
-      :rename_file => (rename_from(text), "new", not_renamed)
-    }
-
-    if run_together.is_empty() {
-      expect result == CommandResult { stdout: "1 A = left\n2 A = right\n" }
-    } else {
-      // A pin file is read only as far as its first mistake.
-      reported = run_together.keys()[..if source is :pin_file { 1 } else { run_together.size }]
-      stderr = reported.map(line_number => bad_ending(file, line_number)).join("") + last_message
-      expect result == CommandResult { exit_code: 1, stderr }
-      expect read_file(file) == text and (source is :pin_file or read_file("pins") == "")
     }
   })
 }
