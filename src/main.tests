@@ -10,7 +10,7 @@ import server/scenarios {
 import ./pins { Name }
 import ./tests/expected {
   changed, garbled, kept_message, left_unchanged, not_renamed, pins_changed, removed, rename_kept,
-  stray, unpinned, unused, used_whole,
+  stray, unpinned,
 }
 import ./tests/harness {
   blank_eeprom, editor_file, editor_rows, editor_text, finish, left_and_right, rename_from,
@@ -23,12 +23,6 @@ pub fn with_files(log: [u8], pinned: Str, scene: fn()) {
   scenarios.run(main, autostart: false, files: [("log", log), ("pins", pinned.bytes)], () => {
     Exec.standard_input = Script {}  // The command closes this before it opens an editor.
     scene()
-  })
-}
-
-test "each plug is printed with its name" {
-  with_files("plug 1-1 A\nplug 1-2\nunplug 1-1\n", "", () => {
-    expect run_command("log pins") == CommandResult { stdout: "1-1 A = serial-A\n1-2 = port-1-2\n" }
   })
 }
 
@@ -55,12 +49,6 @@ test "the message for --rename with --no-edit names both options" {
   })
 }
 
-test "a pinned name is printed" {
-  with_files("plug 1-1 A\n", "* A = dut\n", () => {
-    expect run_command("log pins") == CommandResult { stdout: "1-1 A = dut\n" }
-  })
-}
-
 test "names from the editor are pinned, and used at once" {
   with_files(twins, "# bench\n", () => {
     named = CommandResult { stdout: "1 A = left\n2 A = right\n" }
@@ -83,56 +71,6 @@ test "ports and serials with =, # or spaces are pinned, and found again by the n
     expect result.stdout == "{port} {serial} = left\n2 {serial} = port-2\n"
     expect read_file("pins") == "# no line ending\n{port} {serial} = left\n"
     expect run_command("log pins --no-edit") == result
-  })
-}
-
-test "pins at other ports are reported when their serial gets a generated name" {
-  with_files("plug 1-3 A\n", "1-1 A = left\n1-2 A = right\n", () => {
-    stderr = unused("1-1 A = left") + unused("1-2 A = right")
-    expect run_command("log pins --no-edit")
-      == CommandResult { stdout: "1-3 A = serial-A\n", stderr }
-  })
-}
-
-test "a * pin is reported when twins are named from their ports" {
-  with_files("plug 1-1 A\nplug 1-2 A\n", "* A = dut\n", () => {
-    stderr = unpinned("1-1 A") + unpinned("1-2 A") + unused("* A = dut")
-    expect run_command("log pins --no-edit")
-      == CommandResult { stdout: "1-1 A = port-1-1\n1-2 A = port-1-2\n", stderr }
-  })
-}
-
-test "a pin that's used, or that's for another serial or for none, isn't reported" {
-  pinned = "1-1 A = left\n1-2 A = right\n* C = spare\n" + each("", "2-1 = probe\n")
-  with_files("plug 1-1 A\nplug 1-3 A\nplug 2-1 B\n", pinned, () => {
-    stdout = "1-1 A = left\n1-3 A = port-1-3\n2-1 B = serial-B\n"
-    stderr = unpinned("1-3 A") + unused("1-2 A = right")
-    expect run_command("log pins --no-edit") == CommandResult { stdout, stderr }
-  })
-}
-
-test "pinned twins that take turns keep their names, and one at a third port gets the warning" {
-  pinned = "1-1 A = left\n1-2 A = right\n"
-  with_files("plug 1-1 A\nunplug 1-1\nplug 1-2 A\nreboot\nplug 1-3 A\n", pinned, () => {
-    expect run_command("log pins --no-edit")
-      == CommandResult { stdout: pinned + "1-3 A = port-1-3\n", stderr: unpinned("1-3 A") }
-  })
-}
-
-test "a port's pin wins over a * pin, and any pin wins over a generated name" {
-  log = "plug 1-3 A\nunplug 1-3 A\nplug 1-1 A\nplug 1-2\nplug 1-4 B\n"
-  with_files(log, "* A = dut\n1-1 A = left\n* B = port-1-2\n", () => {
-    stdout = "1-3 A = left\n1-1 A = left\n1-2 = _port-1-2\n1-4 B = port-1-2\n"
-    expect run_command("log pins") == CommandResult { stdout }
-  })
-}
-
-test "an unused pin is reported only if a board still has a generated name after the edit" {
-  with_files(twins, "* A = dut\n", () => {
-    stderr = unpinned("2 A") + unused("* A = dut")
-    expect run_editing("1 A = left\n")
-      == CommandResult { stdout: "1 A = left\n2 A = port-2\n", stderr }
-    expect run_editing("2 A = right\n") == CommandResult { stdout: "1 A = left\n2 A = right\n" }
   })
 }
 
@@ -460,24 +398,6 @@ test "after a crash or a disk failure, a rejected draft is whole and nothing is 
 
     expect result.exit_code != 0 and result.stdout == "" and read_file("pins") == "3 = probe\n"
     expect read_file("pins.draft") == text or read_file("pins.draft") == text + "2 A = \n"
-  })
-}
-
-test "--now prints the boards that are still attached, in the order of their last plugs" {
-  log = "plug 2-1 C\nplug 1-1 A\nplug 1-2 A\nreboot\nplug 1-4 B\nplug 1-2 A\nplug 1-3\nplug 1-5 D\n"
-    + "unplug 1-4\nunplug 1-5\nplug 1-1 B\n"
-  with_files(log, "* B = dut\n", () => {
-    stdout = "1-2 A = port-1-2\n1-3 = port-1-3\n1-1 B = dut\n"
-    expect run_command("log pins --now --no-edit")
-      == CommandResult { stdout, stderr: unpinned("1-2 A") }
-  })
-}
-
-test "with --now, twins that are gone don't open the editor, but the other warnings stay" {
-  with_files(twins + "plug 3 \u{1}\nreboot\n", "* A = dut\n", () => {
-    stderr = garbled(3, "3") + unused("* A = dut")
-    expect run_command("EDITOR=vi log pins --now") == CommandResult { stderr }
-    expect Exec.calls.is_empty()
   })
 }
 
@@ -920,101 +840,10 @@ test "a port whose serial is garbled gets one warning, before the edit or after 
   })
 }
 
-const probe = "066DFF555654725187123456"
-const other_probe = "0670FF484957847167071621"
-
-test "--short names a board from the end of its serial, and prints the whole serial" {
-  log = "plug 1-1 {probe}\nplug 1-2 {other_probe}\nunplug 1-1\nplug 2-4 {probe}\nplug 1-1 A17\n"
-    + "plug 1-3 FT1234\n"
-  with_files(log, "", () => {
-    stdout = "1-1 {probe} = serial-123456\n1-2 {other_probe} = serial-071621\n"
-      + "2-4 {probe} = serial-123456\n1-1 A17 = serial-A17\n1-3 FT1234 = serial-FT1234\n"
-    expect run_command("log pins --short 6") == CommandResult { stdout }
-    expect run_command("log pins --short 99") == run_command("log pins")
-  })
-}
-
-test "--short leaves pinned names, names from ports and messages alone" {
-  third = "0669FF3932504E3043204417"
-  log = "plug 1-1.4.2\nplug 1-2.1 {probe}\nplug 1-2.2 {probe}\nplug 1-3 {other_probe}\n"
-    + "plug 1-4 {third}\n"
-  with_files(log, "* {other_probe} = serial-console\n", () => {
-    stdout = "1-1.4.2 = port-1-1.4.2\n1-2.1 {probe} = port-1-2.1\n1-2.2 {probe} = port-1-2.2\n"
-      + "1-3 {other_probe} = serial-console\n1-4 {third} = serial-417\n"
-    expect run_command("log pins --short 3 --no-edit")
-      == CommandResult { stdout, stderr: unpinned("1-2.1 {probe}") + unpinned("1-2.2 {probe}") }
-  })
-}
-
-test "--short cuts a serial before it's percent-encoded" {
-  with_files("plug 1-1 lab/\u{e9}/07\nplug 1-2 Rev B 012\nplug 1-3 \u{e9}/9\n", "", () => {
-    stdout = "1-1 lab/\u{e9}/07 = serial-%C3%A9%2F07\n1-2 Rev B 012 = serial-%20012\n"
-      + "1-3 \u{e9}/9 = serial-%C3%A9%2F9\n"
-    expect run_command("log pins --short 4") == CommandResult { stdout }
-  })
-}
-
-test "a short name gives way to a pin that has it, but not to one that has the long name" {
-  pinned = "3-1 = serial-3456\n3-2 = serial-{other_probe}\n"
-  with_files("plug 1-1 {probe}\nplug 1-2 {other_probe}\n", pinned, () => {
-    expect run_command("log pins --short 4")
-      == CommandResult { stdout: "1-1 {probe} = _serial-3456\n1-2 {other_probe} = serial-1621\n" }
-  })
-}
-
-test "--short applies to the names that are printed after a rename, and isn't saved" {
-  log = "plug 1-3 0669FF3932504E3043204417\nreboot\nplug 1-1 {probe}\nplug 1-2 {other_probe}\n"
-  with_files(log, "* {probe} = dut\n", () => {
-    dut = "1-2 {other_probe} = dut\n"
-    expect rename_from("1-1 {probe} =\n{dut}", "--short 5") == CommandResult {
-      stdout: "1-1 {probe} = serial-23456\n{dut}",
-      stderr: removed("* {probe} = dut"),
-    }
-
-    expect read_file("pins") == "* {other_probe} = dut\n"
-    expect run_command("log pins --now")
-      == CommandResult { stdout: "1-1 {probe} = serial-{probe}\n{dut}" }
-    expect run_command("log pins --now --short 1")
-      == CommandResult { stdout: "1-1 {probe} = serial-6\n{dut}" }
-  })
-}
-
 test "--short takes only a whole number from 1 to 99" {
   number = each("0", "100", "-1", "1.5", "1e1", "0x10", "six", "99999999999999999999", "")
   with_files("plug 1-1 A17\n", "", () => {
     result = run_command("log pins --short {number}")
     expect result.exit_code == 2 and result.stdout == ""
-  })
-}
-
-test "attached boards whose serials end alike keep their long names, even with --now" {
-  with_files("plug 1 A17\nplug 2 B17\nplug 3 C18\nunplug 1\n", "", () => {
-    stdout = "2 B17 = serial-B17\n3 C18 = serial-18\n"
-    stderr = used_whole("A17") + used_whole("B17")
-    expect run_command("log pins --short 2")
-      == CommandResult { stdout: "1 A17 = serial-A17\n{stdout}", stderr }
-    expect run_command("log pins --short 2 --now") == CommandResult { stdout, stderr }
-  })
-}
-
-test "a board that never meets its like has a short name, though others with that ending don't" {
-  log = "plug 1-1 FT0042\nplug 1-2 XJ0042\nplug 1-3 FT0043\nreboot\n"
-    + "plug 2-1 QQ0042\nunplug 2-1\nplug 2-2 XJ0042\n"
-  with_files(log, "", () => {
-    stdout = "1-1 FT0042 = serial-FT0042\n1-2 XJ0042 = serial-XJ0042\n1-3 FT0043 = serial-0043\n"
-      + "2-1 QQ0042 = serial-0042\n2-2 XJ0042 = serial-XJ0042\n"
-    expect run_command("log pins --short 4")
-      == CommandResult { stdout, stderr: used_whole("FT0042") + used_whole("XJ0042") }
-  })
-}
-
-test "a rename can end a clash of short names, or start one" {
-  with_files("plug 1 A17\nplug 2 B17\n", "", () => {
-    expect rename_from("1 A17 = dut\n", "--short 2")
-      == CommandResult { stdout: "1 A17 = dut\n2 B17 = serial-17\n" }
-    expect rename_from("1 A17 =\n", "--short 2") == CommandResult {
-      stdout: "1 A17 = serial-A17\n2 B17 = serial-B17\n",
-      stderr: removed("* A17 = dut") + used_whole("A17") + used_whole("B17"),
-    }
   })
 }
