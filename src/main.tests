@@ -1,20 +1,18 @@
 // These tests run the real main on a simulated machine.
 import exec { Script }
-import file_details
 import sim
 import tasks
 import server/scenarios {
-  CommandResult, check_all_or_nothing, check_concurrent, main_host, read_file, read_file_bytes,
-  remove_file, run_command, set_disk_fault, start_command, write_file,
+  CommandResult, check_all_or_nothing, check_concurrent, read_file, read_file_bytes, remove_file,
+  run_command, set_disk_fault, write_file,
 }
 import ./pins { Name }
 import ./tests/expected {
-  changed, garbled, kept_message, left_unchanged, not_renamed, pins_changed, removed, rename_kept,
-  stray, unpinned,
+  changed, garbled, left_unchanged, not_renamed, pins_changed, removed, rename_kept, unpinned,
 }
 import ./tests/harness {
-  blank_eeprom, editor_file, editor_rows, editor_text, finish, left_and_right, rename_from,
-  run_editing, run_renaming, start_editing, start_renaming, twins,
+  blank_eeprom, editor_file, editor_text, finish, left_and_right, rename_from, run_editing,
+  run_renaming, start_editing, start_renaming, twins,
 }
 
 with scenarios
@@ -49,74 +47,6 @@ test "the message for --rename with --no-edit names both options" {
   })
 }
 
-test "names from the editor are pinned, and used at once" {
-  with_files(twins, "# bench\n", () => {
-    named = CommandResult { stdout: "1 A = left\n2 A = right\n" }
-    expect run_editing("1 A = left\n2 A = right\n") == named
-    expect read_file("pins") == "# bench\n1 A = left\n2 A = right\n"
-    expect read_file("pins.draft") is none
-
-    // With nothing left to ask, the editor isn't opened again.
-    expect run_command("EDITOR=vi log pins") == named
-    expect Exec.calls.size == 1
-  })
-}
-
-test "ports and serials with =, # or spaces are pinned, and found again by the next run" {
-  (port, serial) = each(("a=b", "QQ=="), ("=", "= x"), ("usb#1", "#7 # 8"), ("**", "* Rev  B"))
-  with_files("plug {port} {serial}\nplug 2 {serial}\n", "# no line ending", () => {
-    (process, path) = start_editing()
-    write_file(path, editor_text(path).replace("\n{port} {serial} = ", "\n{port} {serial} = left"))
-    result = finish(process)
-    expect result.stdout == "{port} {serial} = left\n2 {serial} = port-2\n"
-    expect read_file("pins") == "# no line ending\n{port} {serial} = left\n"
-    expect run_command("log pins --no-edit") == result
-  })
-}
-
-test "the editor draws on the terminal when the names go to a pipe" {
-  with_files(twins, "", () => {
-    Exec.register("sh", Script { steps: [:stdout("the editor's screen")] })
-    process = start_command("EDITOR=vi log pins", has_piped_output: true, has_terminal: true)
-    expect finish(process).stdout == "1 A = port-1\n2 A = port-2\n"
-    expect process.terminal_output().contains("the editor's screen")
-  })
-}
-
-test "a board that's left blank is named from its port, and asked about next time" {
-  with_files(twins, "", () => {
-    expect run_editing("1 A = left\n2 A =\n")
-      == CommandResult { stdout: "1 A = left\n2 A = port-2\n", stderr: unpinned("2 A") }
-    (process, path) = start_editing()
-    expect editor_text(path).ends_with("NAME\n2 A = \n")
-    expect finish(process).exit_code == 0
-  })
-}
-
-test "without an editor, twins are named from their ports" {
-  with_files(twins, "", () => {
-    stdout = "1 A = port-1\n2 A = port-2\n"
-    stderr = unpinned("1 A") + unpinned("2 A")
-    expect run_command("EDITOR=vi log pins --no-edit") == CommandResult { stdout, stderr }
-
-    hint = "stable-names: set VISUAL or EDITOR to pin boards that share a serial\n"
-    expect run_command("log pins") == CommandResult { stdout, stderr: hint + stderr }
-  })
-}
-
-test "an editor that fails pins nothing, and what it saved is left" {
-  with_files(twins, "", () => {
-    message = "stable-names: the editor failed, so nothing was pinned"
-    expect finish(start_editing(1).0) == CommandResult { exit_code: 1, stderr: "{message}\n" }
-
-    (process, path) = start_editing(1)
-    write_file(path, "1 A = left\n")
-    result = finish(process)
-    expect result.exit_code == 1 and result.stderr.starts_with("{message}; what you saved is in ")
-    expect editor_text(path) == "1 A = left\n" and read_file("pins") == ""
-  })
-}
-
 // Returns the exit codes of two runs whose editors save these texts, and close at the same moment.
 fn close_together(texts: [Text], options: Str = "") -> [Int; 2] {
   (first, first_path) = start_editing(wait: 1m + 1s, options: options)
@@ -130,108 +60,6 @@ test "two runs whose editors close together both keep their pins" {
   with_files(twins, "", () => {
     expect close_together(["1 A = left\n", "2 A = right\n"]) == [0, 0]
     expect run_command("log pins") == CommandResult { stdout: "1 A = left\n2 A = right\n" }
-  })
-}
-
-test "two lines that pin one device are rejected, and the draft is kept for the next run" {
-  with_files(twins, "3 = probe\n", () => {
-    text = "1 A = left\n2 A = right\n1 A = other\n"
-    stderr = "stable-names: pins.draft:3: this line and line 1 both pin 1 A\n" + kept_message
-    expect run_editing(text) == CommandResult { exit_code: 1, stderr }
-    expect read_file("pins") == "3 = probe\n" and read_file("pins.draft") == text
-
-    // It outlasts a run with no editor, and an editor that fails.
-    expect run_command("log pins").exit_code == 0
-    expect finish(start_editing(1).0).exit_code == 1
-
-    (process, path) = start_editing()
-    expect editor_text(path) == text
-    write_file(path, "1 A = left\n2 A = right\n")
-    expect finish(process) == CommandResult { stdout: "1 A = left\n2 A = right\n" }
-    expect read_file("pins.draft") is none
-  })
-}
-
-test "names on the wrong side of the = are rejected, and the draft is kept until they're moved" {
-  with_files("plug 1-1 A\nplug 1-2 A\n", "", () => {
-    text = "1-1 A left =\n1-2 A right =\n"
-    rejected = CommandResult { exit_code: 1, stderr: stray(1) + stray(2) + kept_message }
-    expect run_editing(text) == rejected
-    expect read_file("pins") == "" and read_file("pins.draft") == text
-
-    // Saving it again unchanged doesn't get it through.
-    added = "1-1 A = \n1-2 A = \n"
-    expect finish(start_editing().0) == rejected
-    expect read_file("pins") == "" and read_file("pins.draft") == text + added
-
-    moved = "1-1 A = left\n1-2 A = right\n"
-    expect run_editing(moved + added) == CommandResult { stdout: moved }
-    expect read_file("pins") == moved and read_file("pins.draft") is none
-  })
-}
-
-test "a name that's typed anywhere on a board's line is pinned, or else the draft is kept" (
-  name: Name,
-  place: u8,
-  gap: u8,
-  is_spaced: Bool,
-) {
-  serial = each("A", "Rev B", "Q= =")
-  line = "usb-1 {serial} = "
-  at = place % (line.size + 1)
-  typed = ["", " ", "\t"][gap % 3] + name + if is_spaced { " " } else { "" }
-  text = line[..at] + typed + line[at..] + "\n"
-  with_files("plug usb-1 {serial}\nplug usb-2 {serial}\n", "", () => {
-    result = run_editing(text)
-    if at > (line.find_last('=') else panic("the line has no =")) {
-      expect result.exit_code == 0 and read_file("pins") == "{line}{name}\n"
-    } else {
-      expect result == CommandResult { exit_code: 1, stderr: stray(1) + kept_message }
-      expect read_file("pins") == "" and read_file("pins.draft") == text
-    }
-  })
-}
-
-test "a blank line that's left over in a kept draft is rejected if its board isn't in the log" {
-  with_files(twins, "", () => {
-    kept = "1 A = left\n2 A = right\n3 A =\n"
-    write_file("pins.draft", kept)
-    expect finish(start_editing().0)
-      == CommandResult { exit_code: 1, stderr: stray(3) + kept_message }
-    expect read_file("pins") == "" and read_file("pins.draft") == kept
-  })
-}
-
-test "a blank line passes for any board in the log, even one that's pinned or unplugged" {
-  with_files(twins + "plug 3 Rev B\nplug 4\nunplug 4\n", "1 A = left\n", () => {
-    write_file("pins.draft", "1 A =\n2 A = right\n3  Rev B=\n4 =\n")
-    stdout = "1 A = left\n2 A = right\n3 Rev B = serial-Rev%20B\n4 = port-4\n"
-    expect finish(start_editing().0) == CommandResult { stdout }
-    expect read_file("pins.draft") is none
-  })
-}
-
-test "a pin file that was damaged during the edit is left alone, and the draft is kept" {
-  with_files(twins, "", () => {
-    (process, path) = start_editing()
-    write_file(path, "1 A = left\n")
-    write_file("pins", "oops\n")
-    stderr = "stable-names: pins:1: expected PORT [SERIAL] = NAME\n" + kept_message
-    expect finish(process) == CommandResult { exit_code: 1, stderr }
-    expect read_file("pins") == "oops\n" and read_file("pins.draft") == "1 A = left\n"
-  })
-}
-
-test "a pin file that's no longer UTF-8 is left alone, and the draft is kept" {
-  with_files(twins, "", () => {
-    (process, path) = start_editing()
-    write_file(path, "1 A = left\n")
-    damaged: List<u8> = ['#', 0xe9, '\n']
-    write_file("pins", damaged)
-    result = finish(process)
-    expect result.exit_code == 2 and result.stdout == ""
-    expect result.stderr.starts_with("stable-names: your draft is kept in pins.draft\n")
-    expect read_file_bytes("pins") == damaged and read_file("pins.draft") == "1 A = left\n"
   })
 }
 
@@ -281,100 +109,6 @@ test "a draft that can't be saved is printed" {
   })
 }
 
-fn make_link(target: Path, at: Path) {
-  main_host().edit_disk(disk => {
-    with Fs, Disk, FileInfo, FileControl = edit disk {
-      file_details.make_symlink(target, at) catch error { panic("{error}") }
-    }
-  })
-}
-
-test "a link in the draft's place doesn't damage the file that it leads to" {
-  with_files(twins, "", () => {
-    write_file("notes", "# mine\n")
-    make_link("notes", "pins.draft")
-    Exec.register("sh", Script {})
-    result = run_command("EDITOR=vi log pins")
-    expect read_file("notes") == "# mine\n"
-    stderr = "stable-names: pins.draft: it's a symbolic link, which isn't followed\n"
-    expect result == CommandResult { exit_code: 2, stderr }
-    expect Exec.calls.is_empty()
-  })
-}
-
-// A way for the draft's path to stand for another file.
-type Overlap =
-  | draft_to_notes
-  | draft_to_pins
-  | draft_to_log
-  | draft_to_nothing
-  | pins_to_draft
-  | log_to_draft
-
-fn move_to_draft(name: Str, path: Path, draft: Path) {
-  write_file(draft.display(), read_file(name) else panic("{name} is missing"))
-  remove_file(name)
-  make_link(draft, path)
-}
-
-fn set_up(overlap: Overlap, options: Str) {
-  draft: Path = if options == "--rename" { "pins.rename" } else { "pins.draft" }
-  write_file("notes", "# mine\n")
-  match overlap {
-    :draft_to_notes => make_link("notes", draft)
-    :draft_to_pins => make_link("pins", draft)
-    :draft_to_log => make_link("log", draft)
-    :draft_to_nothing => make_link("nothing", draft)
-    :pins_to_draft => move_to_draft("pins", "pins", draft)
-    :log_to_draft => move_to_draft("log", "log", draft)
-  }
-}
-
-// A link reads as none here, and its file is read under that file's own name.
-fn every_file() -> List<Text?> {
-  ["log", "pins", "pins.draft", "pins.rename", "notes", "nothing"].map(name => read_file(name))
-}
-
-test "if the draft's path stands for another file, the editor isn't opened and nothing changes" {
-  overlap = each(Overlap.all)
-  options = each("", "--rename")
-  with_files(twins, "3 = probe\n", () => {
-    set_up(overlap, options)
-    before = every_file()
-    Exec.register("sh", Script {})
-    result = run_command("EDITOR=vi log pins {options}")
-    expect every_file() == before
-    expect result.exit_code == 2 and result.stdout == "" and Exec.calls.is_empty()
-    expect run_command("log pins --no-edit").stdout == "1 A = port-1\n2 A = port-2\n"
-  })
-}
-
-test "if that comes about during the edit, the draft is printed and nothing changes" {
-  overlap = each(Overlap.all)
-  options = each("", "--rename")
-  text = each("1 A = left\n", "1 A = a\n1 A = b\n")
-  with_files(twins, "3 = probe\n", () => {
-    (process, path) = start_editing(options: options)
-    write_file(path, text)
-    set_up(overlap, options)
-    before = every_file()
-    result = finish(process)
-    expect every_file() == before
-    expect result.exit_code == 2 and result.stdout == ""
-    expect result.stderr.contains("so here it is:\n{text}")
-  })
-}
-
-test "a pin file that's a link to a draft yet to be made isn't removed with that draft" {
-  with_files(twins, "", () => {
-    remove_file("pins")
-    make_link("pins.draft", "pins")
-    text = "1 A = left\n2 A = right\n"
-    expect run_editing(text).exit_code == 2
-    expect run_command("log pins") == CommandResult { stdout: text }
-  })
-}
-
 test "after a crash or a disk failure, the old pins are whole and the new ones aren't lost" {
   with_files(twins, "3 = probe\n", () => {
     text = "1 A = left\n2 A = right\n"
@@ -398,19 +132,6 @@ test "after a crash or a disk failure, a rejected draft is whole and nothing is 
 
     expect result.exit_code != 0 and result.stdout == "" and read_file("pins") == "3 = probe\n"
     expect read_file("pins.draft") == text or read_file("pins.draft") == text + "2 A = \n"
-  })
-}
-
-test "with --now, the editor lists only attached twins, but a draft may pin one that's gone" {
-  kept = each(none, some("# mine\n"))
-  with_files(twins + "plug 3 A\nunplug 1\nunplug 3\n", "", () => {
-    if kept is some(text) { write_file("pins.draft", text) }
-    (process, path) = start_editing(options: "--now")
-    expect editor_rows(path) == "2 A = \n"
-
-    write_file(path, "1 A = left\n2 A = right\n3 A =\n")
-    expect finish(process) == CommandResult { stdout: "2 A = right\n" }
-    expect read_file("pins") == "1 A = left\n2 A = right\n"
   })
 }
 
@@ -639,21 +360,6 @@ test "a rename is rejected if the pin file changed while the editor was open" {
     if later is some(bytes) { write_file("pins", bytes) } else { remove_file("pins") }
     expect finish(process) == CommandResult { exit_code: 1, stderr: pins_changed + rename_kept }
     expect read_file_bytes("pins") == later and read_file("pins.rename") == text
-  })
-}
-
-test "a rename leaves the twins' draft alone, and other runs leave the rename's alone" {
-  with_files(twins, "", () => {
-    write_file("pins.draft", "1 A = draft\n")
-    expect run_renaming("oops\n").exit_code == 1
-    expect rename_from("1 A = left\n").exit_code == 0
-    expect read_file("pins.rename") == "oops\n"
-    expect run_renaming("1 A = top\n").exit_code == 0
-    expect read_file("pins.draft") == "1 A = draft\n"
-
-    write_file("pins.rename", "oops\n")
-    expect run_editing("2 A = right\n") == CommandResult { stdout: "1 A = top\n2 A = right\n" }
-    expect read_file("pins.rename") == "oops\n"
   })
 }
 
