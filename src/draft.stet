@@ -1,9 +1,10 @@
-// The text in which the user names boards that share a serial, and the rules for accepting it.
+// A draft is the text in which the user names twins. This has its lines, and the rules for
+// accepting it.
 part proofs/draft
 
 import ./devices { Device }
-import ./lines { Line, Mistake }
-import ./pin_file { Entry, Row, row_for, rows }
+import ./lines { Line, Mistake, Rejected }
+import ./pin_file { Entry, Row, mentions, row_for, rows }
 import ./pins { Name, Pins, Target }
 
 const instructions = """
@@ -16,8 +17,6 @@ const instructions = """
 
 // A line on which the user wrote a name.
 pub data Choice { line_number: Int, target: Target, name: Name }
-
-pub data Rejected { mistakes: List<Mistake> }
 
 spec fn blank_rows(conflicts: [Device]) -> [Row] {
   conflicts.map(device => row_for(:at_port(device), ""))
@@ -36,27 +35,6 @@ pub fn new(conflicts: [Device]) -> Text {
   add_blank_lines(instructions, conflicts)
 }
 
-pub spec fn mentions(all: [Row], target: Target) -> Bool {
-  any row in all { row == row_for(target, row.name) }
-}
-
-// The boards that have no line in `kept`.
-pub fn unmentioned(kept: Str, boards: [Device]) -> List<Device> {
-  claim result == boards.filter(device => not mentions(rows(kept), :at_port(device)))
-
-  var mentioned = Set<Target>()
-  for at, line in lines.entries(kept) {
-    invariant every target: Target { mentioned.has(target) == mentions(rows(kept)[..at], target) }
-
-    prove rows(kept)[at] == pin_file.row_in(line.text)
-
-    // A line that's wrong is reported when the draft is next read, if it hasn't been mended.
-    mentioned.add(pin_file.parse_target(line) catch _ { continue })
-  }
-
-  boards.filter(device => not mentioned.has(:at_port(device)))
-}
-
 // Returns a draft that was kept, with a line added for each conflict that it doesn't mention.
 pub fn resume(kept: Str, conflicts: [Device]) -> Text {
   claim result.starts_with(kept) and lists_all(result, conflicts)
@@ -64,7 +42,7 @@ pub fn resume(kept: Str, conflicts: [Device]) -> Text {
     == rows(kept)
       + blank_rows(conflicts.filter(device => not mentions(rows(kept), :at_port(device))))
 
-  add_blank_lines(kept, unmentioned(kept, conflicts))
+  add_blank_lines(kept, pin_file.unmentioned(kept, conflicts))
 }
 
 // Each conflict has a line, with or without a name.

@@ -6,6 +6,9 @@ pub data Line { number: Int, text: [u8] }
 // Something that's wrong with a line, in words for the user.
 pub data Mistake { line_number: Int, message: Text }
 
+// A draft or a rename is rejected whole, for these mistakes.
+pub data Rejected { mistakes: List<Mistake> }
+
 pub spec fn is_entry(text: [u8]) -> Bool { text.size > 0 and (text[0] != '#' or text.has('\r')) }
 
 pub spec fn entries_among(all: [[u8]]) -> [[u8]] {

@@ -1,8 +1,8 @@
 // The format of the pin file, whose lines are "PORT = NAME", "PORT SERIAL = NAME" and
-// "* SERIAL = NAME".
+// "* SERIAL = NAME". Drafts and renames have the same lines, and may leave a name blank.
 part proofs/pin_file
 
-import ./devices
+import ./devices { Device }
 import ./lines { Line }
 import ./pins { Name, Pins, Target }
 
@@ -89,6 +89,27 @@ pub fn parse_entry(line: Line) -> Entry {
   name = name_in(right)
     else fail line.mistake("a name is a letter or a digit, and then letters, digits or - . _ ~ %")
   Entry { target, name }
+}
+
+pub spec fn mentions(all: [Row], target: Target) -> Bool {
+  any row in all { row == row_for(target, row.name) }
+}
+
+// The boards that have no line in `kept`.
+pub fn unmentioned(kept: Str, boards: [Device]) -> List<Device> {
+  claim result == boards.filter(device => not mentions(rows(kept), :at_port(device)))
+
+  var mentioned = Set<Target>()
+  for at, line in lines.entries(kept) {
+    invariant every target: Target { mentioned.has(target) == mentions(rows(kept)[..at], target) }
+
+    prove rows(kept)[at] == row_in(line.text)
+
+    // A line that's wrong is reported when the text is next read, if it hasn't been mended.
+    mentioned.add(parse_target(line) catch _ { continue })
+  }
+
+  boards.filter(device => not mentioned.has(:at_port(device)))
 }
 
 // Each row has a name, and no two have the same device or the same name.

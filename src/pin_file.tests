@@ -1,4 +1,3 @@
-import ./devices { Device }
 import ./lines { Mistake }
 
 test "a pin names a port, a serial at a port, or a serial anywhere" {

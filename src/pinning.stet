@@ -8,8 +8,8 @@ import net { Net }
 import terminal
 import user
 import ./devices { Device }
-import ./draft { Rejected }
-import ./lines { Mistake }
+import ./draft
+import ./lines { Mistake, Rejected }
 import ./log_file { LogFile }
 import ./messages { Stopped, say, say_at, say_no_pins, stop_at }
 import ./names { Naming }

@@ -2,10 +2,9 @@
 part proofs/rename
 
 import ./devices { Device, Serial }
-import ./draft { Rejected }
-import ./lines { Line, Mistake }
+import ./lines { Line, Mistake, Rejected }
 import ./names { Naming }
-import ./pin_file { Entry, Row, row_for, rows }
+import ./pin_file { Entry, Row, mentions, row_for, rows }
 import ./pins { Name, Pins, Target }
 import ./replay { Replay }
 
@@ -73,10 +72,10 @@ pub fn resume(kept: Str, naming: Naming, boards: [Device]) -> Text {
   claim result.starts_with(kept)
   claim rows(result)
     == rows(kept) + boards
-      .filter(board => not draft.mentions(rows(kept), :at_port(board)))
+      .filter(board => not mentions(rows(kept), :at_port(board)))
       .map(board => current_row(naming, board))
 
-  pin_file.append(kept, current_names(naming, draft.unmentioned(kept, boards)))
+  pin_file.append(kept, current_names(naming, pin_file.unmentioned(kept, boards)))
 }
 
 // A line of a rename. The name is none if it was left blank.
@@ -332,7 +331,7 @@ fn grant(naming: Naming, boards: [Device], wishes: [Wish]) -> Pins {
 // A line has the name of an attached board that has no line, and so keeps its pin.
 pub spec fn takes_a_kept_name(all: [Row], naming: Naming, boards: [Device]) -> Bool {
   any board in boards {
-    not draft.mentions(all, :at_port(board))
+    not mentions(all, :at_port(board))
       and naming.own_pin(board) is some(own)
       and naming.pins.names.get(own) is some(name)
       and any row in all { row.name == name }
@@ -403,7 +402,7 @@ pub proof fn boards_with_no_line_keep_their_names(
 
   require pin_file.are_pins(rows(file)), pin_file.lists(rows(file), saved)
   require history.attached_boards().has(board), saved.owners.has(name)
-  require not draft.mentions(rows(text), :at_port(board))
+  require not mentions(rows(text), :at_port(board))
 
   claim if apply(file, saved, history, text) returns renamed {
     Naming.new(history, pin_file.read(renamed)).name_of(board) == name

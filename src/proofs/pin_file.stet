@@ -149,10 +149,6 @@ proof fn name_is_replaced(line: [u8], end: Int, old_name: Name, name: Name) {
 
 spec fn rows_among(all: [[u8]]) -> [Row] { lines.entries_among(all).map(text => row_in(text)) }
 
-spec fn has_row(all: [Row], target: Target) -> Bool {
-  any row in all { row == row_for(target, row.name) }
-}
-
 proof fn each_wanted_pin_has_one_row(before: [Row], saved: Pins, wanted: Pins, added: [Entry]) {
   require are_pins(before), lists(before, saved), added.all_distinct(entry => entry.target)
   require every entry in added { not saved.names.has(entry.target) }
@@ -162,7 +158,7 @@ proof fn each_wanted_pin_has_one_row(before: [Row], saved: Pins, wanted: Pins, a
 
   spec all = before + added.map(entry => row_of(entry))
   claim all.all_distinct(row => (row.port, row.serial))
-  claim every target, _ in wanted.names { has_row(all, target) }
+  claim every target, _ in wanted.names { mentions(all, target) }
 }
 
 proof fn no_byte_order_mark(line: [u8], new: [u8], wanted: Pins) {
@@ -175,12 +171,12 @@ proof fn no_byte_order_mark(line: [u8], new: [u8], wanted: Pins) {
 spec fn are_updated(before: [Row], after: [Row], wanted: Pins) -> Bool {
   are_pins(after) and every target: Target, name: Name {
     after.has(row_for(target, name))
-      == (wanted.names.get(target) == name and has_row(before, target))
+      == (wanted.names.get(target) == name and mentions(before, target))
   }
 }
 
 proof fn one_more_pin(before: [Row], after: [Row], target: Target, old_name: Name, wanted: Pins) {
-  require are_updated(before, after, wanted), not has_row(before, target)
+  require are_updated(before, after, wanted), not mentions(before, target)
 
   claim are_updated(
     before + [row_for(target, old_name)],

@@ -66,7 +66,7 @@ proof fn kept_names_are_found(history: Replay, saved: Pins, wishes: [Wish]) {
     == any wish in wishes { is_kept(wish.name, naming, boards, wishes) }
 
   prove every board in boards {
-    draft.mentions(all, :at_port(board)) == any wish in wishes { wish.board == board }
+    mentions(all, :at_port(board)) == any wish in wishes { wish.board == board }
   }
 
   prove every a in boards {
