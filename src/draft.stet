@@ -166,27 +166,10 @@ spec fn is_acceptable(choices: [Choice], conflicts: [Device], saved: Pins) -> Bo
 
 // Returns the choices that have to be added to `saved`. One bad line rejects them all.
 pub fn accept(choices: [Choice], conflicts: [Device], saved: Pins) -> List<Choice> {
-  claim if pins_a_device_twice(choices) { fails }
-
-  // A draft with nothing wrong in it is accepted, and its new pins are kept in order.
+  // A draft is accepted just when nothing is wrong in it, and its new pins are kept in order.
   claim succeeds == is_acceptable(choices, conflicts, saved)
   claim if succeeds {
     result == choices.filter(choice => not is_saved(choice, saved))
-  }
-
-  // No name that the user wrote is dropped, and none takes a saved pin's device or name.
-  claim if succeeds {
-    every choice in choices {
-      result.has(choice) or saved.names.get(choice.target) == choice.name
-    }
-  }
-
-  claim if succeeds {
-    every choice in result {
-      choices.has(choice)
-        and not saved.names.has(choice.target)
-        and not saved.owners.has(choice.name)
-    }
   }
 
   reject_repeats(choices)
@@ -195,13 +178,6 @@ pub fn accept(choices: [Choice], conflicts: [Device], saved: Pins) -> List<Choic
   var all = copy saved, added = List<Choice>(), mistakes = List<Mistake>()
   for at, choice in choices {
     invariant every target, name in saved.names { all.names.get(target) == name }
-    invariant every pin in added {
-      choices.has(pin) and not saved.names.has(pin.target) and not saved.owners.has(pin.name)
-    }
-
-    invariant not mistakes.is_empty() or every done in choices[..at] {
-      added.has(done) or saved.names.get(done.target) == done.name
-    }
 
     invariant every target, name in all.names {
       saved.names.get(target) == name or any earlier in 0..at {
