@@ -83,7 +83,7 @@ pub fn read(text: Str, plugs: [Device]) -> List<Choice> {
   proof pin_file.hidden_line_is_invalid(text)
   boards = Set.of(plugs)
   var choices = List<Choice>(), mistakes = List<Mistake>()
-  for at, line in lines.entries(text) {
+  for at, line in lines.entries(text, :pins) {
     invariant mistakes.is_empty()
       == every row in rows(text)[..at] { pin_file.is_valid(row) and not is_stray(row, plugs) }
 
@@ -94,8 +94,7 @@ pub fn read(text: Str, plugs: [Device]) -> List<Choice> {
     prove rows(text)[at] == pin_file.row_in(line.text)
     entry = pin_file.parse_entry(line) catch mistake {
       // A misplaced name can also spoil the serial, if there's a tab before it.
-      may_be_misplaced = line.text.ends_with("=") and not line.text.has('\r')
-      mistakes.push(if may_be_misplaced { stray_mistake(line) } else { mistake })
+      mistakes.push(if pin_file.is_left_blank(line) { stray_mistake(line) } else { mistake })
       continue
     }
 

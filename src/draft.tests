@@ -12,7 +12,7 @@ fn rejection(text: Str, file: Str = "") -> Text {
 }
 
 test "a new draft has a line with a blank name for each device" {
-  expect lines.entries(new(twins)).map(line => line.text.utf8_lossy()) == ["1 A =", "2 A ="]
+  expect lines.entries(new(twins), :pins).map(line => line.text.utf8_lossy()) == ["1 A =", "2 A ="]
 }
 
 test "a kept draft is resumed as it was, with lines for new conflicts" {
@@ -46,6 +46,11 @@ test "a line with no name has to be for a board in the log" {
   expect rejection("2 A = right\n{line}")
     == "2: no board in the log has just this port and serial: "
       + "the name goes after the =, or the line may be deleted"
+}
+
+test "a line with no name that has a CR inside is reported for the CR" {
+  expect rejection(each("1 A =\r2 A =", "# note\r2 A ="))
+    == "1: there's a carriage return inside this line, but lines must end with LF or CR LF"
 }
 
 test "a name can't be used twice" {

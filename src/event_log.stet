@@ -44,23 +44,9 @@ fn has_garbled_serial(line: Line, device: Device) -> Bool {
   device.serial is none and line.text.words().count() > 2
 }
 
-// A log's comment may hold any bytes, even a carriage return.
-spec fn event_texts(log: [u8]) -> [[u8]] {
-  lines.entry_texts(log).filter(text => not text.starts_with("#"))
-}
-
-fn event_lines(log: [u8]) -> List<Line> {
-  claim result.map(line => line.text) == event_texts(log)
-  claim every line in result { line.text == line.text.trim() }
-
-  var found = lines.entries(log)
-  found.retain(line => not line.text.starts_with("#"))
-  found
-}
-
 pub fn read(log: [u8]) -> EventLog {
   // Each line is replayed once, in order, as the event that it spells.
-  spec texts = event_texts(log)
+  spec texts = lines.event_texts(log)
   claim if succeeds {
     result.history.events.size == texts.size
       and every at, event in result.history.events { spells(texts[at], event) }
@@ -70,7 +56,7 @@ pub fn read(log: [u8]) -> EventLog {
   claim if fails { parse_event failed _ or Replay.apply failed _ }
 
   var state = Replay.new(), garbled = Map<Port, Int>()
-  for done, line in event_lines(log) {
+  for done, line in lines.entries(log, :log) {
     invariant state.events.size == done
       and every at, event in state.events { spells(texts[at], event) }
 

@@ -1,4 +1,4 @@
-// What the program's text files have in common: one entry on each line, and comments.
+// Splits the program's text files into lines, and decides which of those are skipped or refused.
 part proofs/lines
 
 pub data Line { number: Int, text: [u8] }
@@ -9,6 +9,33 @@ pub data Mistake { line_number: Int, message: Text }
 // A draft or a rename is rejected whole, for these mistakes.
 pub data Rejected { mistakes: List<Mistake> }
 
+// The pin file, a draft and a rename all have the format `pins`.
+pub type Format = log | pins
+
+// Each line is trimmed, and then treated like this:
+//
+//                                log      pins
+//   blank, or begins with #      skipped  skipped
+//   begins with #, and has a CR  skipped  refused
+//   any other that has a CR      parsed   refused
+//   any other                    parsed   parsed
+//
+// A line with a carriage return may be a whole file that was saved with CR line endings, whose
+// names would be lost in a comment. But a log has to take whatever bytes a board reports.
+fn is_refused(text: [u8], format: Format) -> Bool { format is :pins and text.has('\r') }
+
+pub fn is_skipped(text: [u8], format: Format) -> Bool {
+  text.is_empty() or (text.starts_with("#") and not is_refused(text, format))
+}
+
+// Fails if the format refuses this line.
+pub fn Line.check(self, format: Format) {
+  if is_refused(@text, format) {
+    fail @mistake("there's a carriage return inside this line, but lines must end with LF or CR LF")
+  }
+}
+
+// The trimmed line isn't skipped in the format `pins`.
 pub spec fn is_entry(text: [u8]) -> Bool { text.size > 0 and (text[0] != '#' or text.has('\r')) }
 
 pub spec fn entries_among(all: [[u8]]) -> [[u8]] {
@@ -17,9 +44,19 @@ pub spec fn entries_among(all: [[u8]]) -> [[u8]] {
 
 pub spec fn without_byte_order_mark(file: [u8]) -> [u8] { file.strip_prefix("\u{feff}") else file }
 
-// What `entries` finds, without the line numbers, which change when files are joined.
+// What `entries` finds in that format, without the line numbers, which change when files are
+// joined.
 pub spec fn entry_texts(file: [u8]) -> [[u8]] {
   entries_among(without_byte_order_mark(file).line_list())
+}
+
+// The same for a log, where every comment is skipped.
+pub spec fn events_among(all: [[u8]]) -> [[u8]] {
+  all.map(line => line.trim()).filter(text => text.size > 0 and text[0] != '#')
+}
+
+pub spec fn event_texts(log: [u8]) -> [[u8]] {
+  events_among(without_byte_order_mark(log).line_list())
 }
 
 // Some line has a carriage return with text on both sides, so an editor may show it as two.
@@ -27,25 +64,25 @@ pub spec fn has_hidden_line(file: [u8]) -> Bool {
   any line in without_byte_order_mark(file).line_list() { line.trim().has('\r') }
 }
 
-// A trimmed line is blank or a comment. One with a carriage return in it is never passed over here,
-// since it may be a whole file that was saved with CR line endings.
-pub fn is_skipped(text: [u8]) -> Bool {
-  text.is_empty() or (text.starts_with("#") and not text.has('\r'))
-}
-
-// Returns the lines that aren't skipped, trimmed.
-pub fn entries(file: [u8]) -> List<Line> {
-  claim result.map(line => line.text) == entry_texts(file)
+// Returns the lines that aren't skipped, trimmed. One that's refused is among them, so that its
+// mistake is reported in its turn.
+pub fn entries(file: [u8], format: Format) -> List<Line> {
+  claim result.map(line => line.text)
+    == if format is :log { event_texts(file) } else { entry_texts(file) }
   claim every line in result { line.text == line.text.trim() }
 
   body = file.strip_prefix("\u{feff}") else file
   var found = List<Line>()
   for index, line in body.lines() {
     invariant found.map(entry => entry.text)
-      == entries_among(without_byte_order_mark(file).line_list()[..index])
+      == if format is :log {
+        events_among(without_byte_order_mark(file).line_list()[..index])
+      } else {
+        entries_among(without_byte_order_mark(file).line_list()[..index])
+      }
 
     text = line.trim()
-    if is_skipped(text) { continue }
+    if is_skipped(text, format) { continue }
     found.push(Line { number: index + 1, text })
   }
 
@@ -95,5 +132,8 @@ pub fn append(file: Str, more: Str) -> Text {
 
 pub fn Line.mistake(self, message: Str) -> Mistake { Mistake { line_number: @number, message } }
 
-expect entries("\u{feff}a\r\n\n  # note\n b # c ")
+expect entries("\u{feff}a\r\n\n  # note\n b # c ", each(Format.all))
   == [Line { number: 1, text: "a" }, Line { number: 4, text: "b # c" }]
+
+expect entries("# a\rb", :log).is_empty()
+expect entries("# a\rb", :pins) == [Line { number: 1, text: "# a\rb" }]

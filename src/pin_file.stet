@@ -45,15 +45,16 @@ pub spec fn is_valid(row: Row) -> Bool {
 
 // A serial can have an = in it, but a name can't.
 fn sides(line: Line) -> ([u8], [u8]) {
-  if line.text.has('\r') {
-    fail line.mistake(
-      "there's a carriage return inside this line, but lines must end with LF or CR LF"
-    )
-  }
-
+  line.check(:pins)
   (left, some(right)) =
     line.text.cut_last('=') else fail line.mistake("expected PORT [SERIAL] = NAME")
   (left.trim(), right.trim())
+}
+
+// The line has an = with nothing after it, whatever is before it.
+pub fn is_left_blank(line: Line) -> Bool {
+  (_, right) = sides(line) catch _ { return false }
+  right.is_empty()
 }
 
 // Reads just the part before the =.
@@ -100,7 +101,7 @@ pub fn unmentioned(kept: Str, boards: [Device]) -> List<Device> {
   claim result == boards.filter(device => not mentions(rows(kept), :at_port(device)))
 
   var mentioned = Set<Target>()
-  for at, line in lines.entries(kept) {
+  for at, line in lines.entries(kept, :pins) {
     invariant every target: Target { mentioned.has(target) == mentions(rows(kept)[..at], target) }
 
     prove rows(kept)[at] == row_in(line.text)
@@ -133,7 +134,7 @@ pub fn read(file: Str) -> Pins {
 
   proof hidden_line_is_invalid(file)
   var found = Pins.new()
-  for at, line in lines.entries(file) {
+  for at, line in lines.entries(file, :pins) {
     invariant are_pins(rows(file)[..at])
     invariant every target, name in found.names {
       any earlier in 0..at { rows(file)[earlier] == row_for(target, name) }
@@ -214,7 +215,7 @@ fn rewrite_line(line: Str, wanted: Pins) -> Text {
   claim if line.size == 0 { result.size == 0 }
 
   text = line.trim()
-  if lines.is_skipped(text) { return line }
+  if lines.is_skipped(text, :pins) { return line }
 
   entry = parse_entry(Line { number: 0, text: text.bytes }) catch _ { panic("the line is a pin") }
   old_name = entry.name else panic("a pin has a name")

@@ -144,7 +144,7 @@ fn read(text: Str, boards: [Device]) -> List<Wish> {
   attached = Set.of(boards)
   var wishes = List<Wish>(), mistakes = List<Mistake>()
   var board_lines = Map<Device, Int>(), name_lines = Map<Name, Int>()
-  for at, line in lines.entries(text) {
+  for at, line in lines.entries(text, :pins) {
     invariant mistakes.is_empty() == is_well_formed(rows(text)[..at], boards)
     invariant if mistakes.is_empty() {
       wishes.size == at and every done in 0..at { row_of(wishes[done]) == rows(text)[done] }
