@@ -1,4 +1,6 @@
 // Decides which name each device gets.
+part name_promises, proofs/names
+
 import ./devices { Device, Port, Serial }
 import ./pins { Name, Pins, Target, underscore_is_free }
 import ./replay { Replay }
@@ -277,298 +279,4 @@ pub fn Naming.passed_over(self, plugs: [Device]) -> Map<Target, Name> {
   )
 
   found
-}
-
-// A board whose serial is unique keeps its name, whatever port it's plugged into.
-pub proof fn unique_serial_keeps_its_name(naming: Naming, a: Device, b: Device) {
-  require a.serial is some(serial) and b.serial == serial and not naming.duplicated.has(serial)
-
-  claim naming.name_of(a) == naming.name_of(b)
-}
-
-// With no pin and no --short, that name depends only on the serial, so it's the same in any log.
-pub proof fn unique_serial_is_named_from_it(
-  history: Replay,
-  pins: Pins,
-  device: Device,
-  serial: Serial,
-) {
-  require device.serial == serial, not history.duplicated.has(serial)
-  require not pins.names.has(:any_port(serial))
-  require every other in history.plugs { not is_pinned_with(pins, other, serial) }
-
-  spec name = "serial-{serial.percent_encode()}"
-  claim Naming.new(history, pins).name_of(device)
-    == if pins.owners.has(name) { "_{name}" } else { name }
-}
-
-// A board with no pin, and no serial or a duplicated one, is named from its port.
-pub proof fn others_are_named_from_their_port(naming: Naming, device: Device) {
-  require if device.serial is some(serial) { naming.duplicated.has(serial) }
-  require not naming.pins.names.has(:at_port(device))
-
-  spec name = "port-{device.port.percent_encode()}"
-  claim naming.name_of(device) == if naming.pins.owners.has(name) { "_{name}" } else { name }
-}
-
-// Two boards that are attached at the same time never have the same name.
-pub proof fn attached_devices_differ(
-  history: Replay,
-  pins: Pins,
-  short: Length?,
-  at: Int,
-  first: Port,
-  second: Port,
-) {
-  require 0 <= at < history.moments.size, first != second
-  require history.moments[at].has(first), history.moments[at].has(second)
-
-  spec naming = Naming.new(history, pins, short)
-  spec a = history.plugs[history.moments[at][first]]
-  spec b = history.plugs[history.moments[at][second]]
-  claim naming.name_of(a) != naming.name_of(b)
-
-  if naming.naming_serial(a) is some(one) and naming.naming_serial(b) is some(other) {
-    // If their short names would be the same, both serials are used whole, and those differ.
-    prove one != other
-    if short is some(length) {
-      prove if ending(one, length) == ending(other, length) {
-        naming.kept_whole.has(one) and naming.kept_whole.has(other)
-      }
-    }
-  }
-
-  names_differ(naming, a, b)
-}
-
-// A board that's pinned at its port always gets that name.
-pub proof fn port_pin_wins(history: Replay, pins: Pins, device: Device) {
-  require history.plugs.has(device), pins.names.has(:at_port(device))
-
-  claim Naming.new(history, pins).name_of(device) == pins.names[:at_port(device)]
-}
-
-// A serial's pin applies unless the serial is duplicated, or the board is pinned at a port it used.
-pub proof fn serial_pin_wins(history: Replay, pins: Pins, device: Device, serial: Serial) {
-  require device.serial == serial, pins.names.has(:any_port(serial))
-  require not history.duplicated.has(serial)
-  require every other in history.plugs { not is_pinned_with(pins, other, serial) }
-
-  claim Naming.new(history, pins).name_of(device) == pins.names[:any_port(serial)]
-}
-
-// Pinning twins renames no other board, unless one of the new pins takes its name.
-pub proof fn pinning_twins_leaves_others_alone(
-  history: Replay,
-  before: Pins,
-  after: Pins,
-  short: Length?,
-  other: Device,
-) {
-  spec naming = Naming.new(history, before, short)
-
-  require every target, name in before.names { after.names.get(target) == name }
-  require every target, _ in after.names {
-    before.names.has(target)
-      or (target is :at_port(twin) and twin != other and is_unpinned_twin(naming, twin))
-  }
-
-  require history.plugs.has(other)
-
-  spec name = naming.name_of(other)
-  claim Naming.new(history, after, short).name_of(other)
-    == if after.owners.has(name) and not before.owners.has(name) { "_{name}" } else { name }
-
-  spec later = Naming.new(history, after, short)
-  prove every device in history.plugs {
-    later.naming_serial(device) == naming.naming_serial(device)
-  } by {
-    pinning_twins_keeps_identity(history, before, after, short, device)
-  }
-
-  prove every serial: Serial {
-    later.kept_whole.has(serial) == naming.kept_whole.has(serial)
-  }
-
-  pinning_twins_keeps_identity(history, before, after, short, other)
-  spec target = naming.identity(other)
-  spec generated = naming.generated_name(target)
-  prove later.generated_name(later.identity(other)) == generated
-  prove every taken, _ in before.owners { after.owners.has(taken) }
-  underscore_is_free(after, generated)
-}
-
-proof fn pinning_twins_keeps_identity(
-  history: Replay,
-  before: Pins,
-  after: Pins,
-  short: Length?,
-  device: Device,
-) {
-  spec naming = Naming.new(history, before, short)
-
-  require every target, name in before.names { after.names.get(target) == name }
-  require every target, _ in after.names {
-    before.names.has(target) or (target is :at_port(twin) and is_unpinned_twin(naming, twin))
-  }
-
-  spec later = Naming.new(history, after, short)
-  claim later.identity(device) == naming.identity(device)
-
-  prove if device.serial is some(serial) {
-    later.duplicated.has(serial) == naming.duplicated.has(serial)
-  }
-}
-
-// The device's serial is unique, and its name isn't a pin's.
-spec fn is_named_from_serial(naming: Naming, device: Device) -> Bool {
-  device.serial is some(serial)
-    and not naming.duplicated.has(serial)
-    and naming.own_pin(device) is none
-}
-
-// --short changes no pinned name and no name that comes from a port, and has the same twins.
-pub proof fn short_leaves_others_alone(
-  history: Replay,
-  pins: Pins,
-  length: Length,
-  device: Device,
-) {
-  spec long = Naming.new(history, pins)
-  spec short = Naming.new(history, pins, length)
-  claim if not is_named_from_serial(long, device) { short.name_of(device) == long.name_of(device) }
-  claim short.own_pin(device) == long.own_pin(device)
-  claim is_unpinned_twin(short, device) == is_unpinned_twin(long, device)
-
-  identities_agree(history, pins, length, device)
-}
-
-// At some moment, the serial's board is attached with another that's named from a serial with the
-// same ending.
-spec fn meets_its_like(naming: Naming, history: Replay, length: Length, serial: Serial) -> Bool {
-  any moment in history.moments {
-    any _, a in moment {
-      any _, b in moment {
-        history.plugs[a].serial == serial
-          and history.plugs[b].serial is some(other)
-          and other != serial
-          and is_named_from_serial(naming, history.plugs[b])
-          and ending(other, length) == ending(serial, length)
-      }
-    }
-  }
-}
-
-// Any other board is named from its serial's ending, and only a clash makes it keep its long name.
-pub proof fn short_name_is_the_ending(
-  history: Replay,
-  pins: Pins,
-  length: Length,
-  device: Device,
-  serial: Serial,
-) {
-  spec long = Naming.new(history, pins)
-
-  require device.serial == serial, is_named_from_serial(long, device)
-
-  spec short = Naming.new(history, pins, length)
-  spec name = "serial-{ending(serial, length).percent_encode()}"
-  claim short.name_of(device)
-    == if meets_its_like(long, history, length, serial) {
-      long.name_of(device)
-    } else if pins.owners.has(name) {
-      "_{name}"
-    } else {
-      name
-    }
-
-  identities_agree(history, pins, length, device)
-  prove every other in history.plugs {
-    (short.naming_serial(other) is not none) == is_named_from_serial(long, other)
-  } by {
-    identities_agree(history, pins, length, other)
-  }
-
-  prove if meets_its_like(long, history, length, serial) { short.kept_whole.has(serial) }
-  prove every a in 0..history.plugs.size {
-    every b in 0..history.plugs.size {
-      if clash(short, history, length, a, b) and history.plugs[a].serial == serial {
-        meets_its_like(long, history, length, serial)
-      }
-    }
-  } by {
-    if clash(short, history, length, a, b) {
-      spec moment = history.moments[max(a, b)]
-      prove moment.get(history.plugs[a].port) == a and moment.get(history.plugs[b].port) == b
-      prove history.plugs[a].serial != history.plugs[b].serial
-    }
-  }
-
-  prove short.kept_whole.has(serial) == meets_its_like(long, history, length, serial)
-}
-
-proof fn identities_agree(history: Replay, pins: Pins, length: Length, device: Device) {
-  claim Naming.new(history, pins, length).identity(device)
-    == Naming.new(history, pins).identity(device)
-}
-
-// Two attached boards are never named by one pin.
-pub proof fn own_pins_differ(naming: Naming, a: Device, b: Device) {
-  require a.port != b.port
-  require if a.serial is some(serial) and b.serial == serial { naming.duplicated.has(serial) }
-
-  claim naming.own_pin(a) is none or naming.own_pin(a) != naming.own_pin(b)
-}
-
-// A pin goes on naming its board when other pins change, unless the board's serial is unique and
-// gets a pin at another port.
-pub proof fn own_pin_stays(
-  history: Replay,
-  before: Pins,
-  after: Pins,
-  device: Device,
-  own: Target,
-) {
-  spec naming = Naming.new(history, before)
-
-  require history.plugs.has(device), naming.own_pin(device) == own, after.names.has(own)
-  require if device.serial is some(serial) and not naming.duplicated.has(serial) {
-    every other in history.plugs {
-      if is_pinned_with(after, other, serial) { before.names.has(:at_port(other)) }
-    }
-  }
-
-  claim Naming.new(history, after).own_pin(device) == own
-}
-
-proof fn only_a_pin_gives_its_name(naming: Naming, device: Device) {
-  spec target = naming.identity(device)
-  claim naming.pins.owners.get(naming.name_of(device))
-    == if naming.pins.names.has(target) { some(target) } else { none }
-
-  underscore_is_free(naming.pins, naming.generated_name(target))
-}
-
-proof fn names_differ(naming: Naming, a: Device, b: Device) {
-  require a.port != b.port
-  require if a.serial is some(serial) and b.serial == serial { naming.duplicated.has(serial) }
-
-  require if naming.naming_serial(a) is some(one) and naming.naming_serial(b) is some(other) {
-    naming.used_part(one) != naming.used_part(other)
-  }
-
-  claim naming.name_of(a) != naming.name_of(b)
-
-  prove naming.identity(a) != naming.identity(b)
-
-  spec first = naming.generated_name(naming.identity(a))
-  spec second = naming.generated_name(naming.identity(b))
-  if not naming.pins.names.has(naming.identity(a))
-      and not naming.pins.names.has(naming.identity(b)) {
-    prove first != second
-  }
-
-  prove "_{first}" != second and "_{second}" != first
-  underscore_is_free(naming.pins, first)
-  underscore_is_free(naming.pins, second)
 }
