@@ -4,6 +4,7 @@ import ./devices { Port }
 import ./event_log { EventLog }
 import ./lines { Mistake }
 import ./messages { say_at, stop_at }
+import ./pipes { is_stream }
 import ./replay { Replay }
 
 pub type LogFile {
@@ -11,11 +12,6 @@ pub type LogFile {
   // The ports that have had their warning for a garbled serial.
   warned: Set<Port>,
   was_stream: Bool,
-}
-
-// The path is a pipe or the like, which gives its text only once.
-pub fn is_stream(path: Path) -> Bool {
-  io.stat(path) is some(found) and found.kind is :pipe | :socket | :char_device
 }
 
 // Standard input may have been a file, but an edit leaves a terminal or /dev/null in its place.

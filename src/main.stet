@@ -4,11 +4,10 @@ import io
 import ./devices { Device }
 import ./event_log
 import ./log_file
-import ./messages { Stopped, say, say_no_pins, stop_at }
+import ./messages { Stopped, say }
 import ./names { Length, Naming }
-import ./pin_file
+import ./pin_store
 import ./pinning
-import ./pins { Pins }
 import ./replay { Replay }
 
 // Replays a log of plug and unplug events, and prints the name that each device gets.
@@ -24,25 +23,6 @@ data Options {
 
 Options is cli.Cli {
   log as "LOG", pins as "PINS", short as "--short N", rename_from as "--rename-from FILE"
-}
-
-fn load_pins(path: Path) -> Pins {
-  claim before io.read_text(from, _) { from == path }
-  claim if succeeds {
-    every io.read_text(_, _) returned file { pin_file.lists(pin_file.rows(file), result) }
-  }
-
-  claim if succeeds {
-    io.read_text returned _
-      or (io.read_text failed io.Error { reason: :missing, .. } and result.names.size == 0)
-  }
-
-  file = io.read_text(path) catch io.Error { reason: :missing, .. } {
-    say_no_pins(path)
-    ""
-  }
-
-  pin_file.read(file) catch mistake { fail stop_at(path, mistake) }
 }
 
 fn warn(naming: Naming, plugs: [Device], shown: [Device]) {
@@ -83,13 +63,13 @@ fn run(log_path: Path, pins_path: Path, only_now: Bool, may_edit: Bool, short: L
       and path == pins_path
       and listed.all_distinct(device => device)
       and last event_log.read returned log
-      and last load_pins returned pins
+      and last pin_store.load returned file
       and identical(loaded.history, log.history)
-      and identical(saved, pins)
+      and identical(saved, file.pins)
       and every device: Device {
         listed.has(device)
           == (shown_boards(log.history, only_now).has(device)
-            and names.is_unpinned_twin(Naming.new(log.history, pins, short), device))
+            and names.is_unpinned_twin(Naming.new(log.history, file.pins, short), device))
       }
   }
 
@@ -113,13 +93,13 @@ fn run(log_path: Path, pins_path: Path, only_now: Bool, may_edit: Bool, short: L
     any io.read(from, _) returned file { from == log_path and file == log }
   }
 
-  claim before load_pins(path) { path == pins_path }
-  claim after pinning.ask(_, _, _, _, _) returned true { load_pins called }
+  claim before pin_store.load(path) { path == pins_path }
+  claim after pinning.ask(_, _, _, _, _) returned true { pin_store.load called }
   claim before print_names(naming, plugs) {
     last event_log.read returned log
-      and last load_pins returned pins
+      and last pin_store.load returned file
       and plugs == shown_boards(log.history, only_now)
-      and identical(naming, Naming.new(log.history, pins, short))
+      and identical(naming, Naming.new(log.history, file.pins, short))
   }
 
   claim if succeeds { print_names.calls.size == 1 }
@@ -129,12 +109,12 @@ fn run(log_path: Path, pins_path: Path, only_now: Bool, may_edit: Bool, short: L
 
   var log = log_file.load(log_path)
   var attached: List<Device> = if only_now { log.history.attached_boards() } else { [] }
-  var naming = Naming.new(log.history, load_pins(pins_path), short)
+  var naming = Naming.new(log.history, pin_store.load(pins_path).pins, short)
   listed = naming.conflicts(if only_now { attached[..] } else { log.history.plugs[..] })
   if may_edit and not listed.is_empty() {
     if pinning.ask(log_path, edit log, pins_path, naming.pins, listed) {
       if only_now { attached = log.history.attached_boards() }
-      naming = Naming.new(log.history, load_pins(pins_path), short)
+      naming = Naming.new(log.history, pin_store.load(pins_path).pins, short)
     }
   }
 

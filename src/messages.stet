@@ -11,9 +11,6 @@ pub fn say_at(path: Path, mistake: Mistake) {
   say("{path}:{mistake.line_number}: {mistake.message}")
 }
 
-// This is normal on a first run, but the path may also be mistyped.
-pub fn say_no_pins(path: Path) { say("{path} doesn't exist, so no names are pinned yet") }
-
 pub fn stop_at(path: Path, mistake: Mistake) -> Stopped {
   say_at(path, mistake)
   Stopped {}

@@ -8,10 +8,10 @@ import ./draft
 import ./editor { edit_text }
 import ./lines { Mistake, Rejected }
 import ./log_file { LogFile }
-import ./messages { Stopped, say, say_at, say_no_pins, stop_at }
+import ./messages { Stopped, say, say_at }
 import ./names { Naming }
-import ./pin_file
-import ./pins { Name, Pins, Target }
+import ./pin_store { save_draft, save_rename }
+import ./pins { Pins }
 import ./rename
 import ./replay { Replay }
 
@@ -61,8 +61,8 @@ pub fn ask(
 ) -> Bool {
   // What the user wrote is saved as the draft first, and is only removed once its pins are saved.
   claim after edit_text(_) returned some(edited) { keep_draft(text: edited) called }
-  claim before save_pins(_, saved, _, _) { keep_draft(text: saved) returned _ }
-  claim before discard_draft(_, discarded, _) { save_pins(text: discarded) returned _ }
+  claim before save_draft(_, saved, _, _) { keep_draft(text: saved) returned _ }
+  claim before discard_draft(_, discarded, _) { save_draft(text: discarded) returned _ }
 
   // A draft that names a device twice stops the run, and is never removed.
   claim if any edit_text(_) returned some(edited) { draft.repeats_a_device(edited) } {
@@ -78,12 +78,12 @@ pub fn ask(
 
   // The editor shows every listed twin, and only a draft for the conflicts goes into the pin file.
   claim before edit_text(shown) { draft.lists_all(shown, listed) }
-  claim before save_pins(path, saved, _, _) {
+  claim before save_draft(path, saved, _, _) {
     path == pins_path and last edit_text returned edited and edited == saved
   }
 
   // The draft is judged by the log as it is once the editor has closed.
-  claim before save_pins(_, _, boards, allowed) {
+  claim before save_draft(_, _, boards, allowed) {
     any LogFile.reload(later, _) returned _ {
       is_up_to_date(later.history, log_path)
         and boards == later.history.plugs
@@ -92,7 +92,7 @@ pub fn ask(
   }
 
   claim if succeeds and result { is_up_to_date(log.history, log_path) }
-  claim if succeeds and result { save_pins returned _ }
+  claim if succeeds and result { save_draft returned _ }
   claim if succeeds and not result { last edit_text returned none }
 
   // The only draft that's replaced is the one that the editor opened with.
@@ -117,7 +117,7 @@ pub fn ask(
 
   claim before discard_draft(path, _, _) { path == draft_beside(pins_path) }
 
-  claim never uses files except [files.read, edit_text, keep_draft, save_pins, discard_draft]
+  claim never uses files except [files.read, edit_text, keep_draft, save_draft, discard_draft]
 
   draft_path = draft_beside(pins_path)
   inputs = [log_path, pins_path]
@@ -138,7 +138,7 @@ pub fn ask(
   keep_draft(draft_path, earlier, text, inputs)
   reload_log(log_path, edit log, draft_path)
   conflicts = Naming.new(log.history, pinned).conflicts(log.history.plugs)
-  save_pins(pins_path, text, log.history.plugs, conflicts) catch failure {
+  save_draft(pins_path, text, log.history.plugs, conflicts) catch failure {
     match failure {
       Rejected(rejected) => for mistake in rejected.mistakes { say_at(draft_path, mistake) }
       Mistake(mistake) => say_at(pins_path, mistake)
@@ -193,24 +193,6 @@ fn reload_log(log_path: Path, edit log: LogFile, draft_path: Path) {
   }
 }
 
-// The file is read again, since it may have changed while the editor was open.
-fn save_pins(path: Path, text: Str, plugs: [Device], conflicts: [Device]) {
-  claim if succeeds { io.update returned _ }
-  claim before io.update(updated, _, _, _) { updated == path and io.update never called }
-  claim never uses files except [io.update]
-  claim if draft.repeats_a_device(text) or draft.has_stray_line(text, plugs) { fails }
-
-  io.update(path, contents => {
-    claim if succeeds and contents is some(before) { result.starts_with(before) }
-    claim if succeeds { not draft.pins_a_device_twice(draft.read(text, plugs)) }
-    claim if draft.repeats_a_device(text) or draft.has_stray_line(text, plugs) { fails }
-    claim if succeeds { draft.is_merged(contents else [], text, result) }
-
-    file = (contents else []).utf8() else fail io.error(path, :not_utf8)
-    draft.merge(file, text, plugs, conflicts).into_bytes()
-  })
-}
-
 // Leaves the file if it has anything but `text`, since that's another run's.
 fn discard_draft(path: Path, text: Str, inputs: [Path]) {
   claim before Snapshot.remove_if_unchanged(seen, removed) {
@@ -226,102 +208,13 @@ fn discard_draft(path: Path, text: Str, inputs: [Path]) {
   ) catch io.Error { reason: :changed, .. } {}
 }
 
-// The pin file as a rename found it.
-type Found { snapshot: Snapshot, file: Text, pins: Pins }
-  claim @file.bytes == (@snapshot.bytes else [])
-  claim pin_file.are_pins(pin_file.rows(@file)) and pin_file.lists(pin_file.rows(@file), @pins)
-
-fn find_pins(path: Path, was_missing: Bool = false) -> Found {
-  claim before file_changes.snapshot(from, _) { from == path }
-  claim if succeeds {
-    last file_changes.snapshot returned seen and seen.bytes == result.snapshot.bytes
-  }
-
-  snapshot = file_changes.snapshot(path)
-  if snapshot.bytes is none and not was_missing { say_no_pins(path) }
-  file = (snapshot.bytes else []).utf8() else fail io.error(path, :not_utf8)
-  saved = pin_file.read(file) catch mistake { fail stop_at(path, mistake) }
-  Found { snapshot, file, pins: saved }
-}
-
-fn report_pin(target: Target, name: Name, new_name: Name?, is_sure: Bool) {
-  doubt = if is_sure { "" } else { "may have " }
-  match new_name {
-    none => say("{doubt}removed the pin {target} = {name}")
-    some(new) => say("{doubt}changed the pin {target} = {name} to {new}")
-  }
-}
-
-// These messages are the user's only record of the pins that are lost.
-fn report_lost(before: Pins, after: Pins, is_sure: Bool) {
-  claim every target, name in before.names {
-    after.names.get(target) == name or report_pin(target, name) called
-  }
-
-  for target, name in before.names {
-    new_name = after.names.get(target)
-    if new_name != name { report_pin(target, name, new_name, is_sure) }
-  }
-}
-
-// Returns the new pins. Fails with :changed, and saves nothing, if the file is no longer as found.
-fn save_rename(path: Path, found: Found, history: Replay, text: Str) -> Pins {
-  // The file is replaced at most once, with all of the rename, and only if that changes it.
-  claim before Snapshot.replace_if_unchanged(seen, replaced, contents, _) {
-    replaced == path
-      and seen.bytes == found.snapshot.bytes
-      and Snapshot.replace_if_unchanged never called
-      and contents != found.file.bytes
-      and rename.apply(found.file, found.pins, history, text) returns renamed
-      and contents == renamed.bytes
-  }
-
-  claim if succeeds {
-    rename.apply(found.file, found.pins, history, text) returns renamed
-      and identical(result, pin_file.read(renamed))
-      and (renamed == found.file or Snapshot.replace_if_unchanged returned _)
-  }
-
-  // Once a write has been tried, its lost pins are reported, unless it was refused as :changed.
-  claim after Snapshot.replace_if_unchanged(_, _, _, _) returned _ { report_lost called }
-  claim after Snapshot.replace_if_unchanged(_, _, _, _) failed error {
-    error.reason == :changed or report_lost called
-  }
-
-  claim before report_lost(from, to, _) {
-    identical(from, found.pins)
-      and rename.apply(found.file, found.pins, history, text) returns renamed
-      and identical(to, pin_file.read(renamed))
-  }
-
-  claim never uses files except [Snapshot.replace_if_unchanged, io.sync, io.sync_parent]
-
-  renamed = rename.apply(found.file, found.pins, history, text)
-  saved = pin_file.read(renamed) catch _ { panic("a rename leaves a valid pin file") }
-  if renamed != found.file {
-    found.snapshot.replace_if_unchanged(path, renamed) catch error {
-      // The error may have come after the file was replaced, as when its folder is synced.
-      if error.reason != :changed { report_lost(found.pins, saved, is_sure: false) }
-      fail error
-    }
-
-    report_lost(found.pins, saved, is_sure: true)
-  } else if found.snapshot.bytes is not none {
-    // This may be a second try, after a run that replaced the file but couldn't sync it.
-    io.sync(path)
-    io.sync_parent(path)
-  }
-
-  saved
-}
-
 // Carries out the rename that's in the file `source`, and returns the new pins.
 pub fn rename_from(source: Path, pins_path: Path, history: Replay) -> Pins {
-  claim before find_pins(path, _) { path == pins_path }
+  claim before pin_store.load(path) { path == pins_path }
   claim before save_rename(path, found, replayed, saved) {
     path == pins_path
       and identical(replayed, history)
-      and last find_pins returned latest
+      and last pin_store.load returned latest
       and identical(found, latest)
       and save_rename never returned _
       and any io.read_text(from, _) returned file { from == source and file == saved }
@@ -333,7 +226,7 @@ pub fn rename_from(source: Path, pins_path: Path, history: Replay) -> Pins {
 
   text = io.read_text(source)
   loop {
-    found = find_pins(pins_path)
+    found = pin_store.load(pins_path)
     return save_rename(pins_path, found, history, text) catch failure {
       match failure {
         // Another run has saved first, so the lines are judged again against its pins.
@@ -373,14 +266,18 @@ pub fn rename_in_editor(log_path: Path, edit log: LogFile, pins_path: Path) -> P
 
   // A rename is judged against the pin file as it was before the editor opened, and against the log
   // as it is once the editor has closed.
-  claim before find_pins(path, _) {
-    path == pins_path and (edit_text never called or is_left_alone())
+  claim before pin_store.load(path) { path == pins_path and edit_text never called }
+  claim before pin_store.reload(path, earlier) {
+    path == pins_path
+      and is_left_alone()
+      and last pin_store.load returned opened
+      and identical(earlier, opened)
   }
 
   claim before save_rename(path, found, replayed, saved) {
     path == pins_path
       and is_up_to_date(replayed, log_path)
-      and last find_pins returned opened
+      and last pin_store.load returned opened
       and identical(found, opened)
       and last edit_text returned edited
       and edited == saved
@@ -389,14 +286,16 @@ pub fn rename_in_editor(log_path: Path, edit log: LogFile, pins_path: Path) -> P
 
   claim if succeeds {
     (last save_rename returned saved and identical(result, saved))
-      or (is_left_alone() and last find_pins returned latest and identical(result, latest.pins))
+      or (is_left_alone()
+        and last pin_store.reload returned latest
+        and identical(result, latest.pins))
   }
 
   claim if succeeds { is_up_to_date(log.history, log_path) }
   claim never uses files except [files.read, edit_text, keep_draft, save_rename, discard_draft]
 
   boards = log.history.attached_boards()
-  found = find_pins(pins_path)
+  found = pin_store.load(pins_path)
   naming = Naming.new(log.history, found.pins)
   draft_path = rename_beside(pins_path)
   inputs = [log_path, pins_path]
@@ -424,18 +323,14 @@ pub fn rename_in_editor(log_path: Path, edit log: LogFile, pins_path: Path) -> P
     }
 
     log.reload(log_path)
-    if log_file.is_stream(pins_path) { return found.pins }
-    return find_pins(pins_path, was_missing: found.snapshot.bytes is none).pins
+    return pin_store.reload(pins_path, found).pins
   }
 
   keep_draft(draft_path, earlier, text, inputs)
   reload_log(log_path, edit log, draft_path)
   saved = {
     // A save would notice this too, but a rename that changes nothing doesn't save.
-    if file_changes.snapshot(pins_path).bytes != found.snapshot.bytes {
-      fail io.error(pins_path, :changed)
-    }
-
+    pin_store.check_unchanged(pins_path, found)
     save_rename(pins_path, found, log.history, text)
   } catch failure {
     match failure {
