@@ -55,6 +55,20 @@ spec fn shown_boards(history: Replay, only_now: Bool) -> [Device] {
   if only_now { history.attached_boards() } else { history.plugs }
 }
 
+// The boards that a run prints. A log may have millions of plugs, so those aren't copied here.
+type Selection = every_plug | attached(List<Device>)
+
+fn select(history: Replay, only_now: Bool) -> Selection {
+  if only_now { :attached(history.attached_boards()) } else { :every_plug }
+}
+
+fn Selection.boards(self, history: Replay) -> [Device] {
+  match self {
+    :every_plug => history.plugs[..]
+    :attached(boards) => boards[..]
+  }
+}
+
 fn run(log_path: Path, pins_path: Path, only_now: Bool, may_edit: Bool, short: Length?) {
   // The editor lists just the twins that are shown and have no pin.
   claim before pinning.ask(from, loaded, path, saved, listed) {
@@ -108,19 +122,19 @@ fn run(log_path: Path, pins_path: Path, only_now: Bool, may_edit: Bool, short: L
   claim never uses files except [files.read, pinning.ask]
 
   var log = log_file.load(log_path)
-  var attached: List<Device> = if only_now { log.history.attached_boards() } else { [] }
+  var shown = select(log.history, only_now)
   var naming = Naming.new(log.history, pin_store.load(pins_path).pins, short)
-  listed = naming.conflicts(if only_now { attached[..] } else { log.history.plugs[..] })
+  listed = naming.conflicts(shown.boards(log.history))
   if may_edit and not listed.is_empty() {
     if pinning.ask(log_path, edit log, pins_path, naming.pins, listed) {
-      if only_now { attached = log.history.attached_boards() }
+      // The log has been read again, and the pin file has the new pins.
+      shown = select(log.history, only_now)
       naming = Naming.new(log.history, pin_store.load(pins_path).pins, short)
     }
   }
 
-  shown = if only_now { attached[..] } else { log.history.plugs[..] }
-  warn(naming, log.history.plugs, shown)
-  print_names(naming, shown)
+  warn(naming, log.history.plugs, shown.boards(log.history))
+  print_names(naming, shown.boards(log.history))
 }
 
 // The lines come from the editor if there's no `source`.
