@@ -6,5 +6,5 @@ limits src/main.stet
   may edit anything  // PINS.draft is beside PINS, which may be in any folder.
   may run anything  // The editor is whatever VISUAL or EDITOR names.
   only src/editor may use programs, user.any_editor
-  only src/editor, src/pin_store, src/pinning may use files except files.read
-  only src/editor, src/log_file, src/pin_store, src/pinning, src/pipes may use files.read
+  only src/editor, src/kept_text, src/pin_store may use files except files.read
+  only src/editor, src/kept_text, src/log_file, src/pin_store, src/pinning, src/pipes may use files.read

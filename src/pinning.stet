@@ -1,11 +1,11 @@
 // Has the user name the conflicts or rename their boards, and saves the answer. Nothing else writes
 // files.
-import file_changes { Snapshot }
-import file_details
+import file_changes
 import io
 import ./devices { Device }
 import ./draft
 import ./editor { edit_text }
+import ./kept_text { KeptText, Refused }
 import ./lines { Mistake, Rejected }
 import ./log_file { LogFile }
 import ./messages { Stopped, say, say_at }
@@ -14,33 +14,6 @@ import ./pin_store { save_draft, save_rename }
 import ./pins { Pins }
 import ./rename
 import ./replay { Replay }
-
-fn draft_beside(pins_path: Path) -> Path { "{pins_path}.draft" }
-fn rename_beside(pins_path: Path) -> Path { "{pins_path}.rename" }
-
-// The draft is overwritten and then removed, so it has to be a plain file of its own, or missing.
-fn check_draft(path: Path, inputs: [Path]) {
-  claim if succeeds {
-    any file_details.metadata(seen, follow) returned found {
-      seen == path and not follow and if found is some(details) { details.kind == :file }
-    }
-  }
-
-  details = file_details.metadata(path, follow: false) else return
-  match details.kind {
-    :file => {}
-    :link => fail io.error(path, :link)
-    :folder => fail io.error(path, :is_folder)
-    else => fail io.error(path, :not_file)
-  }
-
-  for input in inputs {
-    if io.is_same_file(path, input) {
-      say("{input} is the same file as {path}, where drafts are kept")
-      fail io.error(path, :exists)
-    }
-  }
-}
 
 // The log has been reloaded since the editor closed, and this is what it had.
 spec fn is_up_to_date(history: Replay, log_path: Path) -> Bool {
@@ -60,20 +33,20 @@ pub fn ask(
   listed: [Device],
 ) -> Bool {
   // What the user wrote is saved as the draft first, and is only removed once its pins are saved.
-  claim after edit_text(_) returned some(edited) { keep_draft(text: edited) called }
-  claim before save_draft(_, saved, _, _) { keep_draft(text: saved) returned _ }
-  claim before discard_draft(_, discarded, _) { save_draft(text: discarded) returned _ }
+  claim after edit_text(_) returned some(edited) { KeptText.keep(text: edited) called }
+  claim before save_draft(_, saved, _, _) { KeptText.keep(text: saved) returned _ }
+  claim before KeptText.discard(_, discarded) { save_draft(text: discarded) returned _ }
 
   // A draft that names a device twice stops the run, and is never removed.
   claim if any edit_text(_) returned some(edited) { draft.repeats_a_device(edited) } {
-    fails and discard_draft never called
+    fails and KeptText.discard never called
   }
 
   // So does one with a line that may have a name on the wrong side of its =.
   claim if any edit_text(_) returned some(edited) {
     draft.has_stray_line(edited, log.history.plugs)
   } {
-    fails and discard_draft never called
+    fails and KeptText.discard never called
   }
 
   // The editor shows every listed twin, and only a draft for the conflicts goes into the pin file.
@@ -97,7 +70,7 @@ pub fn ask(
 
   // The only draft that's replaced is the one that the editor opened with.
   claim before file_changes.snapshot(path, _) {
-    path == draft_beside(pins_path) and file_changes.snapshot never called
+    path == kept_text.path_for(:draft, pins_path) and file_changes.snapshot never called
   }
 
   claim before edit_text(shown) {
@@ -109,22 +82,19 @@ pub fn ask(
       }
   }
 
-  claim before keep_draft(path, replaced, _, _) {
-    path == draft_beside(pins_path)
+  claim before KeptText.keep(replaced, _) {
+    replaced.path == kept_text.path_for(:draft, pins_path)
       and last file_changes.snapshot returned seen
-      and seen.bytes == replaced.bytes
+      and seen.bytes == replaced.earlier.bytes
   }
 
-  claim before discard_draft(path, _, _) { path == draft_beside(pins_path) }
+  claim before KeptText.discard(file, _) { file.path == kept_text.path_for(:draft, pins_path) }
 
-  claim never uses files except [files.read, edit_text, keep_draft, save_draft, discard_draft]
+  claim never uses files except [files.read, edit_text, KeptText.keep, save_draft, KeptText.discard]
 
-  draft_path = draft_beside(pins_path)
-  inputs = [log_path, pins_path]
-  check_draft(draft_path, inputs)
-  earlier = file_changes.snapshot(draft_path)
-  opening = if earlier.bytes is some(kept) {
-    draft.resume(kept.utf8_lossy(), listed)
+  kept = kept_text.find(:draft, log_path, pins_path)
+  opening = if kept.text() is some(earlier) {
+    draft.resume(earlier, listed)
   } else {
     draft.new(listed)
   }
@@ -134,78 +104,16 @@ pub fn ask(
     return false
   }
 
-  // The draft is saved before it's judged, so that no failure from here on can lose it.
-  keep_draft(draft_path, earlier, text, inputs)
-  reload_log(log_path, edit log, draft_path)
-  conflicts = Naming.new(log.history, pinned).conflicts(log.history.plugs)
-  save_draft(pins_path, text, log.history.plugs, conflicts) catch failure {
-    match failure {
-      Rejected(rejected) => for mistake in rejected.mistakes { say_at(draft_path, mistake) }
-      Mistake(mistake) => say_at(pins_path, mistake)
-      io.Error(error) => {
-        say("your draft is kept in {draft_path}")
-        fail error
-      }
+  kept.keep_until_saved(text, () => {
+    log.reload(log_path)
+    conflicts = Naming.new(log.history, pinned).conflicts(log.history.plugs)
+    save_draft(pins_path, text, log.history.plugs, conflicts) catch Mistake(mistake) {
+      say_at(pins_path, mistake)
+      fail Refused {}
     }
+  })
 
-    say("nothing was pinned; your draft is kept in {draft_path}, and the next run opens it again")
-    fail Stopped {}
-  }
-
-  discard_draft(draft_path, text, inputs)
   true
-}
-
-// Replaces the draft that this run opened. One that another run has kept since then goes after this
-// one, so that neither is lost and this one's line numbers stay right.
-fn keep_draft(path: Path, earlier: Snapshot, text: Str, inputs: [Path]) {
-  claim if succeeds { io.update returned _ }
-  claim before io.update(updated, _, _, _) { updated == path and io.update never called }
-  claim before io.update(_, _, _, _) { check_draft(path, inputs) returned _ }
-  claim never uses files except [files.read, io.update]
-
-  {
-    check_draft(path, inputs)
-    io.update(path, contents => {
-      claim result.starts_with(text)
-      claim if contents is some(other) and earlier.bytes != other {
-        result.ends_with(other.utf8_lossy())
-      }
-
-      if contents is some(other) and earlier.bytes != other and other != text.bytes {
-        lines.append(text, other.utf8_lossy()).into_bytes()
-      } else {
-        copy text.bytes
-      }
-    })
-  } catch error {
-    say("your draft couldn't be saved, so here it is:")
-    io.print_error(text.trim_end())
-    fail error
-  }
-}
-
-// For after the user's text has been kept.
-fn reload_log(log_path: Path, edit log: LogFile, draft_path: Path) {
-  log.reload(log_path) catch failure {
-    say("your draft is kept in {draft_path}")
-    fail failure
-  }
-}
-
-// Leaves the file if it has anything but `text`, since that's another run's.
-fn discard_draft(path: Path, text: Str, inputs: [Path]) {
-  claim before Snapshot.remove_if_unchanged(seen, removed) {
-    removed == path and seen.bytes == text.bytes
-  }
-
-  claim before Snapshot.remove_if_unchanged(_, _) { check_draft(path, inputs) returned _ }
-  claim never uses files except [files.read, Snapshot.remove_if_unchanged]
-
-  check_draft(path, inputs)
-  Snapshot { bytes: copy text.bytes }.remove_if_unchanged(
-    path
-  ) catch io.Error { reason: :changed, .. } {}
 }
 
 // Carries out the rename that's in the file `source`, and returns the new pins.
@@ -251,18 +159,18 @@ spec fn is_left_alone() -> Bool {
 pub fn rename_in_editor(log_path: Path, edit log: LogFile, pins_path: Path) -> Pins {
   // A text that's left as it opened changes neither the pin file nor a kept text.
   claim if is_left_alone() {
-    save_rename never called and keep_draft never called and discard_draft never called
+    save_rename never called and KeptText.keep never called and KeptText.discard never called
   }
 
   // What the user wrote is kept first, and is only removed once the rename is saved.
   claim after edit_text(shown) returned some(edited) {
-    edited == shown or keep_draft(text: edited) called
+    edited == shown or KeptText.keep(text: edited) called
   }
 
-  claim before save_rename(_, _, _, saved) { keep_draft(text: saved) returned _ }
-  claim before discard_draft(_, discarded, _) { save_rename(text: discarded) returned _ }
-  claim before keep_draft(path, _, _, _) { path == rename_beside(pins_path) }
-  claim before discard_draft(path, _, _) { path == rename_beside(pins_path) }
+  claim before save_rename(_, _, _, saved) { KeptText.keep(text: saved) returned _ }
+  claim before KeptText.discard(_, discarded) { save_rename(text: discarded) returned _ }
+  claim before KeptText.keep(file, _) { file.path == kept_text.path_for(:rename, pins_path) }
+  claim before KeptText.discard(file, _) { file.path == kept_text.path_for(:rename, pins_path) }
 
   // A rename is judged against the pin file as it was before the editor opened, and against the log
   // as it is once the editor has closed.
@@ -292,17 +200,20 @@ pub fn rename_in_editor(log_path: Path, edit log: LogFile, pins_path: Path) -> P
   }
 
   claim if succeeds { is_up_to_date(log.history, log_path) }
-  claim never uses files except [files.read, edit_text, keep_draft, save_rename, discard_draft]
+  claim never uses files except [
+    files.read,
+    edit_text,
+    KeptText.keep,
+    save_rename,
+    KeptText.discard,
+  ]
 
   boards = log.history.attached_boards()
   found = pin_store.load(pins_path)
   naming = Naming.new(log.history, found.pins)
-  draft_path = rename_beside(pins_path)
-  inputs = [log_path, pins_path]
-  check_draft(draft_path, inputs)
-  earlier = file_changes.snapshot(draft_path)
-  opening = if earlier.bytes is some(kept) {
-    rename.resume(kept.utf8_lossy(), naming, boards)
+  kept = kept_text.find(:rename, log_path, pins_path)
+  opening = if kept.text() is some(earlier) {
+    rename.resume(earlier, naming, boards)
   } else {
     rename.new(naming, boards)
   }
@@ -314,10 +225,10 @@ pub fn rename_in_editor(log_path: Path, edit log: LogFile, pins_path: Path) -> P
 
   // The user may have quit because the lines were stale.
   if text == opening {
-    if earlier.bytes is not none {
+    if kept.exists() {
       say(
         "nothing was renamed, since you left the text as it opened; "
-          + "change it (a comment will do), or delete {draft_path}"
+          + "change it (a comment will do), or delete {kept.path}"
       )
       fail Stopped {}
     }
@@ -326,29 +237,15 @@ pub fn rename_in_editor(log_path: Path, edit log: LogFile, pins_path: Path) -> P
     return pin_store.reload(pins_path, found).pins
   }
 
-  keep_draft(draft_path, earlier, text, inputs)
-  reload_log(log_path, edit log, draft_path)
-  saved = {
-    // A save would notice this too, but a rename that changes nothing doesn't save.
-    pin_store.check_unchanged(pins_path, found)
-    save_rename(pins_path, found, log.history, text)
-  } catch failure {
-    match failure {
-      Rejected(rejected) => for mistake in rejected.mistakes { say_at(draft_path, mistake) }
-      io.Error { reason: :changed, .. } =>
-        say("{pins_path} changed while the editor was open, so check your lines against it")
-      io.Error(error) => {
-        say("your draft is kept in {draft_path}")
-        fail error
-      }
+  kept.keep_until_saved(text, () => {
+    log.reload(log_path)
+    {
+      // A save would notice this too, but a rename that changes nothing doesn't save.
+      pin_store.check_unchanged(pins_path, found)
+      save_rename(pins_path, found, log.history, text)
+    } catch io.Error { reason: :changed, .. } {
+      say("{pins_path} changed while the editor was open, so check your lines against it")
+      fail Refused {}
     }
-
-    say(
-      "nothing was renamed; your draft is kept in {draft_path}, and the next --rename opens it again"
-    )
-    fail Stopped {}
-  }
-
-  discard_draft(draft_path, text, inputs)
-  saved
+  })
 }
