@@ -7,4 +7,4 @@ limits src/main.stet
   may run anything  // The editor is whatever VISUAL or EDITOR names.
   only src/editor may use programs, user.any_editor
   only src/editor, src/kept_text, src/pin_store may use files except files.read
-  only src/editor, src/kept_text, src/log_file, src/pin_store, src/pinning, src/pipes may use files.read
+  only src/editor, src/kept_text, src/log_file, src/pin_store, src/pipes, src/renaming may use files.read

@@ -1,6 +1,7 @@
 // Reads the log from its file, and reads it again once the user has been in their editor.
 import io
 import ./devices { Port }
+import ./editor { edit_text }
 import ./event_log { EventLog }
 import ./lines { Mistake }
 import ./messages { say_at, stop_at }
@@ -65,4 +66,12 @@ pub fn LogFile.reload(edit self, path: Path) {
 
   if @was_stream or is_replaced_input(path) { return }
   @history = read(path, edit @warned)
+}
+
+// The log has been reloaded since the editor closed, and this is what it had.
+pub spec fn is_up_to_date(history: Replay, log_path: Path) -> Bool {
+  (after edit_text(_) returned _ { LogFile.reload returned _ })
+    and every LogFile.reload(log, from) returned _ {
+      from == log_path and identical(log.history, history)
+    }
 }

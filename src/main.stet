@@ -8,6 +8,7 @@ import ./messages { Stopped, say }
 import ./names { Length, Naming }
 import ./pin_store
 import ./pinning
+import ./renaming
 import ./replay { Replay }
 
 // Replays a log of plug and unplug events, and prints the name that each device gets.
@@ -71,7 +72,7 @@ fn Selection.boards(self, history: Replay) -> [Device] {
 
 fn run(log_path: Path, pins_path: Path, only_now: Bool, may_edit: Bool, short: Length?) {
   // The editor lists just the twins that are shown and have no pin.
-  claim before pinning.ask(from, loaded, path, saved, listed) {
+  claim before pinning.pin_twins(from, loaded, path, saved, listed) {
     may_edit
       and from == log_path
       and path == pins_path
@@ -88,19 +89,19 @@ fn run(log_path: Path, pins_path: Path, only_now: Bool, may_edit: Bool, short: L
   }
 
   claim if succeeds and may_edit {
-    pinning.ask called or every Naming.conflicts(_, _) returned twins { twins.is_empty() }
+    pinning.pin_twins called or every Naming.conflicts(_, _) returned twins { twins.is_empty() }
   }
 
   // A twin isn't named from its port until the user has been asked.
   claim before print_names(naming, plugs) {
     not may_edit
-      or pinning.ask returned _
+      or pinning.pin_twins returned _
       or every device in plugs { not names.is_unpinned_twin(naming, device) }
   }
 
   // A draft that's rejected, or an editor that fails, stops the run before any name is printed.
-  claim if succeeds { pinning.ask never failed _ }
-  claim before print_names(_, _) { pinning.ask never failed _ }
+  claim if succeeds { pinning.pin_twins never failed _ }
+  claim before print_names(_, _) { pinning.pin_twins never failed _ }
 
   // The names come from the whole log and from the pin file, as they were after any edit.
   claim before event_log.read(log) {
@@ -108,7 +109,7 @@ fn run(log_path: Path, pins_path: Path, only_now: Bool, may_edit: Bool, short: L
   }
 
   claim before pin_store.load(path) { path == pins_path }
-  claim after pinning.ask(_, _, _, _, _) returned true { pin_store.load called }
+  claim after pinning.pin_twins(_, _, _, _, _) returned true { pin_store.load called }
   claim before print_names(naming, plugs) {
     last event_log.read returned log
       and last pin_store.load returned file
@@ -118,15 +119,15 @@ fn run(log_path: Path, pins_path: Path, only_now: Bool, may_edit: Bool, short: L
 
   claim if succeeds { print_names.calls.size == 1 }
 
-  // Asking only ever adds pins, so it takes a rename to change or remove one.
-  claim never uses files except [files.read, pinning.ask]
+  // Pinning twins only ever adds pins, so it takes a rename to change or remove one.
+  claim never uses files except [files.read, pinning.pin_twins]
 
   var log = log_file.load(log_path)
   var shown = select(log.history, only_now)
   var naming = Naming.new(log.history, pin_store.load(pins_path).pins, short)
   listed = naming.conflicts(shown.boards(log.history))
   if may_edit and not listed.is_empty() {
-    if pinning.ask(log_path, edit log, pins_path, naming.pins, listed) {
+    if pinning.pin_twins(log_path, edit log, pins_path, naming.pins, listed) {
       // The log has been read again, and the pin file has the new pins.
       shown = select(log.history, only_now)
       naming = Naming.new(log.history, pin_store.load(pins_path).pins, short)
@@ -143,14 +144,14 @@ fn run_rename(log_path: Path, pins_path: Path, source: Path?, short: Length?) {
     any io.read(from, _) returned file { from == log_path and file == log }
   }
 
-  claim before pinning.rename_from(from, path, history) {
+  claim before renaming.rename_from(from, path, history) {
     source == from
       and path == pins_path
       and last event_log.read returned log
       and identical(history, log.history)
   }
 
-  claim before pinning.rename_in_editor(from, loaded, path) {
+  claim before renaming.rename_in_editor(from, loaded, path) {
     source is none
       and from == log_path
       and path == pins_path
@@ -164,9 +165,9 @@ fn run_rename(log_path: Path, pins_path: Path, source: Path?, short: Length?) {
       and boards == log.history.attached_boards()
       and identical(naming, Naming.new(log.history, naming.pins, short))
       and if source is none {
-        last pinning.rename_in_editor returned saved and identical(naming.pins, saved)
+        last renaming.rename_in_editor returned saved and identical(naming.pins, saved)
       } else {
-        last pinning.rename_from returned saved and identical(naming.pins, saved)
+        last renaming.rename_from returned saved and identical(naming.pins, saved)
       }
   }
 
@@ -174,9 +175,9 @@ fn run_rename(log_path: Path, pins_path: Path, source: Path?, short: Length?) {
 
   var log = log_file.load(log_path)
   saved = if source is some(path) {
-    pinning.rename_from(path, pins_path, log.history)
+    renaming.rename_from(path, pins_path, log.history)
   } else {
-    pinning.rename_in_editor(log_path, edit log, pins_path)
+    renaming.rename_in_editor(log_path, edit log, pins_path)
   }
 
   naming = Naming.new(log.history, saved, short)
