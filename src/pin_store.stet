@@ -26,11 +26,14 @@ fn PinFile.snapshot(self) -> Snapshot {
 fn read(path: Path) -> PinFile {
   claim before io.read_text(from, _) { from == path }
   claim if succeeds {
-    if result.is_missing {
-      io.read_text failed io.Error { reason: :missing, .. } and result.pins.names.size == 0
-    } else {
-      last io.read_text returned text and text == result.text
-    }
+    every io.read_text(_, _) returned file { not result.is_missing and file == result.text }
+  }
+
+  claim if succeeds {
+    io.read_text returned _
+      or (io.read_text failed io.Error { reason: :missing, .. }
+        and result.is_missing
+        and result.pins.names.size == 0)
   }
 
   text = io.read_text(path) catch io.Error { reason: :missing, .. } {
