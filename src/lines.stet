@@ -14,11 +14,12 @@ pub type Format = log | pins
 
 // Each line is trimmed, and then treated like this:
 //
-//                                log      pins
-//   blank, or begins with #      skipped  skipped
-//   begins with #, and has a CR  skipped  refused
-//   any other that has a CR      parsed   refused
-//   any other                    parsed   parsed
+//                                 log      pins
+//   a blank line                  skipped  skipped
+//   a comment (# first)           skipped  skipped
+//   a comment with a CR inside    skipped  refused
+//   an entry                      parsed   parsed
+//   an entry with a CR inside     parsed   refused
 //
 // A line with a carriage return may be a whole file that was saved with CR line endings, whose
 // names would be lost in a comment. But a log has to take whatever bytes a board reports.
@@ -44,17 +45,16 @@ pub spec fn entries_among(all: [[u8]]) -> [[u8]] {
 
 pub spec fn without_byte_order_mark(file: [u8]) -> [u8] { file.strip_prefix("\u{feff}") else file }
 
-// What `entries` finds in that format, without the line numbers, which change when files are
-// joined.
+// What `entries` finds for `pins`, without the line numbers, which change when files are joined.
 pub spec fn entry_texts(file: [u8]) -> [[u8]] {
   entries_among(without_byte_order_mark(file).line_list())
 }
 
-// The same for a log, where every comment is skipped.
 pub spec fn events_among(all: [[u8]]) -> [[u8]] {
   all.map(line => line.trim()).filter(text => text.size > 0 and text[0] != '#')
 }
 
+// What `entries` finds in a log, where every comment is skipped.
 pub spec fn event_texts(log: [u8]) -> [[u8]] {
   events_among(without_byte_order_mark(log).line_list())
 }

@@ -152,8 +152,7 @@ fn rename_nothing(
   pin_store.reload(pins_path, found).pins
 }
 
-// The user wrote `text` with the pins in `found` before them, so it's refused if those have
-// changed.
+// The user edited `text` while looking at `found`, so it's refused if the pin file has changed.
 fn save_edited(pins_path: Path, found: PinFile, history: Replay, text: Str) -> Pins {
   {
     // A save would notice a change too, but a rename that changes nothing doesn't save.

@@ -9,7 +9,7 @@ import ./harness { editor_file, finish, run_renaming, start_editing, twins }
 
 with scenarios
 
-test "a draft that can't be saved is printed" {
+test "a text that can't be kept is printed" {
   with_files(twins, "", () => {
     (process, path) = start_editing(options: each("", "--rename"))
     write_file(path, "1 A = left\n")

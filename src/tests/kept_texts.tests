@@ -45,31 +45,31 @@ test "a link in the draft's place doesn't damage the file that it leads to" {
   })
 }
 
-// A way for the draft's path to stand for another file.
+// A way for a kept text's path to stand for another file.
 type Overlap =
-  | draft_to_notes
-  | draft_to_pins
-  | draft_to_log
-  | draft_to_nothing
-  | pins_to_draft
-  | log_to_draft
+  | kept_to_notes
+  | kept_to_pins
+  | kept_to_log
+  | kept_to_nothing
+  | pins_to_kept
+  | log_to_kept
 
-fn move_to_draft(name: Str, path: Path, draft: Path) {
-  write_file(draft.display(), read_file(name) else panic("{name} is missing"))
+fn move_to_kept(name: Str, path: Path, kept: Path) {
+  write_file(kept.display(), read_file(name) else panic("{name} is missing"))
   remove_file(name)
-  make_link(draft, path)
+  make_link(kept, path)
 }
 
 fn set_up(overlap: Overlap, options: Str) {
-  draft: Path = if options == "--rename" { "pins.rename" } else { "pins.draft" }
+  kept: Path = if options == "--rename" { "pins.rename" } else { "pins.draft" }
   write_file("notes", "# mine\n")
   match overlap {
-    :draft_to_notes => make_link("notes", draft)
-    :draft_to_pins => make_link("pins", draft)
-    :draft_to_log => make_link("log", draft)
-    :draft_to_nothing => make_link("nothing", draft)
-    :pins_to_draft => move_to_draft("pins", "pins", draft)
-    :log_to_draft => move_to_draft("log", "log", draft)
+    :kept_to_notes => make_link("notes", kept)
+    :kept_to_pins => make_link("pins", kept)
+    :kept_to_log => make_link("log", kept)
+    :kept_to_nothing => make_link("nothing", kept)
+    :pins_to_kept => move_to_kept("pins", "pins", kept)
+    :log_to_kept => move_to_kept("log", "log", kept)
   }
 }
 
@@ -78,7 +78,7 @@ fn every_file() -> List<Text?> {
   ["log", "pins", "pins.draft", "pins.rename", "notes", "nothing"].map(name => read_file(name))
 }
 
-test "if the draft's path stands for another file, the editor isn't opened and nothing changes" {
+test "if a kept text's path stands for another file, no editor opens and nothing changes" {
   overlap = each(Overlap.all)
   options = each("", "--rename")
   with_files(twins, "3 = probe\n", () => {
@@ -92,7 +92,7 @@ test "if the draft's path stands for another file, the editor isn't opened and n
   })
 }
 
-test "if that comes about during the edit, the draft is printed and nothing changes" {
+test "if that comes about during the edit, the text is printed and nothing changes" {
   overlap = each(Overlap.all)
   options = each("", "--rename")
   text = each("1 A = left\n", "1 A = a\n1 A = b\n")

@@ -68,7 +68,7 @@ test "serials with =, # or spaces are pinned by a rename, and found again in ano
   })
 }
 
-test "one mistake rejects the whole rename, and no draft is kept for a file" {
+test "one mistake rejects the whole rename, and no text is kept for a file" {
   pinned = "1-1 A = left\n1-2 A = right\n"
   (text, message) = each(
     (
