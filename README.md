@@ -1,60 +1,92 @@
 # stable-names
 
-Gives each board on a test host a name that lasts across reboots and reshuffled cables. It replays a
-log of plug and unplug events against a file of pinned names, and prints the name at each plug.
+stable-names gives each board on a test host a name that lasts across reboots and reshuffled cables.
+It reads a log of plug and unplug events and a file of the names that you've chosen, which are
+called pins. It then prints the name that the board gets at each plug.
 
-Build it with `stet release -o out/stable-names`, and put out/ on your PATH.
+    stable-names LOG PINS [--now] [--no-edit] [--short N] [--rename | --rename-from FILE]
 
-    $ printf 'plug 1-1 A17\nplug 1-2\nunplug 1-1\nplug 1-3 A17\nplug 2-1 0001\nplug 2-2 0001\n' > log
+Build it with `stet release -o out/stable-names`, and put out/ on your PATH. Then try this:
+
+    $ printf 'plug 1-1 A17\nplug 1-2\nplug 1-4\nunplug 1-1\nplug 1-3 A17\n' > log
     $ echo '1-2 = probe' > pins
-    $ stable-names log pins --no-edit 2> /dev/null
+    $ stable-names log pins
     1-1 A17 = serial-A17
     1-2 = probe
+    1-4 = port-1-4
     1-3 A17 = serial-A17
-    2-1 0001 = port-2-1
-    2-2 0001 = port-2-2
 
-Two of those boards report the serial 0001. Without `--no-edit`, they open in your editor (VISUAL or
-EDITOR), a line each:
+Each line has a board's port, its serial if it has one, and its name. The board A17 keeps its name
+when it moves to another port. The other two have no serial, so they're known by their ports, and
+one of them is pinned as `probe`.
+
+With `--now`, you get only the boards that are attached when the log ends, in the order of their
+last plugs. Their names still come from the whole log.
+
+    $ stable-names log pins --now
+    1-2 = probe
+    1-4 = port-1-4
+    1-3 A17 = serial-A17
+
+## The log and the pin file
+
+| In the log | Means |
+|-|-|
+| `plug PORT [SERIAL]` | A board is attached. |
+| `unplug PORT [SERIAL]` | It's removed. The serial may be left out, and is ignored if the board has none. |
+| `reboot` | Every board is removed. |
+
+| In the pin file | Names |
+|-|-|
+| `* SERIAL = NAME` | The board with that serial on any port, unless the serial is duplicated |
+| `PORT SERIAL = NAME` | The board with that serial at that port. This wins over a `*` pin. |
+| `PORT = NAME` | The board with no serial at that port |
+
+A port is one word, and a serial may have spaces in it. A name is a letter or a digit, and then
+letters, digits or `- . _ ~ %`, all ASCII.
+
+Both files are UTF-8, and their lines end with LF or CR LF. Blank lines, and lines that begin with
+`#`, are skipped. A carriage return with text on both sides of it is a mistake, even in a comment,
+in the pin file and in the lines that you write for twins or a rename.
+
+The log is more forgiving, since a comment or a serial there may hold any bytes. A serial with a
+control character, or with bytes that aren't UTF-8, is garbled. It counts as left out, and you get a
+warning for each port where one is plugged in.
+
+## How a board is named
+
+A pinned name always wins. A board with no pin gets a generated name, which is `serial-` and its
+serial. If it has no serial, or its serial is duplicated, the name is `port-` and its port.
+
+A serial is duplicated if the log has it at two ports at once, or at two ports where it's pinned.
+Boards with such a serial are called twins.
+
+A generated name that a pin has taken gets a `_` in front, as in `_serial-A17`. If a board gets a
+generated name, there's a warning for each pin for its serial whose name isn't printed.
+
+## Naming twins
+
+Twins that have no pin open in your editor (VISUAL or EDITOR), with a line for each. This text is
+called a draft. For a log with `plug 2-1 0001` and `plug 2-2 0001`, it has these lines:
 
     2-1 0001 =
     2-2 0001 =
 
 Write a name after each `=`, or leave it blank to keep the port's name. Your names are added to the
-pin file, and used at once. If a line is wrong, as with a name before the `=`, or two lines pin the
-same device, nothing is pinned. The draft is kept beside the pin file, as `pins.draft` here, and the
-next run opens it again.
+pin file, and used at once. With `--no-edit` the editor never opens, and with `--now` it lists only
+the twins that are attached.
 
-There's one limit to that. If the log has both `1 A` and, at another time, `1 A left`, then typing
-`left` before the first one's `=` makes the second one's blank line. It passes and pins nothing, and
-`1 A` gets only the usual warning for a twin with no pin.
+If a line is wrong, as with a name before the `=`, or if two lines pin the same device, nothing is
+pinned and no names are printed. The draft is kept beside the pin file as PINS.draft. The next run
+opens it again, with a line added for each twin that it doesn't mention.
 
-`--now` prints only the boards that are attached when the log ends, in the order of their last plugs.
-Their names still come from the whole log. Only a twin that's attached opens the editor.
-
-You can pull cables while an editor is open, here or in a rename. The log is read again when it
-closes, and your lines are judged, and the names printed, by what it has then. If it's refused or
-can't be read, no pin is saved and your text is kept. A log from a pipe or standard input is read
-only once.
-
-The exit code is 0 if the names were printed, and 1 for a mistake in the log, the pins or the draft,
-a rename that's rejected, a kept one that you left as it opened, an editor that failed, or `--rename`
-with no editor. It's 2 for a wrong command line, or a file that can't be read or written.
-
-## Short names
-With `--short N`, a name that's generated from a serial uses only its last N characters. N is from 1
-to 99. It goes with every other option, and changes no pinned name, no name from a port and no file.
-
-    $ printf 'plug 1-1 066DFF555654725187123456\nplug 1-2 A17\n' > log
-    $ stable-names log pins --short 6
-    1-1 066DFF555654725187123456 = serial-123456
-    1-2 A17 = serial-A17
-
-Two boards that are attached together never share a name. So if their short names would be the same,
-both keep their long names for the whole log, and you get a warning for each. Use a larger N, or pin
-one of them. Boards that are never attached together may have the same short name.
+You can pull cables while the editor is open, here or in a rename. The log is read again when the
+editor closes, and your lines are judged, and the names printed, by what it has then. If it's
+refused or can't be read, no pin is saved and your text is kept. A log from a pipe or standard input
+is read only once.
 
 ## Renaming
+
 `--rename` opens your editor with a line for each attached board, and its pinned name if it has one.
 Comments list the pins that name no attached board. `--rename-from FILE` takes the same lines from a
 file. Both then print what `--now --no-edit` would. Here a hub with two twins has been moved:
@@ -79,50 +111,62 @@ names can be swapped.
 | write the name of a pin that names no attached board | That pin is removed. |
 | give a board no line | It keeps its own pin. |
 
-Each pin that's removed or changed is reported as it was, and the pin file's other lines stay as they
-are. If the save fails, the file may be the old one or the new one, so you're told which pins may
-have been removed or changed.
+Each pin that's removed or changed is reported as it was. The pin file's other lines stay as they
+are, and it isn't written if nothing changes. If the save fails, the file may be the old one or the
+new one, so you're told which pins may have been removed or changed.
 
-Nothing is renamed if a line can't be read or isn't for an attached board, two lines have one board
-or one name, a line takes a name that a board with no line keeps, or the pin file changed while the
-editor was open. The editor's text is then kept, as `pins.rename` here, and the next `--rename` opens
-it again. `--rename` can't go with `--no-edit` or `--rename-from`.
+Nothing is renamed in any of these cases:
+- A line can't be read, or isn't for an attached board.
+- Two lines have the same board or the same name.
+- A line takes a name that a board with no line keeps.
+- The pin file changed while the editor was open.
 
-If you leave the text exactly as it opened, nothing is renamed. A new text is dropped, and the names
-are printed from the files as they are by then. A kept text stays, and the run exits with 1. To carry
-it out, change it (a comment will do). To be rid of it, delete `pins.rename`.
+The editor's text is then kept as PINS.rename. The next `--rename` opens it again, with a line added
+for each attached board that it doesn't mention.
 
-## The files
-Both are UTF-8. Blank lines, and lines that begin with `#`, are skipped. A port is one word, and a
-serial may have spaces in it. In the log, a comment may hold any bytes, and so may a serial. One with
-a control character or bytes that aren't UTF-8 is garbled: it counts as left out, and you get a
-warning for each port where one is plugged in.
+If you leave the text exactly as it opened, nothing is renamed either. A new text is dropped, and
+the names are printed from the files as they are by then. A kept text stays, and the exit code
+is 1. To carry it out, change it (a comment will do). To be rid of it, delete PINS.rename.
 
-Lines end with LF or CR LF. In a pin file, a draft or a rename, a carriage return with text on both
-sides of it is a mistake, even in a comment.
+`--rename` can't go with `--no-edit` or `--rename-from`.
 
-| In the log | Means |
+## Short names
+
+With `--short N`, a name that's generated from a serial uses only its last N characters. N is from 1
+to 99. It goes with every other option, and changes no pinned name, no name from a port and no file.
+
+    $ printf 'plug 1-1 066DFF555654725187123456\nplug 1-2 A17\n' > log
+    $ : > pins
+    $ stable-names log pins --short 6
+    1-1 066DFF555654725187123456 = serial-123456
+    1-2 A17 = serial-A17
+
+Two boards that are attached together never share a name. So if their short names would be the same,
+both keep their long names for the whole log, and you get a warning for each. Use a larger N, or pin
+one of them.
+
+## Exit codes
+
+| Code | Means |
 |-|-|
-| `plug PORT [SERIAL]` | A board is attached. |
-| `unplug PORT [SERIAL]` | It's removed. The serial may be left out, and is ignored if the board has none. |
-| `reboot` | Every board is removed. |
-
-| In the pin file | Names |
-|-|-|
-| `* SERIAL = NAME` | The board with that serial on any port, unless the serial is duplicated |
-| `PORT SERIAL = NAME` | The board with that serial at that port. This wins over a `*` pin. |
-| `PORT = NAME` | The board with no serial at that port |
-
-A name is a letter or a digit, and then letters, digits or `- . _ ~ %`, all ASCII. A serial is
-duplicated if the log has it at two ports at once, or at two ports where it's pinned. A generated
-name that a pin has taken gets a `_` in front, as in `_serial-A17`. If a board gets a
-generated name, there's a warning for each pin for its serial whose name isn't printed.
+| 0 | The names were printed. |
+| 1 | The log or the pin file has a mistake, a draft or a rename was rejected, you left a kept rename as it opened, the editor failed, or `--rename` found no editor. |
+| 2 | The command line is wrong, or a file can't be read or written. |
 
 ## Limits
+
 **Names**
 - A twin that turns up alone can get the other's name, with no warning. With `1 A = left` and
   `2 A = right`, the log `plug 1 A`, `reboot`, `plug 3 A` names `3 A` `left`.
-- With `--short`, two boards can have one name in turn, with no warning.
+- With `--short`, two boards that are never attached together can have one name, with no warning.
+
+**The editor**
+- In a draft, a name before the `=` goes unnoticed if the line then spells another board. Say that
+  the log has both `1 A` and, at another time, `1 A left`. Typing `left` before the first one's `=`
+  makes the second one's blank line. It passes and pins nothing, and `1 A` gets only the usual
+  warning for a twin with no pin.
+- If the terminal closes or the run gets SIGTERM during an edit, what you saved stays in the
+  temporary folder. Nothing says where, and the next run doesn't open it.
 
 **Renames**
 - A kept text is reopened as you wrote it, though the pin file or the log may have changed since. It
@@ -141,13 +185,13 @@ generated name, there's a warning for each pin for its serial whose name isn't p
 
 **Files**
 - There's no warning for a pin that can never apply, such as `* A == dut`, or `1 = dut` for a board
-  that has a serial. Nor is there for a comment at the end of a log's line, which joins the serial.
-- A form feed, a vertical tab, U+0085, U+2028 and U+2029 don't end a line. If your editor ended every
-  line with one of them, a draft or a rename would be one long comment, and its names would be
+  that has a serial.
+- A line can't end with a comment, since a serial may have `#` in it. So `plug 2 A # moved` is a
+  board whose serial is `A # moved`, with no warning.
+- A form feed, a vertical tab, U+0085, U+2028 and U+2029 don't end a line. If your editor ended
+  every line with one of them, a draft or a rename would be one long comment, and its names would be
   dropped.
 - A last line that's cut short is taken as whole, as when the log is read while it's being written.
-- If the terminal closes or the run gets SIGTERM during an edit, what you saved stays in the
-  temporary folder. Nothing says where, and the next run doesn't open it.
 - A save parts the pin file from its hard links, which keep the old pins.
 
 ## What's proved
