@@ -195,114 +195,125 @@ one of them.
 - A save parts the pin file from its hard links, which keep the old pins.
 
 ## What's proved
-These hold for any log, pin file, draft and rename, with or without `--short`. A twin is a board
-whose serial is duplicated.
 
-**Names**
+The compiler proves the rules below for any log, pin file, draft and rename, with or without
+`--short`. In short, they say which name each board gets, which texts are accepted and what is saved
+from them. The next section lists what's only tested.
 
-These are about one log. Another log can give a board another name, as when it shows a twin or, with
-`--short`, a serial that ends alike.
+The proofs are about runs that don't panic or run out of memory. They trust the standard library to
+read, write and remove files, run the editor and print. "Your text" is whatever the editor leaves
+when it exits with code 0, whether or not you saved it.
+
+### Each board gets the right name
+These rules are about one log. Another log can give a board another name, as when it shows a twin.
+- Two boards that are attached at the same time never have the same name.
 - A board whose serial isn't duplicated has the same name on every port. With no pin and no
   `--short`, it's named from that serial.
 - A twin or a board with no serial is named from its port, unless it's pinned there.
-- Two boards that are attached at the same time never have the same name.
 - A board that's pinned at its port gets that name. A `*` pin applies unless its serial is
   duplicated, or is pinned at a port where the log has it.
 - Pinning twins renames no other board, unless you give one of them that board's generated name.
-- A pin is picked for a warning exactly when no board gets its name, and a board with its serial gets
-  a generated name. Printing that warning is only tested.
-- `--short` changes no pinned name and no name from a port, nor which twins need a pin.
-- With `--short N`, a name that's generated from a serial uses its last N characters, and gets a `_`
-  if a pin has taken it. But two boards that would then share a name while they're attached together
-  both keep their long names.
+- `--short N` cuts a name that's generated from a serial as Short names describes. It changes no
+  other name, nor which twins need a pin.
+- A pin is picked for a warning exactly when no board gets its name, and a board with its serial
+  gets a generated one.
 
-**Reading and printing**
+### The files are read, and the names printed, in full
 - Each event in the log is replayed once, in order, and the pins are exactly the pin file's lines.
-- A file passes its checks unless a line is malformed or contradicts earlier ones.
-- A pin file, a draft or a rename never passes if a line has a carriage return with text on both
-  sides of it.
-- A plug or an unplug with a garbled serial is replayed as that line with no serial. An unplug is
+- A file passes its checks unless a line is malformed or contradicts earlier ones. An unplug is
   refused for its serial only if it and the board both have one, and they differ.
-- A line is printed for each plug, in order, with the board's name. If a draft was accepted, the
-  names come from the pin file as it is afterward.
-- Once an editor has closed, the log is read again, unless it was found to be a pipe or standard
-  input. Your lines are judged by that log, and the names come from it. If it's refused or can't be
-  read, no pin is saved. Telling a pipe or standard input from a file is only tested.
-- With `--now`, a line is printed for just the attached boards, in the order of their last plugs, and
-  each has the name that it has in the full listing.
+- A plug or an unplug with a garbled serial is replayed as that line with no serial.
+- A pin file, a draft or a rename never passes if a carriage return has text on both sides of it.
+- A line is printed for each plug, in order, with the board's name. With `--now`, just the attached
+  boards are printed, in the order of their last plugs and with those same names.
+- After a draft or a rename is saved, the names come from the new pins.
+- When the editor closes, the log is read again, unless it was found to be a pipe or standard input.
+  Your text is judged, and the boards are named, by that log. If it's refused or can't be read, no
+  pin is saved.
 
-**The editor for twins**
-
-These are for a run that isn't a rename. With `--now`, only attached twins open the editor and are
-given lines.
+### A draft only adds pins, and isn't lost
+These rules are for a run that isn't a rename. With `--now`, only attached twins are asked about.
 - If a twin has no pin, no names are printed until the editor has run, unless you have no editor or
-  pass `--no-edit`.
-- The editor never takes the command's redirected input for your keys.
-- A new draft has a line with a blank name for each twin that has no pin, and no other boards. A kept
-  draft is reopened with such a line added for each of those twins that it doesn't mention.
-- If two of your lines pin the same device, nothing is pinned, no names are printed, and the draft is
-  kept. The same goes for a line with no name that isn't for a board in the log.
+  pass `--no-edit`. The editor never takes the command's redirected input for your keys.
+- A new draft has a line with no name for each such twin, and no other. A kept draft is reopened
+  with one added for each that it doesn't mention.
 - A draft passes its checks exactly when all of these hold:
   - The pin file is valid, and every line of the draft can be read.
   - Each line with no name has just the port and serial of a board in the log.
   - No two lines pin the same device or give the same name.
   - Each other line is a pin that's saved already, or gives a twin in the log that has no pin a name
     that no pin has.
-- What you wrote is kept as the draft before the pin file is touched, and is removed only after the
-  pins have been saved. A draft that another run has kept meanwhile isn't lost.
-- Saving pins only adds to the end of the file. The result reads back as the old pins and every name
-  that you wrote, and nothing else, even if a port or a serial has `=` or `#`, or a serial has
-  spaces.
+- If two lines pin the same device, or a line with no name isn't for a board in the log, nothing is
+  pinned, no names are printed, and the draft is kept.
+- Your text is kept before the pin file is touched, and is removed only after its pins are saved. A
+  draft that another run has kept meanwhile isn't lost.
+- Saving only adds to the end of the pin file. The result reads back as the old pins and every name
+  that you wrote, and nothing else, whatever characters the ports and serials have.
 
-**Renames**
-- After a rename, each board has the name that you wrote on its line, and an attached board with no
-  line keeps its name if that came from a pin. This leaves out a board whose line is blank, and one
-  with no line and a generated name. Either can end up with another pin's name, even its twin's.
-- The new pin file is valid, and has just the pins that the table under Renaming gives. A pin is
-  changed or removed only if you gave its board another name or a blank, or if it named no attached
-  board and you gave its name away.
+### A rename does just what its lines say
+- Afterward, each board has the name that you wrote on its line, and an attached board with no line
+  keeps a name that came from a pin. This says nothing of a board with a blank, or of one with no
+  line and a generated name. Either can end up with another pin's name, even its twin's.
+- The new pin file is valid, and has just the pins that the table under Renaming gives.
 - The lines pass their checks exactly when each can be read and is for a different attached board,
   no name is on two of them, and none has a name that a board with no line keeps.
 - The whole rename is saved in one write, and only if it changes the pin file. That write is made on
-  condition that the file hasn't changed since it was read. `--rename` reads it before the editor
-  opens.
-- Once that write has been tried, each pin that it removes or changes is picked for a report, even if
-  it fails, unless it was refused because the file had changed. Printing the reports is only tested.
-- The attached boards are then printed, with their names under the new pins.
-- The text for the editor has a line for each attached board, with its pinned name or a blank. A kept
-  text gets such a line for each board that it doesn't mention.
-- If you leave the editor's text as it opened, neither the pin file nor a kept text is written or
-  removed. Any other text is kept before the pin file is touched, and that run removes it only after
-  the rename has been saved.
-
-The proofs are about runs that don't panic or run out of memory. They trust the standard library to
-read, write and remove files, run the editor and print. "What you wrote" is the text that the editor
-leaves when it exits with code 0, whether or not you saved it.
+  condition that the file hasn't changed since it was read, which for `--rename` is before the edit.
+- Once that write has been tried, each pin that it removes or changes is picked for a report. That's
+  so even if the write fails, unless it was refused because the file had changed.
+- The text that's prepared for the editor has a line for each attached board, with its pinned name
+  or a blank. A kept text gets such a line for each board that it doesn't mention.
+- If you leave the text as it opened, neither the pin file nor a kept text is written or removed.
+  Any other text is kept before the pin file is touched, and that run removes it only after the
+  rename is saved.
 
 ## What's only tested
-- Crashes, failing disks, two runs at once, and running the editor.
-- That a draft never overwrites another file. A PINS.draft or PINS.rename that's a link, the log or
-  the pin file is refused. That's checked just before each write, and a link that's made in the
-  instant between can be missed.
-- That `--rename` opens the editor with the text described above, and so reopens a kept text before
-  replacing it. The same goes for the comments at its top.
-- That a rename leaves the pin file's other lines byte for byte and in order, and puts new pins at
-  the end.
-- That a rename which is left as it opened reads the pin file again for the names that it prints.
-- That an edited rename which changes no pin is still rejected if the pin file changed during the
-  edit.
-- That the pin file and the editor's text are the same with `--short` as without it.
-- Which characters a port, a serial or a name may have. The proofs use the program's own rules for
-  those, and its own way to write a device in the printed lines.
-- The command line, exit codes, warnings, messages and their line numbers, and that the drafts' files
-  are named PINS.draft and PINS.rename.
-- That a log with garbled serials gets the same names as one without them. The proof stops at the
-  events that are replayed.
-- That the checks above are the only reason, besides a file error, for a run to refuse a log, a pin
-  file, a draft or a rename.
 
-The command is compared with a plain model on generated logs, pins, edits and renames, with and
-without an editor and `--short`, and with a log that changes during the edit. That covers the boards
-that are listed, the names, the warnings and both files afterward. A script runs a million events and
-a draft of 50,000 twins through the built program, and then the same with unused pins, with garbled
-serials and with `--short`. It also renames 100,000 boards, from a file and in the editor.
+**The world outside the program**
+- Crashes, failing disks, two runs at once and the running of the editor are only tested. So is
+  telling a pipe or standard input from a file.
+- Tests show that a kept text doesn't overwrite another file. A PINS.draft or PINS.rename that's a
+  link, the log or the pin file is refused. That's checked just before each write, so a link that's
+  made in the instant between can be missed.
+
+**What you type and what you're told**
+- The command line, the exit codes, the kept files' names and the printing of every warning, report
+  and message, with its line number, are only tested.
+- So are the characters that a port, a serial or a name may have. The proofs use the program's own
+  rules for those, and its own way to write a board in the printed lines.
+- Only tests show that a run refuses a file or a text for no reason but the checks above, or a file
+  error.
+
+**The rest of a rename**
+- Tests show that `--rename` opens the editor with the prepared text and its comments, and so
+  reopens a kept text before replacing it.
+- They show that the pin file's other lines stay byte for byte and in order, and that new pins go at
+  the end.
+- They show that a text which is left as it opened has the pin file read again for the names, and
+  that an edited one is rejected if the pin file changed, even if it would change no pin.
+
+**Two runs compared**
+- Tests show that the pin file and the editor's text are the same with `--short` as without it, and
+  that a log with garbled serials gets the same names as one without them.
+
+The command is also compared with a plain model on generated logs, pins, edits and renames, with and
+without an editor and `--short`, and with a log that changes during the edit. A script runs a
+million events, a draft of 50,000 twins and renames of 100,000 boards through the built program.
+
+## Working on it
+
+Run `stet prove --thorough` for the proofs, and `stet test --thorough --scripts` for the tests.
+SPEC.md is the brief, and NOTES.md has the rules that must always hold and the finer ones.
+
+| In src/ | Is |
+|-|-|
+| main | The command line, and the printing of names |
+| lines, devices, event_log, pin_file | The files' formats |
+| replay, pins, names, name_promises | The rules for names, and what's promised about them |
+| draft, rename | The lines of a draft and of a rename, and what they do to the pins |
+| pinning, renaming | The steps of a run that pins twins, and of one that renames |
+| log_file, pin_store, kept_text, pipes, editor, messages | The code that reaches files, the editor and standard error |
+| proofs/ | The lemmas that the claims need |
+| tests/ | Scenarios that run the whole command, by topic, and the plain model |
+
+A module's own tests are beside it, and the scripts in test/ try the built program.
