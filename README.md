@@ -213,8 +213,8 @@ These rules are about one log. Another log can give a board another name, as whe
 - A board that's pinned at its port gets that name. A `*` pin applies unless its serial is
   duplicated, or is pinned at a port where the log has it.
 - Pinning twins renames no other board, unless you give one of them that board's generated name.
-- `--short N` cuts a name that's generated from a serial as Short names describes. It changes no
-  other name, nor which twins need a pin.
+- With `--short N`, a name that's generated from a serial uses its last N characters, unless two
+  attached boards would then share a name. No other name changes, nor which twins need a pin.
 - A pin is picked for a warning exactly when no board gets its name, and a board with its serial
   gets a generated one.
 
@@ -223,13 +223,14 @@ These rules are about one log. Another log can give a board another name, as whe
 - A file passes its checks unless a line is malformed or contradicts earlier ones. An unplug is
   refused for its serial only if it and the board both have one, and they differ.
 - A plug or an unplug with a garbled serial is replayed as that line with no serial.
-- A pin file, a draft or a rename never passes if a carriage return has text on both sides of it.
+- A pin file, a draft or a rename never passes if a line has a carriage return with text on both
+  sides of it.
 - A line is printed for each plug, in order, with the board's name. With `--now`, just the attached
   boards are printed, in the order of their last plugs and with those same names.
 - After a draft or a rename is saved, the names come from the new pins.
-- When the editor closes, the log is read again, unless it was found to be a pipe or standard input.
-  Your text is judged, and the boards are named, by that log. If it's refused or can't be read, no
-  pin is saved.
+- Before your text is judged, or names are printed after an edit, the log is read again, unless it
+  was found to be a pipe or standard input. Both then go by that log. If it's refused or can't be
+  read, no pin is saved.
 
 ### A draft only adds pins, and isn't lost
 These rules are for a run that isn't a rename. With `--now`, only attached twins are asked about.
@@ -254,7 +255,9 @@ These rules are for a run that isn't a rename. With `--now`, only attached twins
 - Afterward, each board has the name that you wrote on its line, and an attached board with no line
   keeps a name that came from a pin. This says nothing of a board with a blank, or of one with no
   line and a generated name. Either can end up with another pin's name, even its twin's.
-- The new pin file is valid, and has just the pins that the table under Renaming gives.
+- The new pin file is valid, and has just the pins that the table under Renaming gives. A pin is
+  changed or removed only if you gave its board another name or a blank, or if it named no attached
+  board and you gave its name away.
 - The lines pass their checks exactly when each can be read and is for a different attached board,
   no name is on two of them, and none has a name that a board with no line keeps.
 - The whole rename is saved in one write, and only if it changes the pin file. That write is made on
