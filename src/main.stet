@@ -60,6 +60,8 @@ spec fn shown_boards(history: Replay, only_now: Bool) -> [Device] {
 type Selection = every_plug | attached(List<Device>)
 
 fn select(history: Replay, only_now: Bool) -> Selection {
+  claim result.boards(history) == shown_boards(history, only_now)
+
   if only_now { :attached(history.attached_boards()) } else { :every_plug }
 }
 
